@@ -1,0 +1,134 @@
+// Everything that's on the wall. Every change to it is made here, where the brackets' rule is kept.
+import ./pegboard { Hole }
+import ./track { Balls, Bracket, Mark, Span, Track, can_hang, max_brackets }
+
+pub const max_tracks = 3
+
+// A rolling ball is held back by this fraction of the force that presses it on the track.
+pub table Surface | label: Str | resistance: F64 {
+  polished        | "Polished" | 0.005
+  plastic         | "Plastic"  | 0.015
+  felt            | "Felt"     | 0.05
+}
+
+pub table Refusal   | message: Str {
+  hole_taken        | "That hole already has a bracket."
+  loose_piece       | "Each piece of track needs a bracket at both ends."
+  too_many_brackets | "A track can have up to 40 brackets."
+  too_many_tracks   | "The wall has room for three tracks."
+  last_track        | "The wall needs at least one track."
+  no_room           | "There's no room for that here. Move the brackets apart first."
+}
+
+pub type Layout { pub readonly tracks: List<Track>, pub readonly surface: Surface }
+  claim 1 <= @tracks.size <= max_tracks
+  claim every track in @tracks { 2 <= track.brackets.size <= max_brackets }
+  claim every track in @tracks { can_hang(track.brackets) }
+  // No hole is used twice, by one track or by two.
+  claim every t in 0..@tracks.size {
+    every u in 0..@tracks.size {
+      every b in 0..@tracks[t].brackets.size {
+        every c in 0..@tracks[u].brackets.size {
+          (t == u and b == c) or @tracks[t].brackets[b].hole != @tracks[u].brackets[c].hole
+        }
+      }
+    }
+  }
+
+// A wall with one straight ramp.
+pub fn Layout.new(from: Hole, to: Hole) -> Layout {
+  if from == to { fail Refusal.hole_taken }
+  Layout { tracks: [ramp(from, to)], surface: :plastic }
+}
+
+fn ramp(from: Hole, to: Hole) -> Track {
+  Track { brackets: [Bracket { hole: from }, Bracket { hole: to }] }
+}
+
+pub fn Layout.is_free(self, hole: Hole) -> Bool { not @tracks.any(track => track.uses(hole)) }
+
+pub fn Layout.has_bracket(self, lane: Int, index: Int) -> Bool {
+  0 <= lane < @tracks.size and 0 <= index < @tracks[lane].brackets.size
+}
+
+pub fn Layout.move_bracket(edit self, lane: Int, index: Int, hole: Hole) {
+  require @has_bracket(lane, index)
+  claim succeeds == (old @is_free(hole) or old @tracks[lane].brackets[index].hole == hole)
+  claim if fails { identical(self, old self) } else { @tracks[lane].brackets[index].hole == hole }
+
+  if @tracks[lane].brackets[index].hole == hole { return }
+  if not @is_free(hole) { fail Refusal.hole_taken }
+  @tracks[lane].brackets[index].hole = hole
+}
+
+// The new bracket carries on the track that it follows, so one in a gap lengthens the piece before.
+pub fn Layout.add_bracket(edit self, lane: Int, after: Int, hole: Hole) {
+  require @has_bracket(lane, after)
+  claim if fails { identical(self, old self) }
+  claim if succeeds {
+    @has_bracket(lane, after + 1) and @tracks[lane].brackets[after + 1].hole == hole
+  }
+
+  var brackets = @tracks[lane].brackets
+  if brackets.size == max_brackets { fail Refusal.too_many_brackets }
+  if not @is_free(hole) { fail Refusal.hole_taken }
+  onward = brackets[after].onward
+  if onward == :gap { brackets[after].onward = :open }
+  brackets.insert(after + 1, Bracket { hole, onward })
+  @tracks[lane].brackets = hung(brackets)
+}
+
+// Taking away the bracket at a piece's end widens the gap, and doesn't close it.
+pub fn Layout.remove_bracket(edit self, lane: Int, index: Int) {
+  require @has_bracket(lane, index)
+  claim if fails { identical(self, old self) }
+  claim if succeeds { @is_free(old @tracks[lane].brackets[index].hole) }
+
+  var brackets = @tracks[lane].brackets
+  removed = brackets.remove(index)
+  if removed.onward == :gap and index > 0 { brackets[index - 1].onward = :gap }
+  @tracks[lane].brackets = hung(brackets)
+}
+
+pub fn Layout.set_span(edit self, lane: Int, index: Int, span: Span) {
+  require @has_bracket(lane, index)
+  claim if fails { identical(self, old self) } else { @tracks[lane].brackets[index].onward == span }
+
+  var brackets = @tracks[lane].brackets
+  brackets[index].onward = span
+  @tracks[lane].brackets = hung(brackets)
+}
+
+fn hung(take brackets: List<Bracket>) -> List<Bracket> {
+  if not can_hang(brackets) { fail Refusal.loose_piece }
+  brackets
+}
+
+pub fn Layout.add_track(edit self, from: Hole, to: Hole) {
+  claim if fails { identical(self, old self) } else { @tracks == old @tracks + [ramp(from, to)] }
+
+  if @tracks.size == max_tracks { fail Refusal.too_many_tracks }
+  if from == to or not @is_free(from) or not @is_free(to) { fail Refusal.hole_taken }
+  @tracks.push(ramp(from, to))
+}
+
+pub fn Layout.remove_track(edit self, lane: Int) {
+  require 0 <= lane < @tracks.size
+
+  if @tracks.size == 1 { fail Refusal.last_track }
+  _ = @tracks.remove(lane)
+}
+
+pub fn Layout.set_balls(edit self, lane: Int, balls: Balls) {
+  require 0 <= lane < @tracks.size
+
+  @tracks[lane].balls = balls
+}
+
+pub fn Layout.set_release(edit self, lane: Int, release: Mark) {
+  require 0 <= lane < @tracks.size
+
+  @tracks[lane].release = release
+}
+
+pub fn Layout.set_surface(edit self, surface: Surface) { @surface = surface }
