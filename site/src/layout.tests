@@ -1,6 +1,4 @@
-import ./pegboard { hole_named }
-
-fn hole(name: Str) -> Hole { hole_named(name) else panic("there's no such hole") }
+import ./helpers { hole }
 
 // Four brackets in a row, with a gap between the middle two.
 fn jump() -> Layout {

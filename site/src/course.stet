@@ -1,0 +1,86 @@
+// The path of a ball's center along a track, cut into edges of a few millimeters. The path goes
+// through the brackets' holes, and the rail that the ball rolls on is one ball's radius to its
+// side.
+import ./spline { Sample }
+import ./track { Bracket, can_hang }
+import ./vector { Vector }
+
+pub data Edge {
+  from: Sample,
+  to: Sample,
+  length: F64,
+  // The index of the bracket that this edge comes after.
+  bracket: Int,
+  is_tube: Bool,
+  // 1 if the ball rides on the left of the rail, looking toward the finish, and -1 on its right.
+  face: F64 = 1.0,
+  starts_piece: Bool = false,
+  ends_piece: Bool = false,
+}
+
+pub data Course { edges: List<Edge> }
+
+// A point on a course, some fraction of the way along one of its edges.
+pub data Spot { edge: Int = 0, fraction: F64 = 0.0 }
+
+pub fn Course.new(brackets: [Bracket]) -> Course {
+  require can_hang(brackets)
+
+  var edges = List<Edge>(), first = 0
+  for index, bracket in brackets {
+    if bracket.onward != :gap and index < brackets.size - 1 { continue }
+    edges.append(piece(brackets, first, index))
+    first = index + 1
+  }
+
+  Course { edges }
+}
+
+fn piece(brackets: [Bracket], first: Int, last: Int) -> List<Edge> {
+  var edges = List<Edge>()
+  for offset, samples in spline.through(brackets[first..=last].map(each => each.hole.position())) {
+    bracket = first + offset
+    (is_tube, face) = (brackets[bracket].onward == :tube, face_after(brackets, bracket))
+    for i in 1..samples.size {
+      (from, to) = (samples[i - 1], samples[i])
+      length = from.position.distance_to(to.position)
+      edges.push(Edge { from, to, length, bracket, is_tube, face })
+    }
+  }
+
+  edges[0].starts_piece = true
+  edges[edges.size - 1].ends_piece = true
+  edges
+}
+
+// A track can't twist, so the ball keeps to one side of it from one tube or gap to the next. Each
+// such stretch is hung with that side up on the whole, and the first with that side up at the
+// start.
+fn face_after(brackets: [Bracket], index: Int) -> F64 {
+  span = brackets[index].onward
+  var first = index, last = index + 1
+  while first > 0 and brackets[first - 1].onward == span { first -= 1 }
+  while last < brackets.size - 1 and brackets[last].onward == span { last += 1 }
+
+  start = brackets[first].hole.column
+  opening = if first == 0 { brackets[1].hole.column - start } else { 0 }
+  across = if opening != 0 { opening } else { brackets[last].hole.column - start }
+  if across < 0 { -1.0 } else { 1.0 }
+}
+
+pub fn Edge.at(self, fraction: F64) -> Sample {
+  Sample {
+    position: @from.position.toward(@to.position, fraction),
+    tangent: @from.tangent.toward(@to.tangent, fraction).direction(),
+    curvature: @from.curvature + (@to.curvature - @from.curvature) * fraction,
+  }
+}
+
+// The direction from the rail to the ball's center, which is the way that an open track can push.
+pub fn Edge.normal(self, sample: Sample) -> Vector { sample.tangent.left() * @face }
+
+pub fn Course.at(self, spot: Spot) -> Sample { @edges[spot.edge].at(spot.fraction) }
+
+pub fn Course.length_after(self, bracket: Int) -> F64 {
+  @edges.sum(edge => if edge.bracket == bracket { edge.length } else { 0.0 })
+}
