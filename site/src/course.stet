@@ -5,6 +5,9 @@ import ./spline { Sample }
 import ./track { Bracket, can_hang }
 import ./vector { Vector }
 
+// The radius of the tightest bend that a ball can get round, in meters.
+pub const tightest_bend = 0.03
+
 pub data Edge {
   from: Sample,
   to: Sample,
@@ -83,4 +86,9 @@ pub fn Course.at(self, spot: Spot) -> Sample { @edges[spot.edge].at(spot.fractio
 
 pub fn Course.length_after(self, bracket: Int) -> F64 {
   @edges.sum(edge => if edge.bracket == bracket { edge.length } else { 0.0 })
+}
+
+// The second test finds a track that folds straight back, which has a corner and no curve.
+pub fn Edge.is_kinked(self) -> Bool {
+  @from.curvature.abs() * tightest_bend > 1.0 or @from.tangent.dot(@to.tangent) < 0.9
 }

@@ -1,0 +1,46 @@
+// A ball at one instant of its run.
+import ./course { Spot }
+import ./energy { Energy, Kind, in_meters, speed_of }
+import ./vector { Vector }
+
+// In meters. It's the size of a table tennis ball.
+pub const radius = 0.02
+
+// `turns` counts the times that the ball has stopped and turned back since it last landed.
+pub data Roll { spot: Spot, is_forward: Bool = true, turns: Size = 0 }
+
+// `spin_sense` is 1 for counterclockwise and -1 for clockwise.
+pub data Flight {
+  heading: Vector,
+  spin_sense: F64,
+  began: F64,
+  is_from_end: Bool,
+  knocks: Size = 0,
+}
+
+pub type Ending = finished | stalled | jammed | floored | stranded
+
+pub type Motion = rolling(Roll) | flying(Flight) | ended(Ending)
+
+// `angle` is how far the ball has turned, counterclockwise and in radians.
+pub data Ball {
+  kind: Kind,
+  time: F64 = 0.0,
+  x: F64,
+  angle: F64 = 0.0,
+  energy: Energy,
+  motion: Motion,
+}
+
+pub fn Ball.position(self) -> Vector { Vector { x: @x, y: in_meters(@energy.height) } }
+
+pub fn Ball.speed(self) -> F64 { speed_of(@energy.travel) }
+
+// How fast the ball's surface moves around its center. It equals the speed while the ball rolls.
+pub fn Ball.rim_speed(self) -> F64 { speed_of(@energy.spin) / @kind.inertia.sqrt() }
+
+pub fn Ball.ended(self, ending: Ending) -> Ball { Ball { ..self, motion: :ended(ending) } }
+
+pub fn Roll.way(self) -> F64 {
+  if @is_forward { 1.0 } else { -1.0 }
+}

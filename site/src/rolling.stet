@@ -1,0 +1,126 @@
+// How a ball rolls, and where the track stops holding it.
+import ./ball { Ball, Flight, Roll, radius }
+import ./course { Course, Edge, Spot }
+import ./energy { follows, gravity, head_of, in_meters }
+
+// A ball that has turned back this often has tried both ways out of a dip, and is staying there.
+const most_turns = 3
+
+// How hard the track has to push to keep a ball on it, for each kilogram. It's negative if the
+// track would have to pull. `upward` is how far the track faces up, from 1 to -1, and `cupping` is
+// its curvature, which is positive in a dip or a loop and negative over a crest.
+pub fn push_needed(upward: F64, cupping: F64, speed: F64) -> F64 {
+  gravity * upward + cupping * (speed * speed)
+}
+
+pub proof fn pushes_make_sense(upward: F64, cupping: F64, speed: F64) {
+  require upward.abs() <= 1.0, cupping.abs() <= 1e3, 0.0 <= speed <= 50.0
+
+  // A dip never throws a ball off.
+  claim if upward >= 0.0 and cupping >= 0.0 { push_needed(upward, cupping, speed) >= 0.0 }
+
+  // Nothing holds a ball under an overhang that's straight or bulges, or under any when it's still.
+  claim if upward <= -1e-6 and cupping <= 0.0 { push_needed(upward, cupping, speed) < 0.0 }
+  claim if upward <= -1e-6 { push_needed(upward, cupping, 0.0) < 0.0 }
+}
+
+fn push_on(course: Course, ball: Ball, spot: Spot) -> F64 {
+  edge = course.edges[spot.edge]
+  here = edge.at(spot.fraction)
+  push_needed(edge.normal(here).y, here.curvature * edge.face, ball.speed())
+}
+
+// Whether the ball is on an open track that would have to pull it to keep it there.
+pub spec fn needs_pull(course: Course, ball: Ball) -> Bool {
+  ball.motion is :rolling(roll)
+    and course.edges.get(roll.spot.edge)?.is_tube == false
+    and push_on(course, ball, roll.spot) < 0.0
+}
+
+pub fn is_at_end(course: Course, roll: Roll) -> Bool {
+  edge = course.edges[roll.spot.edge]
+  if roll.is_forward {
+    edge.ends_piece and roll.spot.fraction == 1.0
+  } else {
+    edge.starts_piece and roll.spot.fraction == 0.0
+  }
+}
+
+// Takes a rolling ball to the end of its edge, or to where it stalls, unless it leaves the track.
+pub fn step(course: Course, resistance: F64, ball: Ball, roll: Roll) -> Ball {
+  proved require identical(ball.motion, :rolling(roll))
+  claim follows(ball.energy, result.energy)
+  claim if needs_pull(course, ball) { result.motion is :flying(_) }
+  claim if result.motion is :flying(_) { needs_pull(course, ball) or is_at_end(course, roll) }
+
+  edge = course.edges[roll.spot.edge]
+  push = push_on(course, ball, roll.spot)
+  if push < 0.0 and not edge.is_tube { return take_off(course, ball, roll) }
+  if is_at_end(course, roll) { return run_out(course, ball, roll) }
+  if edge.is_kinked() { return ball.ended(:jammed) }
+  if roll.turns >= most_turns { return ball.ended(:stalled) }
+  advance(course, ball, roll, resistance * push.abs() / gravity)
+}
+
+fn take_off(course: Course, ball: Ball, roll: Roll) -> Ball {
+  flight = Flight {
+    heading: course.at(roll.spot).tangent * roll.way(),
+    spin_sense: -course.edges[roll.spot.edge].face * roll.way(),
+    began: ball.time,
+    is_from_end: is_at_end(course, roll),
+  }
+
+  Ball { ..ball, motion: :flying(flight) }
+}
+
+// The track's start has a stop on it. Every other end of a piece is open.
+fn run_out(course: Course, ball: Ball, roll: Roll) -> Ball {
+  if roll.is_forward and roll.spot.edge == course.edges.size - 1 { return ball.ended(:finished) }
+  if not roll.is_forward and roll.spot.edge == 0 { return ball.ended(:stalled) }
+  take_off(course, ball, roll)
+}
+
+// `drag` is the head that rolling costs for each meter.
+fn advance(course: Course, ball: Ball, roll: Roll, drag: F64) -> Ball {
+  edge = course.edges[roll.spot.edge]
+  ahead = (if roll.is_forward { 1.0 } else { 0.0 }) - roll.spot.fraction
+  cost = ahead * (edge.to.position.y - edge.from.position.y) + ahead.abs() * edge.length * drag
+  in_hand = in_meters(ball.energy.motion())
+  if cost <= in_hand {
+    return moved(edge, ball, roll, ahead, drag, crossed(edge, roll))
+  }
+
+  part = ahead * in_hand / cost
+  spot = Spot { ..roll.spot, fraction: roll.spot.fraction + part }
+  turned = Roll { spot, is_forward: not roll.is_forward, turns: roll.turns + 1 }
+  moved(edge, ball, roll, part, drag, turned)
+}
+
+// Where a ball is once it has rolled to the end of this edge.
+fn crossed(edge: Edge, roll: Roll) -> Roll {
+  index = roll.spot.edge
+  spot = match roll.is_forward {
+    true if edge.ends_piece => Spot { edge: index, fraction: 1.0 }
+    true => Spot { edge: index + 1, fraction: 0.0 }
+    false if edge.starts_piece => Spot { edge: index, fraction: 0.0 }
+    false => Spot { edge: index - 1, fraction: 1.0 }
+  }
+
+  Roll { ..roll, spot }
+}
+
+// `part` is a fraction of the edge, and is negative for a ball that rolls backward.
+fn moved(edge: Edge, ball: Ball, roll: Roll, part: F64, drag: F64, next: Roll) -> Ball {
+  to = edge.from.position.toward(edge.to.position, roll.spot.fraction + part)
+  distance = part.abs() * edge.length
+  energy = ball.energy.rolled(head_of(to.y), head_of(distance * drag), ball.kind)
+  after = Ball { ..ball, x: to.x, energy, motion: :rolling(next) }
+
+  // An edge is straight, so the ball's speed changes along it at a steady rate.
+  mean_speed = max((ball.speed() + after.speed()) / 2.0, 1e-4)
+  Ball {
+    ..after,
+    time: ball.time + distance / mean_speed,
+    angle: ball.angle - edge.face * part * edge.length / radius,
+  }
+}
