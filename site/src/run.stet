@@ -2,11 +2,21 @@
 import ./ball { Ball, Ending, Roll, radius }
 import ./course { Course, Spot }
 import ./energy { Energy, Kind, follows, head_of }
+import ./flight
+import ./rails { Rails }
 import ./rolling { needs_pull }
 
 // A run is followed for this many seconds at most, and this many steps.
 pub const time_limit = 30.0
 const step_limit = 60_000
+
+// What a ball has to deal with. It meets only its own track, since each stands at its own distance
+// from the wall.
+pub data Scene { course: Course, rails: Rails, resistance: F64 }
+
+pub fn Scene.new(course: Course, resistance: F64) -> Scene {
+  Scene { course, rails: Rails(course), resistance }
+}
 
 pub type Run { pub readonly moments: List<Ball> }
   claim @moments.size >= 1
@@ -15,23 +25,24 @@ pub type Run { pub readonly moments: List<Ball> }
     every earlier in 0..later { follows(@moments[earlier].energy, @moments[later].energy) }
   }
 
-pub fn release(course: Course, resistance: F64, kind: Kind, spot: Spot) -> Run {
+pub fn release(scene: Scene, kind: Kind, spot: Spot) -> Run {
   claim result.moments[0].energy.motion() == 0
 
   // The ball leaves an open track wherever it would have to be pulled to stay on.
   claim every i in 1..result.moments.size {
-    if needs_pull(course, result.moments[i - 1]) { result.moments[i].motion is :flying(_) }
+    if needs_pull(scene.course, result.moments[i - 1]) { result.moments[i].motion is :flying(_) }
   }
 
-  start = course.at(spot).position
+  start = scene.course.at(spot).position
   energy = Energy.at_rest(head_of(start.y))
   var moments: List<Ball> = [Ball { kind, x: start.x, energy, motion: :rolling(Roll { spot }) }]
   for _ in 0..step_limit {
     ball = moments[moments.size - 1]
     if ball.time >= time_limit { break }
     next = match ball.motion {
-      :rolling(roll) => rolling.step(course, resistance, ball, roll)
-      :flying(_) | :ended(_) => break
+      :rolling(roll) => rolling.step(scene.course, scene.resistance, ball, roll)
+      :flying(path) => flight.step(scene.course, scene.rails, ball, path)
+      :ended(_) => break
     }
 
     moments.push(stopped_by_floor(next))

@@ -5,8 +5,12 @@ import ./helpers { brackets }
 import ./spline { Sample }
 import ./vector { Vector }
 
+fn run_along(course: Course, resistance: F64, kind: Kind) -> Run {
+  release(Scene(course, resistance), kind, Spot {})
+}
+
 fn run_on(text: Str, kind: Kind = :solid, resistance: F64 = 0.0) -> Run {
-  release(Course(brackets(text)), resistance, kind, Spot {})
+  run_along(Course(brackets(text)), resistance, kind)
 }
 
 // A course with exact geometry, to compare with the textbook's answers.
@@ -56,18 +60,18 @@ test "on a straight ramp, the time is that of a steady acceleration" {
 
 test "a loop takes a drop of 2.7 radii for a solid ball, and of 17/6 for a hollow one" {
   (kind, radii) = each((Kind.solid, 2.7), (Kind.hollow, 17.0 / 6.0))
-  expect release(loop_after(radii * 0.2 + 0.001), 0.0, kind, Spot {}).ending() == :finished
-  expect take_off(release(loop_after(radii * 0.2 - 0.001), 0.0, kind, Spot {})) is not none
+  expect run_along(loop_after(radii * 0.2 + 0.001), 0.0, kind).ending() == :finished
+  expect take_off(run_along(loop_after(radii * 0.2 - 0.001), 0.0, kind)) is not none
 }
 
 test "a ball dropped from the height of a loop's top leaves it at 27/17 of its radius" {
-  ball = take_off(release(loop_after(0.4), 0.0, :solid, Spot {})) else panic("it stayed on")
+  ball = take_off(run_along(loop_after(0.4), 0.0, :solid)) else panic("it stayed on")
   expect ball.position().y.is_near(0.1 + 0.2 * 27.0 / 17.0, 0.003)
 }
 
 test "in a tube, a ball only has to reach the top of a loop" {
-  expect release(loop_after(0.401, is_tube: true), 0.0, :solid, Spot {}).ending() == :finished
-  stalled = release(loop_after(0.399, is_tube: true), 0.0, :solid, Spot {})
+  expect run_along(loop_after(0.401, is_tube: true), 0.0, :solid).ending() == :finished
+  stalled = run_along(loop_after(0.399, is_tube: true), 0.0, :solid)
   expect stalled.ending() == :stalled and take_off(stalled) is none
 }
 
@@ -82,12 +86,12 @@ test "a ball that rolls off a dome leaves it where the slope's cosine is 10/17" 
     }
   })
 
-  ball = take_off(release(course_of(dome), 0.0, :solid, Spot {})) else panic("it stayed on")
+  ball = take_off(run_along(course_of(dome), 0.0, :solid)) else panic("it stayed on")
   expect ball.position().y.is_near(0.5 + 0.5 * 10.0 / 17.0, 0.003)
 }
 
 test "rolling losses grow with the track's push, as they do round a loop" {
-  run = release(loop_after(1.0), 0.001, :solid, Spot {})
+  run = run_along(loop_after(1.0), 0.001, :solid)
 
   // At a height y above the bottom, the push is (10/7)(1 - y) / 0.2 + (0.2 - y) / 0.2 weights.
   // Over the turn and a quarter, y adds up to 0.2 (2.5 pi - 1).

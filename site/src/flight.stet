@@ -1,0 +1,78 @@
+// How a ball flies, and what happens when it comes down.
+import ./ball { Ball, Flight, Roll, radius }
+import ./course { Course, Spot }
+import ./energy { follows, gravity, head_for_speed, head_of }
+import ./rails { Rails, Touch }
+import ./vector { Vector }
+
+// A step is short enough that a ball can't pass through a rail unnoticed.
+const longest_step_time = 0.002
+const longest_step = 0.003
+
+// A ball keeps this much of its speed toward the back or the tip of a rail that it hits.
+const bounciness = 0.35
+
+// No free flight lasts this many seconds, so the ball has lodged on the back of the track.
+const longest_flight = 3.0
+
+pub fn step(course: Course, rails: Rails, ball: Ball, flight: Flight) -> Ball {
+  claim follows(ball.energy, result.energy)
+
+  if ball.position().y <= radius { return ball.ended(:floored) }
+  if ball.time - flight.began > longest_flight { return ball.ended(:stranded) }
+
+  time = longest_step / max(ball.speed(), longest_step / longest_step_time)
+  velocity = flight.heading * ball.speed() - Vector { y: gravity * time }
+  to = ball.position() + velocity * time + Vector { y: gravity * time * time / 2.0 }
+  onward = Flight { ..flight, heading: velocity.direction() }
+  after = Ball {
+    ..ball,
+    time: ball.time + time,
+    x: to.x,
+    angle: ball.angle + flight.spin_sense * ball.rim_speed() * time / radius,
+    energy: ball.energy.flown(head_of(to.y)),
+    motion: :flying(onward),
+  }
+
+  touch = rails.touch(ball.position(), after.position()) else return after
+  if velocity.dot(touch.outward) >= 0.0 { return after }
+  if touch.landing is some(spot) {
+    land(course, after, onward, spot)
+  } else {
+    knock(after, onward, touch)
+  }
+}
+
+// A flexible track soaks up the speed into it. The ball then skids until its spin matches its
+// speed, which keeps its angular momentum about the point of contact.
+pub fn speed_after_skid(speed: F64, rim_speed: F64, inertia: F64) -> F64 {
+  (speed + inertia * rim_speed) / (1.0 + inertia)
+}
+
+fn land(course: Course, ball: Ball, flight: Flight, spot: Spot) -> Ball {
+  (here, inertia) = (course.at(spot), ball.kind.inertia)
+  along = flight.heading.dot(here.tangent) * ball.speed()
+  rim_along = -course.edges[spot.edge].face * flight.spin_sense * ball.rim_speed()
+  speed = speed_after_skid(along, rim_along, inertia)
+  kept = head_for_speed(speed * (1.0 + inertia).sqrt())
+  height = head_of(here.position.y)
+  toll = max(ball.energy.total() - height - kept, 0)
+  Ball {
+    ..ball,
+    x: here.position.x,
+    energy: ball.energy.rolled(height, toll, ball.kind),
+    motion: :rolling(Roll { spot, is_forward: speed >= 0.0 }),
+  }
+}
+
+fn knock(ball: Ball, flight: Flight, touch: Touch) -> Ball {
+  velocity = flight.heading * ball.speed()
+  rebound = velocity - touch.outward * ((1.0 + bounciness) * velocity.dot(touch.outward))
+  clear = ball.position() + touch.outward * touch.depth
+  Ball {
+    ..ball,
+    x: clear.x,
+    energy: ball.energy.slowed(head_for_speed(rebound.length())).flown(head_of(clear.y)),
+    motion: :flying(Flight { ..flight, heading: rebound.direction(), knocks: flight.knocks + 1 }),
+  }
+}

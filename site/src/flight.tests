@@ -1,0 +1,111 @@
+import random
+import ./energy { Kind }
+import ./helpers { brackets }
+import ./pegboard { Hole }
+import ./run { Run, Scene }
+import ./track { Bracket, Span, can_hang }
+
+fn run_on(text: Str, kind: Kind = :solid) -> Run {
+  run.release(Scene(Course(brackets(text)), 0.0), kind, Spot {})
+}
+
+fn landing(outcome: Run) -> Ball {
+  index =
+    outcome.moments.find_last_where(ball => ball.motion is :flying(_)) else panic("it never flew")
+  outcome.moments[index + 1]
+}
+
+// These tracks begin with a ramp that drops 30 cm in 40, and ends at x = 0.45 and y = 1. This gives
+// the speed there, and the time that the ball takes from there to fall to a height.
+fn fall_to(height: F64, kind: Kind) -> (F64, F64) {
+  speed = (2.0 * gravity * 0.3 / (1.0 + kind.inertia)).sqrt()
+  down = 0.6 * speed
+  (speed, ((down * down + 2.0 * gravity * (1.0 - height)).sqrt() - down) / gravity)
+}
+
+test "a ball that misses the track follows a parabola to the floor, and keeps its spin" {
+  kind = each(Kind.solid, Kind.hollow)
+  (outcome, (speed, time)) = (run_on("A1 G9> A40 B48", kind), fall_to(0.02, kind))
+  expect outcome.ending() == :floored
+  expect outcome.last().x.is_near(0.45 + 0.8 * speed * time, 0.002)
+  expect outcome.last().rim_speed().is_near(speed, 1e-6) and outcome.last().energy.lost == 0
+}
+
+test "a ball lands on a level piece where the parabola meets it, and its spin speeds it up" {
+  (outcome, (speed, time)) = (run_on("A1 G9> Q12 Q40"), fall_to(0.5, :solid))
+  expect landing(outcome).x.is_near(0.45 + 0.8 * speed * time, 0.002)
+  expect landing(outcome).speed().is_near((5.0 * 0.8 + 2.0) / 7.0 * speed, 0.002)
+  expect outcome.ending() == :finished
+}
+
+test "a ball that lands on a piece that runs back has its spin against it, and still turns round" {
+  outcome = run_on("A1 G9> M30 Y2")
+  expect landing(outcome).motion is :rolling(Roll { is_forward: false, .. })
+  expect outcome.ending() == :finished
+}
+
+test "a ball that hits the back of the track bounces off it" {
+  outcome = run_on("A1 G9> S14 C15")
+  expect outcome.moments.all(ball => ball.x < 0.75)
+}
+
+test "a ball that barely reaches an open end drops off it once" {
+  outcome = run.release(Scene(Course(brackets("A1 B31> A40 B48")), 0.0325), :solid, Spot {})
+  expect outcome.ending() == :floored
+  take_off =
+    outcome.moments.find_where(ball => ball.motion is :flying(_)) else panic("it never flew")
+  expect outcome.moments[take_off..].all(ball => ball.motion is not :rolling(_))
+}
+
+type Speed = Int where -8000 <= it <= 8000
+
+// The ledger would refuse a gain, so this shows that it's never asked for one.
+test "a skid never adds energy" (speed_mm: Speed, rim_mm: Speed, kind: Kind) {
+  (speed, rim, inertia) = (F64(speed_mm) / 1000.0, F64(rim_mm) / 1000.0, kind.inertia)
+  after = speed_after_skid(speed, rim, inertia)
+  expect (1.0 + inertia) * after * after <= speed * speed + inertia * rim * rim + 1e-9
+}
+
+// Generated numbers crowd at the ends of their ranges, so the track is drawn from a seed.
+fn wild_track(seed: u64) -> List<Bracket> {
+  var rng = random.new(seed), made = List<Bracket>()
+  for index in 0..3 + rng.below(8) {
+    hole = Hole { column: 1 + rng.below(48), row: if index == 0 { 1 } else { 2 + rng.below(25) } }
+    if made.all(bracket => bracket.hole != hole) { made.push(Bracket { hole }) }
+  }
+
+  for index in 0..made.size - 1 {
+    made[index].onward = Span.all[max(rng.below(5) - 2, 0)]
+    if not can_hang(made) { made[index].onward = :open }
+  }
+
+  made
+}
+
+// This looks only at where the ball is and when, which is what the page draws.
+fn expect_fair_motion(track: [Bracket], kind: Kind) {
+  if not can_hang(track) { return }
+  outcome = run.release(Scene(Course(track), 0.015), kind, Spot {})
+  top = outcome.moments[0].position().y
+  for i in 1..outcome.moments.size {
+    (before, after) = (outcome.moments[i - 1], outcome.moments[i])
+    moved = before.position().distance_to(after.position())
+    fastest = (2.0 * gravity * (top - min(before.position().y, after.position().y))).sqrt()
+
+    // A touch sets the ball back on the rail's surface, from up to a step inside it.
+    is_touch = before.motion is :flying(_) and after.energy.lost > before.energy.lost
+    expect after.position().y <= top and after.time >= before.time and moved < 0.012
+    expect moved <= fastest * (after.time - before.time) + (if is_touch { 0.004 } else { 1e-6 })
+  }
+}
+
+test "on any track, a ball moves without a jump, and no faster than its drop allows" (
+  seed: u64,
+  kind: Kind,
+) {
+  expect_fair_motion(wild_track(seed), kind)
+}
+
+test "a ball that hits the back of a kinked tube isn't taken inside it" {
+  expect_fair_motion(wild_track(4442716886222448640), :solid)
+}

@@ -1,0 +1,104 @@
+// The solid parts of a track, and what a flying ball touches.
+import ./ball { radius }
+import ./course { Course, Edge, Spot }
+import ./spline { Sample }
+import ./vector { Vector }
+
+// A ball that has just taken off still grazes its rail, so a touch has to be deeper than this.
+const graze = 0.0002
+
+// Where a track crosses itself, as in a loop, one part stands further out from the wall. A ball
+// that overlaps a rail by this much is passing beside it, and beside its neighbors for this many
+// edges.
+const passing_depth = 0.002
+const passing_edges = 15
+
+const cell_size = 0.05
+
+// `facing` points from the rail to where a ball rolls. A tube has a rail on each side.
+data Rail {
+  from: Vector,
+  to: Vector,
+  facing: Vector,
+  edge: Int,
+  starts_at_tip: Bool,
+  ends_at_tip: Bool,
+}
+
+// Each cell of a grid lists the rails that a ball could touch from inside it.
+pub type Rails { all: List<Rail>, near: Map<Int, List<Int>> }
+
+// `outward` points from the rail to the ball. `landing` is none at a rail's back or its tip.
+pub data Touch { outward: Vector, depth: F64, landing: Spot? }
+
+// A side is 1 or -1, as an edge's face is.
+pub fn rail_point(sample: Sample, side: F64) -> Vector {
+  sample.position - sample.tangent.left() * (side * radius)
+}
+
+pub fn has_rail(edge: Edge, side: F64) -> Bool { edge.is_tube or edge.face == side }
+
+pub fn Rails.new(course: Course) -> Rails {
+  var rails = Rails { all: [], near: Map() }
+  for index, edge in course.edges {
+    for side in [1.0, -1.0] {
+      if not has_rail(edge, side) { continue }
+      rails.add(Rail {
+        from: rail_point(edge.from, side),
+        to: rail_point(edge.to, side),
+        facing: edge.at(0.5).tangent.left() * side,
+        edge: index,
+        starts_at_tip: edge.starts_piece or not has_rail(course.edges[index - 1], side),
+        ends_at_tip: edge.ends_piece or not has_rail(course.edges[index + 1], side),
+      })
+    }
+  }
+
+  rails
+}
+
+fn Rails.add(edit self, rail: Rail) {
+  middle = rail.from.toward(rail.to, 0.5)
+  reach = radius + middle.distance_to(rail.to)
+  for column in cell(middle.x - reach)..=cell(middle.x + reach) {
+    for row in cell(middle.y - reach)..=cell(middle.y + reach) {
+      @near.get_or_insert(cell_key(column, row), []).push(@all.size)
+    }
+  }
+
+  @all.push(rail)
+}
+
+fn cell(meters: F64) -> Int { (meters / cell_size).floor().to_int_clamped(-1000, 1000) }
+
+fn cell_key(column: Int, row: Int) -> Int { column * 4096 + row }
+
+// The deepest touch of a ball that moves from one point to another close by.
+pub fn Rails.touch(self, from: Vector, to: Vector) -> Touch? {
+  nearby = @near.get(cell_key(cell(to.x), cell(to.y))) else return none
+  touched = nearby.filter(index => @all[index].depth_at(to) > graze)
+  passing = touched.filter(index => @all[index].depth_at(from) > passing_depth)
+  solid = touched.filter(index => {
+    passing.all(other => (@all[other].edge - @all[index].edge).abs() > passing_edges)
+  })
+
+  @all[try solid.max_by(index => @all[index].depth_at(to))].touch_at(to)
+}
+
+fn Rail.nearest_fraction(self, point: Vector) -> F64 {
+  along = @to - @from
+  ((point - @from).dot(along) / max(along.dot(along), 1e-18)).clamp(0.0, 1.0)
+}
+
+fn Rail.depth_at(self, point: Vector) -> F64 {
+  radius - point.distance_to(@from.toward(@to, @nearest_fraction(point)))
+}
+
+fn Rail.touch_at(self, point: Vector) -> Touch {
+  fraction = @nearest_fraction(point)
+  outward = (point - @from.toward(@to, fraction)).direction()
+  is_tip = (fraction == 0.0 and @starts_at_tip) or (fraction == 1.0 and @ends_at_tip)
+  is_face = not is_tip and outward.dot(@facing) > 0.97
+  landing = if is_face { some(Spot { edge: @edge, fraction }) } else { none }
+  Touch { outward, depth: @depth_at(point), landing }
+}
