@@ -1,0 +1,43 @@
+import ./helpers { brackets }
+
+fn scene_of(text: Str, resistance: F64 = 0.0) -> Scene { Scene(Course(brackets(text)), resistance) }
+
+fn lowest_height(scene: Scene, kind: Kind) -> F64? {
+  spots = marks(scene.course)
+  mark = try lowest_working(spots.map(spot => works_from(scene, kind, spot)))
+  scene.course.at(spots[mark]).position.y
+}
+
+expect working_ranges([true, true, false, true, false]) == [(0, 1), (3, 3)]
+expect working_ranges([false]) == []
+
+test "marks are a centimeter apart, and stop short of the first piece's end" {
+  course = scene_of("A1 G9> M12 P30").course
+  expect marks(course).size == 50
+  for mark, spot in marks(course) {
+    expect course.at(spot).position.y.is_near(1.3 - 0.006 * F64(mark), 1e-9)
+  }
+}
+
+test "marks stop at the foot of the first slope, and a rising track has only its start" {
+  course = scene_of("K1 U20 K39 Z48").course
+  heights = marks(course).map(spot => course.at(spot).position.y)
+  expect heights.size > 50 and every i in 1..heights.size { heights[i] < heights[i - 1] }
+  expect marks(scene_of("K1 A20 Z48").course).size == 1
+}
+
+test "with no losses, the lowest release is just above the finish of a dip" {
+  height =
+    lowest_height(scene_of("A1 U20 K39"), each(Kind.solid, Kind.hollow)) else panic("none works")
+  expect 0.8 <= height < 0.81
+}
+
+test "no release works if the finish is above the start" {
+  expect lowest_height(scene_of("K1 U20 A39"), :solid) is none
+}
+
+test "a ball that flies off a crest doesn't work, though it finishes, and one that jumps a gap does" {
+  over_crest = run.release(scene_of("A1 P10 N16 T22 V48"), :solid, Spot {})
+  expect over_crest.ending() == :finished and not works(over_crest)
+  expect works_from(scene_of("A1 G9> Q12 Q40"), :solid, Spot {})
+}

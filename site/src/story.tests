@@ -1,0 +1,25 @@
+import ./course { Spot }
+import ./helpers { brackets }
+import ./run { Scene }
+
+fn story_of(text: Str) -> List<Text> {
+  scene = Scene(Course(brackets(text)), 0.0)
+  events(scene.course, run.release(scene, :solid, Spot {})).map(event => event.words())
+}
+
+// The ball leaves G9 at 2.05 m/s. It's 36 cm further on by row Q, and 56 cm by the floor.
+expect story_of("A1 G9> Q12 Q40") == ["Jumps from G9", "Lands at Q16", "Finishes at Q40"]
+expect story_of("A1 G9> A40 B48") == ["Jumps from G9", "Hits the floor at column 20"]
+expect story_of("A40 G48> A1 B9") == ["Jumps from G48", "Hits the floor 51 cm right of the board"]
+expect story_of("A9 G1> A40 B48") == ["Jumps from G1", "Hits the floor 51 cm left of the board"]
+expect story_of("M1 A30") == ["Won't start from M1"]
+
+test "a ball that rocks in a dip stalls once, at the height of its release" {
+  [only] = story_of("K1 U20 A48") else panic("there should be one event")
+  expect only.starts_with("Stalls at K")
+}
+
+test "a ball flies off a crest, and falls off an overhang" {
+  expect story_of("A1 P10 N16 T22 V48")[0].starts_with("Flies off")
+  expect story_of("L1 V16 Q22 L17 Q12 V18 W30")[0].starts_with("Falls off")
+}
