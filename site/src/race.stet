@@ -1,0 +1,76 @@
+// Every ball on the wall, let go at once.
+import ./ball { Ball }
+import ./course { Course, Spot }
+import ./energy { Kind }
+import ./layout { Layout }
+import ./release
+import ./run { Run, Scene }
+import ./story { Event }
+import ./track { Balls, Track }
+
+// A track, worked out. `mark` is its release, moved up if the first slope no longer reaches it.
+pub data Lane { scene: Scene, marks: List<Spot>, mark: Int }
+
+pub data Racer { lane: Int, kind: Kind, outcome: Run, events: List<Event> }
+
+pub data Race { lanes: List<Lane>, racers: List<Racer> }
+
+pub fn kinds(balls: Balls) -> List<Kind> {
+  match balls {
+    :solid => [:solid]
+    :hollow => [:hollow]
+    :both => [:solid, :hollow]
+  }
+}
+
+pub fn Lane.new(track: Track, resistance: F64) -> Lane {
+  scene = Scene(Course(track.brackets), resistance)
+  marks = release.marks(scene.course)
+  mark = min(track.release, marks.size - 1)
+  Lane { scene, marks, mark }
+}
+
+pub fn Lane.height_of(self, mark: Int) -> F64 { @scene.course.at(@marks[mark]).position.y }
+
+pub fn Race.new(layout: Layout) -> Race {
+  lanes = layout.tracks.map(track => Lane(track, layout.surface.resistance))
+  var racers = List<Racer>()
+  for index, lane in lanes {
+    for kind in kinds(layout.tracks[index].balls) {
+      outcome = run.release(lane.scene, kind, lane.marks[lane.mark])
+      events = story.events(lane.scene.course, outcome)
+      racers.push(Racer { lane: index, kind, outcome, events })
+    }
+  }
+
+  Race { lanes, racers }
+}
+
+pub fn Race.duration(self) -> F64 {
+  @racers.map(racer => racer.outcome.last().time).max() else 0.0
+}
+
+// Races are timed to a hundredth of a second, so two balls that show the same time share a place.
+pub fn Racer.hundredths(self) -> Int? {
+  if @outcome.ending() != :finished { return none }
+  (@outcome.last().time * 100.0).round().to_int()
+}
+
+pub fn Racer.first_trouble(self) -> Event? { @events.first_where(event => event.is_trouble()) }
+
+// The ball at the last moment that's no later than this time. Moments are a few millimeters apart.
+pub fn Racer.at(self, time: F64) -> Ball {
+  @outcome.moments[max(@outcome.moments.partition_point(ball => ball.time <= time) - 1, 0)]
+}
+
+// A racer's place, given everyone's times. One that doesn't finish has no time and no place.
+pub fn place(times: [Int?], racer: Int) -> Int? {
+  require 0 <= racer < times.size
+  claim (result is none) == (times[racer] is none)
+  claim if times[racer] is some(own) {
+    (result == 1) == (every time in times { time is not some(other) or own <= other })
+  }
+
+  own = try times[racer]
+  1 + times.count(time => time is some(other) and other < own)
+}

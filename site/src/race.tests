@@ -1,0 +1,27 @@
+import ./notation
+
+fn race_of(text: Str) -> Race { Race(notation.read(text) else panic("it can't be read")) }
+
+test "a tie shares a place, and a ball that doesn't finish has none" {
+  times: List<Int?> = [90, none, 70, 70, 120]
+  expect List.filled_by(5, racer => place(times, racer)) == [3, none, 1, 1, 4]
+}
+
+// The ramp is 125 cm long and drops 100, so on felt a ball that didn't spin would gain 7.55 m/s
+// each second. A solid one gains 5/7 of that, and a hollow one 3/5.
+test "each ball on each track is timed from its track's release mark" {
+  race = race_of("felt.both-0-A1-U16.solid-45-A2-U17.hollow-0-M30-A48")
+  expect race.racers.map(racer => racer.lane) == [0, 0, 1, 2]
+  expect race.racers.map(racer => racer.hundredths()) == [68, 74, 54, none]
+  expect race.duration().is_near(0.7427, 0.0001)
+}
+
+test "halfway through its time, a ball is a quarter of the way down a ramp" {
+  racer = race_of("felt.solid-0-A1-U16").racers[0]
+  expect racer.at(racer.outcome.last().time / 2.0).position().y.is_near(1.05, 0.004)
+  expect racer.at(0.0).x == 0.05 and racer.at(99.0).x == 0.8
+}
+
+test "a release mark past the foot of the slope moves up to it" {
+  expect race_of("felt.solid-300-A1-G9").lanes[0].mark == 49
+}
