@@ -4,7 +4,7 @@ import ./course { Course }
 import ./pegboard { nearest_hole }
 import ./run { Run }
 
-pub type Happening = jumps | flies_off | drops_off | lands | stalls | ends(Ending?)
+pub type Happening = jumps | flies_off | drops_off | lands | stalls | turns_back | ends(Ending?)
 
 // `moment` is the ball's index among its run's moments.
 pub data Event { happening: Happening, ball: Ball, moment: Int }
@@ -21,6 +21,13 @@ pub fn events(course: Course, outcome: Run) -> List<Event> {
       _ = found.pop()
     } else {
       found.push(Event { happening, ball, moment })
+    }
+  }
+
+  // A ball that goes on to finish was only changing direction, as on a switchback.
+  for edit event in found {
+    if event.happening == :stalls and outcome.ending() == :finished {
+      event.happening = :turns_back
     }
   }
 
@@ -53,7 +60,9 @@ fn is_skim(found: [Event], happening: Happening, ball: Ball) -> Bool {
     and ball.time - landed.ball.time < skim_time
 }
 
-pub fn Event.is_trouble(self) -> Bool { @happening is not :jumps | :lands | :ends(some(:finished)) }
+pub fn Event.is_trouble(self) -> Bool {
+  @happening is not :jumps | :lands | :turns_back | :ends(some(:finished))
+}
 
 pub fn Event.words(self) -> Text {
   place = nearest_hole(@ball.position()).name()
@@ -62,6 +71,7 @@ pub fn Event.words(self) -> Text {
     :flies_off => "Flies off at {place}"
     :drops_off => "Falls off at {place}"
     :lands => "Lands at {place}"
+    :turns_back => "Turns back at {place}"
     :stalls if @ball.time == 0.0 => "Won't start from {place}"
     :stalls | :ends(some(:stalled)) => "Stalls at {place}"
     :ends(some(:finished)) => "Finishes at {place}"
