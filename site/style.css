@@ -18,3 +18,6 @@
 .lane-0 { --lane: light-dark(#d9481f, #ff8355) }
 .lane-1 { --lane: light-dark(#1467c8, #69b1ff) }
 .lane-2 { --lane: light-dark(#7b3fc4, #c49bff) }
+
+h2 { margin: 0; font-size: 1.1rem }
+.card { padding: 1rem; --gap: 0.7rem }

@@ -1,5 +1,6 @@
 // The picture of the wall, with its tracks.
-import ./drawing { margin, plotted }
+import ./balls { Balls, Flights }
+import ./drawing { margin }
 import ./scenery { Pegboard }
 import ./track { Bracket }
 import ./workshop
@@ -15,6 +16,8 @@ pub view Board() {
     for lane in 0..workshop.layout.tracks.size {
       <TrackPicture lane={lane}/>
     }
+    <Flights/>
+    <Balls/>
   </svg>
 }
 

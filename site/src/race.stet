@@ -7,6 +7,7 @@ import ./release
 import ./run { Run, Scene }
 import ./story { Event }
 import ./track { Balls, Track }
+import ./vector { Vector }
 
 // A track, worked out. `mark` is its release, moved up if the first slope no longer reaches it.
 pub data Lane { scene: Scene, marks: List<Spot>, mark: Int }
@@ -57,6 +58,18 @@ pub fn Racer.hundredths(self) -> Int? {
 }
 
 pub fn Racer.first_trouble(self) -> Event? { @events.first_where(event => event.is_trouble()) }
+
+// The path of each flight, from its take-off to its landing.
+pub fn Racer.flights(self) -> List<List<Vector>> {
+  var paths = List<List<Vector>>()
+  for index, event in @events {
+    if event.happening is not :jumps | :flies_off | :drops_off { continue }
+    end = @events[index + 1].moment
+    paths.push(@outcome.moments[event.moment..=end].map(ball => ball.position()))
+  }
+
+  paths
+}
 
 // The ball at the last moment that's no later than this time. Moments are a few millimeters apart.
 pub fn Racer.at(self, time: F64) -> Ball {

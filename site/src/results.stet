@@ -1,0 +1,91 @@
+// Who wins, what happens to each ball, and where its energy is at the moment.
+import ./balls { BallPicture }
+import ./energy { Energy }
+import ./names
+import ./playback
+import ./race { place }
+import ./workshop
+
+table Store | label: Str {
+  height    | "Height"
+  travel    | "Speed"
+  spin      | "Spin"
+  lost      | "Lost"
+}
+
+fn percent(energy: Energy, store: Store) -> F64 {
+  amount = match store {
+    :height => energy.height
+    :travel => energy.travel
+    :spin => energy.spin
+    :lost => energy.lost
+  }
+
+  100.0 * F64(amount) / F64(energy.total() + energy.lost)
+}
+
+pub view Results() {
+  live times = workshop.race.racers.map(racer => racer.hundredths())
+  live order = List
+    .filled_by(@times.size, index => index)
+    .sorted_by(index => @times[index] else Int.max_value())
+
+  <section class="card stack" aria-label="The race">
+    <h2>"The race"</h2>
+    <ol class="results">
+      for index in @order {
+        <Result index={index} rank={if @times.size > 1 { place(@times, index) } else { none }}/>
+      }
+    </ol>
+    <p class="legend">
+      "Energy:"
+      for store in Store.all {
+        <span><i class="store-{store.name}"></i>{store.label}</span>
+      }
+    </p>
+  </section>
+}
+
+table ordinal(rank: Int) -> Str {
+  1    => "1st"
+  2    => "2nd"
+  3    => "3rd"
+  4    => "4th"
+  5    => "5th"
+  else => "6th"
+}
+
+view Result(index: Int, rank: Int?) {
+  racer = workshop.race.racers.get(index) else return
+
+  <li class="lane-{racer.lane}">
+    <div class="headline">
+      <svg viewBox="-2.3 -2.3 4.6 4.6" aria-hidden="true"><BallPicture kind={racer.kind}/></svg>
+      <h3>{names.racer_name(racer)}</h3>
+      if rank is some(number) {
+        <span class="rank badge" class.success={number == 1}>{ordinal(number)}</span>
+      }
+      <strong class="time number">{racer.hundredths().map(names.seconds) else "No finish"}</strong>
+    </div>
+    <p class="story">
+      for step, event in racer.events key step {
+        <span class.trouble={event.is_trouble()}>"{event.words()}. "</span>
+      }
+    </p>
+    <Gauge index={index}/>
+  </li>
+}
+
+view Gauge(index: Int) {
+  ball = workshop.race.racers.get(index)?.at(playback.time) else return
+  shares = Store.all.map(store => "{store.label} {percent(ball.energy, store).to_fixed(0)}%")
+
+  <div class="gauge">
+    <div class="energy" role="img" aria-label={shares.join(", ")}>
+      for store in Store.all {
+        <i class="store-{store.name}" style.width="{percent(ball.energy, store)}%"></i>
+      }
+    </div>
+    <small class="speed number">"{ball.speed().to_fixed(1)} m/s"</small>
+  </div>
+}

@@ -1,0 +1,23 @@
+import test_tabs { BrowserTab, css, open_tab, role, wait }
+
+with test_tabs
+
+fn clock(tab: BrowserTab) -> Text { tab.texts(role(:timer))[0] }
+
+test "the race plays at half speed, pauses, ends with the last ball and plays again" {
+  tab = open_tab("/")
+  wait(1s)
+  expect clock(tab) == "0.00 s"
+  tab.click("Let go")
+  wait(1s)
+  tab.click("Pause")
+  wait(1s)
+  expect clock(tab) == "0.50 s"
+  tab.click("1×")
+  tab.click("Go on")
+  wait(1500ms)
+  expect clock(tab) == "1.85 s" and tab.texts(css(".time")) == ["1.75 s", "1.85 s"]
+  expect tab.count(css(".ball[transform='translate(235.00 120.00)']")) == 2
+  tab.click("Again")
+  expect clock(tab) == "0.00 s"
+}
