@@ -1,15 +1,13 @@
+import widgets/toasts
+import widgets/tooltips
 import ./board { Board }
+import ./masthead { Masthead }
 import ./results { Results }
 import ./transport { Transport }
 
 view Page() {
   <div class="page">
-    <header class="masthead">
-      <hgroup>
-        <h1>"Marble Track Builder"</h1>
-        <p>"Try a run here before you screw it to the wall."</p>
-      </hgroup>
-    </header>
+    <Masthead/>
     <main class="bench">
       <div class="wall">
         <Board/>
@@ -19,5 +17,7 @@ view Page() {
         <Results/>
       </div>
     </main>
+    <toasts.ToastList/>
+    <tooltips.Tooltips/>
   </div>
 }

@@ -1,7 +1,68 @@
-// The layout that's being worked on.
+// The layout that's being worked on, its saved copy and its history.
+import storage
+import extra/undo
+import widgets/toasts
 import ./examples { Example }
+import ./layout { Layout, Refusal }
+import ./notation
 import ./race { Race }
 
-pub var layout = Example.leap.layout()
+// Another tab's work replaces this one's, and Undo mustn't then erase it.
+live saved = storage.slot("marble-track", "", on.outside_change: start_afresh())
+live kept = notation.read(@saved.value) else Example.leap.layout()
 
+var history = undo.History<Layout>.new(max_steps: 200)
+
+// The layout partway through a gesture. It's shown, but isn't saved until the gesture ends.
+var draft: Layout? = none
+
+pub live layout = @draft else @kept
 pub live race = Race(@layout)
+pub live is_drafting = @draft is not none
+pub live can_undo = @history.can_undo()
+pub live can_redo = @history.can_redo()
+
+// Makes a change as one step of the history, or says why it can't be made.
+pub fn change(make: fn(edit Layout) fails Refusal) -> ignorable Bool {
+  discard_draft()
+  var changed = copy @kept
+  make(edit changed) catch refusal {
+    toasts.show(refusal.message, kind: :warning)
+    return false
+  }
+
+  replace_with(changed)
+  true
+}
+
+pub fn replace_with(changed: Layout) {
+  discard_draft()
+  if changed == @kept { return }
+  @history.record(@kept)
+  @saved.set(notation.write(changed))
+}
+
+pub fn show_draft(shown: Layout) { @draft = shown }
+
+pub fn keep_draft() {
+  if @draft is some(finished) { replace_with(copy finished) }
+}
+
+pub fn discard_draft() { @draft = none }
+
+pub fn undo() {
+  discard_draft()
+  var earlier = copy @kept
+  if @history.undo(edit earlier) { @saved.set(notation.write(earlier)) }
+}
+
+pub fn redo() {
+  discard_draft()
+  var later = copy @kept
+  if @history.redo(edit later) { @saved.set(notation.write(later)) }
+}
+
+fn start_afresh() {
+  discard_draft()
+  @history.clear()
+}

@@ -1,0 +1,71 @@
+// The page's title, and the controls that act on the whole wall.
+import browser
+import icons { Icon }
+import router
+import widgets/menus
+import widgets/toasts
+import ./examples { Example }
+import ./notation
+import ./workshop
+
+// A link's wall is taken out of the address once it's open, so that a reload keeps later work.
+task open_link {
+  text = router.query("wall") else return
+  router.replace("?")
+  shared = notation.read(text) else {
+    toasts.show("That link is damaged, so here's your own wall.", kind: :error)
+    return
+  }
+
+  workshop.replace_with(shared)
+  toasts.show("This wall came from a link. Undo brings back the one that you had.")
+}
+
+action copy_link() {
+  skip if running
+
+  page = "{window.location.origin}{window.location.pathname}"
+  if await Clipboard.write("{page}?wall={notation.write(workshop.layout)}") {
+    toasts.show("The link to this wall is copied.", kind: :success)
+  } else {
+    toasts.show("This browser wouldn't copy the link.", kind: :error)
+  }
+}
+
+pub view Masthead() {
+  <header class="masthead">
+    <hgroup>
+      <h1>"Marble Track Builder"</h1>
+      <p>"Try a run here before you screw it to the wall."</p>
+    </hgroup>
+    <div class="row actions">
+      <button
+        class="ghost icon"
+        aria-label="Undo"
+        data-tip="Undo"
+        disabled={not workshop.can_undo}
+        on.click={workshop.undo()}
+      >
+        <Icon name={icons.undo_2}/>
+      </button>
+      <button
+        class="ghost icon"
+        aria-label="Redo"
+        data-tip="Redo"
+        disabled={not workshop.can_redo}
+        on.click={workshop.redo()}
+      >
+        <Icon name={icons.redo_2}/>
+      </button>
+      <menus.Menu>
+        view label() { "Examples" <Icon name={icons.chevron_down}/> }
+        for example in Example.all {
+          <menus.MenuItem on.click={workshop.replace_with(example.layout())}>
+            {example.title}
+          </menus.MenuItem>
+        }
+      </menus.Menu>
+      <button on.click={copy_link()}><Icon name={icons.link}/>"Copy link"</button>
+    </div>
+  </header>
+}

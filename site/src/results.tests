@@ -1,0 +1,33 @@
+import test_tabs { css }
+import ./page_helpers { open_wall }
+
+with test_tabs
+
+// race.tests works out these times by hand.
+test "the balls are listed in the order that they finish" {
+  tab = open_wall("felt.hollow-0-M30-A48.both-0-A1-U16.solid-45-A2-U17")
+  expect tab.texts(css(".results h3"))
+    == ["Purple solid", "Blue solid", "Blue hollow", "Red hollow"]
+  expect tab.texts(css(".time")) == ["0.54 s", "0.68 s", "0.74 s", "No finish"]
+  expect tab.texts(css(".rank")) == ["1st", "2nd", "3rd"]
+  expect tab.texts(css(".story .trouble")) == ["Won't start from M30."]
+}
+
+// Of the 130 cm that it starts with, 30 are left at the finish, and 0.05 of 75 are lost. The other
+// 96.25 are shared 3 to 2 between travel and spin.
+test "the gauge shows where a ball's energy has gone" {
+  tab = open_wall("felt.hollow-0-A1-U16")
+  expect tab.attribute(css(".energy"), "aria-label") == "Height 100%, Speed 0%, Spin 0%, Lost 0%"
+  tab.type("Race clock", "74")
+  expect tab.attribute(css(".energy"), "aria-label") == "Height 23%, Speed 44%, Spin 30%, Lost 3%"
+  expect tab.texts(css(".speed")) == ["3.4 m/s"] and tab.count(css(".rank")) == 0
+}
+
+// The ball leaves G9 at 2.03 m/s, and falls 50 cm in 0.218 s, while it goes 35.4 cm across.
+test "a flight is drawn from its take-off to its landing" {
+  tab = open_wall("plastic.solid-0-A1-G9g-Q12-Q40")
+  path = tab.attribute(css(".flight"), "d") else ""
+  expect path.starts_with("M45.00 35.00L") and path.ends_with(" 85.00")
+  x = path.cut_last('L').1?.cut(' ').0.to_float() else panic("the path has another form")
+  expect x.is_near(80.4, 0.2)
+}
