@@ -21,3 +21,7 @@
 
 h2 { margin: 0; font-size: 1.1rem }
 .card { padding: 1rem; --gap: 0.7rem }
+
+/* The zoom buttons would cover the corner where tracks finish, so they go beside the race's clock. */
+.wall .zoomable { overflow: visible }
+.wall .zoomable-buttons { inset: calc(100% + 0.75rem) 0 auto auto }

@@ -1,12 +1,13 @@
 import widgets/toasts
 import widgets/tooltips
 import ./board { Board }
+import ./keys
 import ./masthead { Masthead }
 import ./results { Results }
 import ./transport { Transport }
 
 view Page() {
-  <div class="page">
+  <div class="page" on.keydown={keys.press(event)}>
     <Masthead/>
     <main class="bench">
       <div class="wall">

@@ -1,45 +1,58 @@
 // The picture of the wall, with its tracks.
+import extra/zoomable { Zoomable }
 import ./balls { Balls, Flights }
+import ./brackets { Brackets }
+import ./dragging
 import ./drawing { margin }
 import ./scenery { Pegboard }
+import ./selection
 import ./track { Bracket }
 import ./workshop
 
 pub view Board() {
-  <svg
-    class="board"
-    viewBox="{-margin} {-margin} {drawing.width} {drawing.height}"
-    role="group"
-    aria-label="The pegboard"
-  >
-    <Pegboard/>
-    for lane in 0..workshop.layout.tracks.size {
-      <TrackPicture lane={lane}/>
-    }
-    <Flights/>
-    <Balls/>
-  </svg>
+  <Zoomable label="The wall" most={4.0}>
+    <svg
+      class="board"
+      class.dragging={dragging.is_dragging}
+      viewBox="{-margin} {-margin} {drawing.width} {drawing.height}"
+      role="group"
+      aria-label="The pegboard"
+      on.pointermove={dragging.follow(event)}
+      on.pointerup={dragging.drop(event)}
+      on.pointercancel={dragging.cancel(event)}
+    >
+      <Pegboard/>
+      for lane in 0..workshop.layout.tracks.size {
+        <TrackPicture lane={lane}/>
+      }
+      <Flights/>
+      for lane in 0..workshop.layout.tracks.size {
+        <Brackets lane={lane}/>
+      }
+      <Balls/>
+    </svg>
+  </Zoomable>
 }
 
 view TrackPicture(lane: Int) {
   live spans = workshop.race.lanes.get(lane).map(it => drawing.span_paths(it.scene.course)) else []
 
-  track = workshop.layout.tracks.get(lane) else return
+  last = workshop.layout.tracks.get(lane)?.brackets.last() else return
 
   <g class="track lane-{lane}">
     for span in @spans {
-      <path class="channel" class.tube={span.is_tube} d={span.channel}/>
-    }
-    for span in @spans {
-      <path class="rail" d={span.rails}/>
-    }
-    <Flag bracket={track.brackets[track.brackets.size - 1]}/>
-    for index, bracket in track.brackets key index {
-      <g class="bracket" transform="translate({drawing.coordinates(bracket.hole.position())})">
-        <circle class="plate" r="1.5"/>
-        <text>{index + 1}</text>
+      <g
+        class="span"
+        class.picked={selection.is_picked(lane, span.bracket)}
+        on.pointerdown={dragging.grab(event, :span, lane, span.bracket)}
+        on.pointermove={}
+      >
+        <path class="reach" d={span.channel}/>
+        <path class="channel" class.tube={span.is_tube} d={span.channel}/>
+        <path class="rail" d={span.rails}/>
       </g>
     }
+    <Flag bracket={last}/>
   </g>
 }
 

@@ -47,6 +47,16 @@ fn ramp(from: Hole, to: Hole) -> Track {
 
 pub fn Layout.is_free(self, hole: Hole) -> Bool { not @tracks.any(track => track.uses(hole)) }
 
+// The first free hole in a direction, stepping over those that are taken.
+pub fn Layout.next_free(self, from: Hole, right: Int, down: Int) -> Hole? {
+  require right != 0 or down != 0
+
+  var hole = try from.shifted(right, down)
+  while not @is_free(hole) { hole = try hole.shifted(right, down) }
+
+  hole
+}
+
 pub fn Layout.has_bracket(self, lane: Int, index: Int) -> Bool {
   0 <= lane < @tracks.size and 0 <= index < @tracks[lane].brackets.size
 }

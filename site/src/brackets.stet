@@ -1,0 +1,55 @@
+// The brackets on the board, which are the handles that shape a track.
+import ./dragging
+import ./drawing { coordinates }
+import ./names
+import ./pegboard { Hole }
+import ./selection
+import ./workshop
+
+pub view Brackets(lane: Int) {
+  track = workshop.layout.tracks.get(lane) else return
+
+  <g class="lane-{lane}">
+    for index, bracket in track.brackets key index {
+      <Handle lane={lane} index={index} hole={bracket.hole}/>
+    }
+  </g>
+}
+
+view Handle(lane: Int, index: Int, hole: Hole) {
+  <g
+    id="bracket-{lane}-{index}"
+    class="bracket"
+    role="button"
+    tabindex="0"
+    aria-label="{names.track_name(lane)} bracket {index + 1} at {hole.name()}"
+    aria-pressed={selection.is_picked(lane, index)}
+    transform="translate({coordinates(hole.position())})"
+    on.focus={selection.pick(lane, index)}
+    on.pointerdown={dragging.grab(event, :bracket, lane, index)}
+    on.pointermove={}
+    on.keydown={nudge(event, lane, index)}
+  >
+    <circle class="reach" r="3.4"/>
+    <rect class="plate" x="-1.7" y="-1.7" width="3.4" height="3.4" rx="0.8"/>
+    <text>{index + 1}</text>
+  </g>
+}
+
+fn nudge(event: KeyEvent, lane: Int, index: Int) {
+  if event.alt or event.ctrl or event.meta { return }
+  (right, down) = match event.key {
+    "ArrowLeft" => (-1, 0)
+    "ArrowRight" => (1, 0)
+    "ArrowUp" => (0, -1)
+    "ArrowDown" => (0, 1)
+    else => return
+  }
+
+  event.prevent_default()
+  if dragging.is_dragging { return }
+  from = workshop.layout.tracks[lane].brackets[index].hole
+  to = workshop.layout.next_free(from, right, down) else return
+  workshop.change(layout => layout.move_bracket(lane, index, to))
+  selection.pick(lane, index)
+}

@@ -1,0 +1,114 @@
+import test_tabs { BrowserTab, css, wait }
+import ./helpers { hole }
+import ./page_helpers { open_wall, saved_wall }
+
+with test_tabs
+
+const board = ".board"
+
+// Where a hole is in the picture, which is in centimeters.
+fn place(name: Str) -> (F64, F64) { (F64(hole(name).column) * 5.0, F64(hole(name).row) * 5.0) }
+
+fn point(tab: BrowserTab, name: Str) {
+  (x, y) = place(name)
+  tab.point_at(css(board), x + 0.7, y - 0.7)
+}
+
+fn pull(tab: BrowserTab, path: [Str]) {
+  point(tab, path[0])
+  tab.pointer_down()
+  for name in path[1..] { point(tab, name) }
+}
+
+test "a dragged bracket snaps to a hole, the times follow it, and one Undo puts it back" {
+  tab = open_wall("felt.solid-0-A1-K30")
+  pull(tab, ["K30", "P20", "U16"])
+  expect tab.texts(css(".time")) == ["0.68 s"] and saved_wall(tab) == "felt.solid-0-A1-K30"
+  tab.pointer_up()
+  point(tab, "C40")
+  expect saved_wall(tab) == "felt.solid-0-A1-U16" and tab.is_visible("Red bracket 2 at U16")
+  tab.press("ctrl+z")
+  expect saved_wall(tab) == "felt.solid-0-A1-K30" and tab.is_disabled("Undo")
+}
+
+test "pulling the track makes one new bracket, and clicking it makes none" {
+  tab = open_wall("felt.solid-0-A1-K31")
+  pull(tab, ["F16"])
+  tab.pointer_up()
+  expect tab.is_disabled("Undo") and tab.count(css(".span.picked")) == 1
+  pull(tab, ["F16", "J15", "M14"])
+  tab.pointer_up()
+  tab.press("down")
+  expect saved_wall(tab) == "felt.solid-0-A1-N14-K31"
+}
+
+test "a bracket can't be dropped in a hole that's taken, or off the board" {
+  tab = open_wall("felt.solid-0-A1-K30.solid-0-C1-P30")
+  pull(tab, ["K30", "N30", "P30"])
+  tab.pointer_up()
+  expect saved_wall(tab) == "felt.solid-0-A1-N30.solid-0-C1-P30"
+  pull(tab, ["N30"])
+  tab.point_at(css(board), 270.0, -12.0)
+  tab.pointer_up()
+  expect saved_wall(tab) == "felt.solid-0-A1-A48.solid-0-C1-P30"
+}
+
+test "Escape, Undo and another tab's change each end a drag for good" {
+  set_time_limit(120s)
+
+  tab = open_wall("felt.solid-0-A1-K31")
+  pull(tab, [each("K31", "F16"), "P20"])
+  match each(1, 2, 3) {
+    1 => tab.press("escape")
+    2 => tab.press("ctrl+z")
+    else => tab.store(:local, "marble-track", "\"felt.solid-0-A1-K31\" ")
+  }
+
+  point(tab, "R20")
+  tab.pointer_up()
+  expect tab.count(css(".bracket")) == 2 and tab.is_visible("Red bracket 2 at K31")
+  expect tab.is_disabled("Undo")
+}
+
+test "a finger drags a bracket, a second finger is ignored, and a canceled touch changes nothing" {
+  tab = open_wall("felt.solid-0-A1-K30")
+  (start, first, second) = (place("A1"), place("K30"), place("P20"))
+  tab.finger_down(css(board), first.0, first.1)
+  tab.finger_move(css(board), second.0, second.1)
+  tab.finger_down(css(board), start.0, start.1, finger: 2)
+  tab.finger_up(finger: 2)
+  expect tab.is_visible("Red bracket 2 at P20") and tab.is_disabled("Undo")
+  tab.cancel_touch()
+  expect tab.is_visible("Red bracket 2 at K30")
+  tab.finger_down(css(board), first.0, first.1)
+  tab.finger_move(css(board), first.0, second.1)
+  tab.finger_up()
+  expect saved_wall(tab) == "felt.solid-0-A1-P30"
+}
+
+test "a bracket follows the pointer when the wall is zoomed in" {
+  tab = open_wall("felt.solid-0-A1-M24")
+  tab.click("Zoom in")
+  wait(1s)
+  pull(tab, ["M24", "P28"])
+  tab.pointer_up()
+  expect saved_wall(tab) == "felt.solid-0-A1-P28"
+}
+
+test "the arrow keys step over a taken hole, and stop at the edge" {
+  tab = open_wall("felt.solid-0-A1-K46.solid-0-C1-K47")
+  tab.press_in("Red bracket 2 at K46", "right")
+  tab.press("right")
+  tab.press("up")
+  expect saved_wall(tab) == "felt.solid-0-A1-J48.solid-0-C1-K47"
+}
+
+test "changing the wall during a race puts the balls back at the start" {
+  tab = open_wall("felt.solid-0-A1-K46")
+  tab.press("p")
+  wait(1s)
+  expect tab.is_visible("Pause")
+  tab.press_in("Red bracket 1 at A1", "down")
+  expect tab.is_visible("Let go")
+    and tab.attribute(css(".ball"), "transform") == "translate(5.00 10.00)"
+}
