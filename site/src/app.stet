@@ -4,6 +4,7 @@ import ./board { Board }
 import ./keys
 import ./masthead { Masthead }
 import ./results { Results }
+import ./tools { Tools }
 import ./transport { Transport }
 
 view Page() {
@@ -13,6 +14,7 @@ view Page() {
       <div class="wall">
         <Board/>
         <Transport/>
+        <Tools/>
       </div>
       <div class="panels">
         <Results/>

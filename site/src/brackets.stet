@@ -32,7 +32,7 @@ view Handle(lane: Int, index: Int, hole: Hole) {
   >
     <circle class="reach" r="3.4"/>
     <rect class="plate" x="-1.7" y="-1.7" width="3.4" height="3.4" rx="0.8"/>
-    <text>{index + 1}</text>
+    <text y="0.8">{index + 1}</text>
   </g>
 }
 

@@ -6,5 +6,4 @@
   font-size: 2.3px;
   fill: var(--muted-foreground);
   text-anchor: middle;
-  dominant-baseline: central;
 }

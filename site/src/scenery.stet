@@ -18,10 +18,10 @@ pub view Pegboard() {
   <rect class="floor" x={-margin} y={board_height} width={drawing.width} height={margin}/>
   <g class="rulers" aria-hidden="true">
     for column in 1..=pegboard.columns {
-      <text x={column * 5} y="-2.2">{column}</text>
+      <text x={column * 5} y="-1.4">{column}</text>
     }
     for row in 1..=pegboard.rows {
-      <text x="-2.4" y={row * 5}>{pegboard.row_letter(row)}</text>
+      <text x="-2.4" y={F64(row) * 5.0 + 0.8}>{pegboard.row_letter(row)}</text>
     }
   </g>
 }
