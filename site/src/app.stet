@@ -4,6 +4,7 @@ import ./board { Board }
 import ./keys
 import ./masthead { Masthead }
 import ./results { Results }
+import ./settings_panel { Settings }
 import ./tools { Tools }
 import ./transport { Transport }
 
@@ -18,6 +19,7 @@ view Page() {
       </div>
       <div class="panels">
         <Results/>
+        <Settings/>
       </div>
     </main>
     <toasts.ToastList/>

@@ -9,13 +9,14 @@ pub const radius = 0.02
 // `turns` counts the times that the ball has stopped and turned back since it last landed.
 pub data Roll { spot: Spot, is_forward: Bool = true, turns: Size = 0 }
 
-// `spin_sense` is 1 for counterclockwise and -1 for clockwise.
+// `spin_sense` is 1 for counterclockwise and -1 for clockwise. A ball has clipped the track if
+// it has bounced off a rail's back or its tip.
 pub data Flight {
   heading: Vector,
   spin_sense: F64,
   began: F64,
   is_from_end: Bool,
-  knocks: Size = 0,
+  has_clipped: Bool = false,
 }
 
 pub type Ending = finished | stalled | jammed | floored | stranded

@@ -4,6 +4,7 @@ import ./balls { Balls, Flights }
 import ./brackets { Brackets }
 import ./dragging
 import ./drawing { margin }
+import ./release_panel { WorkingStripes }
 import ./scenery { Pegboard }
 import ./selection
 import ./track { Bracket }
@@ -25,6 +26,7 @@ pub view Board() {
       for lane in 0..workshop.layout.tracks.size {
         <TrackPicture lane={lane}/>
       }
+      <WorkingStripes/>
       <Flights/>
       for lane in 0..workshop.layout.tracks.size {
         <Brackets lane={lane}/>

@@ -1,7 +1,7 @@
 // Turns the wall's geometry into SVG. The picture is in centimeters, with y pointing down from the
 // top of the board.
 import ./ball { radius }
-import ./course { Course, Edge }
+import ./course { Course, Edge, Spot }
 import ./pegboard
 import ./rails { has_rail }
 import ./vector { Vector }
@@ -61,4 +61,15 @@ pub fn span_paths(course: Course) -> List<SpanPaths> {
 fn offset_line(edges: [Edge], offset: F64) -> Text {
   samples = [edges[0].from] + edges.map(edge => edge.to)
   line_through(samples.map(sample => sample.position - sample.tangent.left() * offset))
+}
+
+// A line that follows some spots on a course, this many meters off on the ball's side.
+pub fn beside(course: Course, spots: [Spot], offset: F64) -> Text {
+  points = spots.map(spot => {
+    here = course.at(spot)
+    here.position + course.edges[spot.edge].normal(here) * offset
+  })
+
+  // A line with a single point isn't drawn at all, so the first is given twice.
+  line_through(points[..1] + points)
 }

@@ -12,6 +12,9 @@ const longest_step = 0.003
 // A ball keeps this much of its speed toward the back or the tip of a rail that it hits.
 const bounciness = 0.35
 
+// A touch that's gentler than this, in meters a second, is only a slow ball tipping over an end.
+const gentlest_clip = 0.3
+
 // No free flight lasts this many seconds, so the ball has lodged on the back of the track.
 const longest_flight = 3.0
 
@@ -67,12 +70,14 @@ fn land(course: Course, ball: Ball, flight: Flight, spot: Spot) -> Ball {
 
 fn knock(ball: Ball, flight: Flight, touch: Touch) -> Ball {
   velocity = flight.heading * ball.speed()
-  rebound = velocity - touch.outward * ((1.0 + bounciness) * velocity.dot(touch.outward))
+  impact = -velocity.dot(touch.outward)
+  rebound = velocity + touch.outward * ((1.0 + bounciness) * impact)
+  has_clipped = flight.has_clipped or impact > gentlest_clip
   clear = ball.position() + touch.outward * touch.depth
   Ball {
     ..ball,
     x: clear.x,
     energy: ball.energy.slowed(head_for_speed(rebound.length())).flown(head_of(clear.y)),
-    motion: :flying(Flight { ..flight, heading: rebound.direction(), knocks: flight.knocks + 1 }),
+    motion: :flying(Flight { ..flight, heading: rebound.direction(), has_clipped }),
   }
 }

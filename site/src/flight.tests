@@ -45,8 +45,11 @@ test "a ball that lands on a piece that runs back has its spin against it, and s
 }
 
 test "a ball that hits the back of the track bounces off it" {
-  outcome = run_on("A1 G9> S14 C15")
-  expect outcome.moments.all(ball => ball.x < 0.75)
+  outcome = run_on("A1 G9> C13 S15")
+  expect outcome.moments.all(ball => ball.x < 0.7)
+
+  // It hits at x = 0.667, comes back at 0.126 m/s, and falls for another fifth of a second.
+  expect outcome.ending() == :floored and outcome.last().x.is_near(0.642, 0.003)
 }
 
 test "a ball that barely reaches an open end drops off it once" {

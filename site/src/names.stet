@@ -7,8 +7,8 @@ pub fn track_name(lane: Int) -> Text { track_names[lane] }
 
 pub fn racer_name(racer: Racer) -> Text { "{track_name(racer.lane)} {racer.kind.label}" }
 
-pub fn centimeters(meters: F64) -> Text { "{(meters * 100.0).to_fixed(0)} cm" }
+pub fn centimeters(meters: F64) -> Text { "{(meters * 100.0).to_fixed(1)} cm" }
 
 pub fn seconds(hundredths: Int) -> Text { "{hundredths / 100}.{(hundredths % 100).zero_pad(2)} s" }
 
-expect seconds(107) == "1.07 s" and centimeters(0.456) == "46 cm"
+expect seconds(107) == "1.07 s" and centimeters(0.456) == "45.6 cm"

@@ -27,11 +27,12 @@ pub fn marks(course: Course) -> List<Spot> {
   spots
 }
 
-// A run works if the ball finishes, and only ever flies from an open end. One that falls out of a
-// loop and happens to roll on to the finish doesn't count.
+// A run works if the ball finishes, and only ever flies cleanly from an open end. One that falls
+// out of a loop or bounces off a landing's tip, and then happens to roll on, doesn't count.
 pub fn works(outcome: Run) -> Bool {
-  outcome.ending() == :finished
-    and outcome.moments.all(ball => { ball.motion is not :flying(flight) or flight.is_from_end })
+  outcome.ending() == :finished and outcome.moments.all(ball => {
+    ball.motion is not :flying(flight) or (flight.is_from_end and not flight.has_clipped)
+  })
 }
 
 pub fn works_from(scene: Scene, kind: Kind, spot: Spot) -> Bool {

@@ -41,3 +41,13 @@ test "a ball that flies off a crest doesn't work, though it finishes, and one th
   expect over_crest.ending() == :finished and not works(over_crest)
   expect works_from(scene_of("A1 G9> Q12 Q40"), :solid, Spot {})
 }
+
+test "a ball that bounces off a landing's tip doesn't work, though it finishes" {
+  scene = scene_of("A1 G9> Q16 T40", 0.005)
+  lucky = run.release(scene, :solid, marks(scene.course)[6])
+  expect lucky.ending() == :finished and not works(lucky)
+}
+
+test "a slow ball that tips over an open end and drops onto the next piece works" {
+  expect works_from(scene_of("A1 B31> E28 K48", 0.0325), :solid, Spot {})
+}

@@ -84,6 +84,17 @@ pub fn extend(edit layout: Layout, lane: Int) {
   layout.add_bracket(lane, layout.tracks[lane].brackets.size - 1, hole)
 }
 
+// A new track is a straight ramp from beside the first one's start to beside its finish.
+pub fn add_rival(edit layout: Layout) {
+  brackets = layout.tracks[0].brackets
+  from = nearest_free(layout, brackets[0].hole.position() + Vector { x: 2.0 * pegboard.pitch })
+  to = nearest_free(
+    layout,
+    brackets[brackets.size - 1].hole.position() + Vector { y: 2.0 * pegboard.pitch },
+  )
+  layout.add_track(from, to)
+}
+
 fn nearest_free(layout: Layout, point: Vector) -> Hole {
   var free = List<Hole>()
   for column in 1..=pegboard.columns {

@@ -4,7 +4,15 @@ import ./course { Course }
 import ./pegboard { nearest_hole }
 import ./run { Run }
 
-pub type Happening = jumps | flies_off | drops_off | lands | stalls | turns_back | ends(Ending?)
+pub type Happening =
+  | jumps
+  | flies_off
+  | drops_off
+  | clips
+  | lands
+  | stalls
+  | turns_back
+  | ends(Ending?)
 
 // `moment` is the ball's index among its run's moments.
 pub data Event { happening: Happening, ball: Ball, moment: Int }
@@ -47,6 +55,7 @@ fn between(course: Course, before: Ball, after: Ball) -> Happening? {
       faces_up = course.edges[roll.spot.edge].normal(course.at(roll.spot)).y >= 0.0
       if faces_up { :flies_off } else { :drops_off }
     }
+    (:flying(was), :flying(now)) if now.has_clipped and not was.has_clipped => :clips
     (:flying(_), :rolling(_)) => :lands
     (:rolling(was), :rolling(now)) if was.turns == 0 and now.turns == 1 => :stalls
     else => none
@@ -70,6 +79,7 @@ pub fn Event.words(self) -> Text {
     :jumps => "Jumps from {place}"
     :flies_off => "Flies off at {place}"
     :drops_off => "Falls off at {place}"
+    :clips => "Clips the track at {place}"
     :lands => "Lands at {place}"
     :turns_back => "Turns back at {place}"
     :stalls if @ball.time == 0.0 => "Won't start from {place}"

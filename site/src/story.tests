@@ -23,3 +23,8 @@ test "a ball flies off a crest, and falls off an overhang" {
   expect story_of("A1 P10 N16 T22 V48")[0].starts_with("Flies off")
   expect story_of("L1 V16 Q22 L17 Q12 V18 W30")[0].starts_with("Falls off")
 }
+
+test "a ball that bounces off the back of the track says so once" {
+  expect story_of("A1 G9> C13 S15")[..2] == ["Jumps from G9", "Clips the track at L13"]
+  expect story_of("A1 G9> C13 S15").size == 3
+}

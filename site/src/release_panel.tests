@@ -1,0 +1,70 @@
+import test_tabs { BrowserTab, css, open_tab, wait }
+import ./page_helpers { open_wall, saved_wall }
+
+with test_tabs
+
+fn answers(tab: BrowserTab) -> List<Text> { tab.texts(css(".answer span")) }
+
+// The first piece drops 0.6 cm for each centimeter, and the second begins 35 cm across from its end
+// and 50 cm down. To get that far, a ball has to leave at 1.98 m/s. That takes a drop of 28.3 cm
+// for a solid ball, and 33.7 cm for a hollow one, and there are only 30.
+const long_jump = "polished.solid-0-A1-G9g-Q16-T40"
+
+test "the lowest release works, and the next mark down doesn't" {
+  tab = open_tab("/")
+  wait(1s)
+  expect answers(tab) == ["36 cm along, 92.5 cm high", "31 cm along, 96.9 cm high"]
+  tab.click("Use the lowest release for the solid ball")
+  expect tab.texts(css("output")) == ["36 cm along, 92.5 cm high"]
+  expect tab.texts(css(".results li:has(.trouble) h3")) == ["Red hollow"]
+  tab.type("Release point", "37")
+  expect tab.count(css(".results li:has(.trouble)")) == 2
+}
+
+test "a hollow ball can't make a jump that a solid one just makes" {
+  tab = open_wall(long_jump)
+  wait(1s)
+  expect answers(tab) == ["2 cm along, 128.8 cm high", "None works"]
+  expect tab.is_disabled("Use the lowest release for the hollow ball")
+  expect tab.attribute(css(".ranges rect"), "width") == "3"
+
+  // The stripe is 3.4 cm from the track, which runs down from (5, 5) at a slope of 3 in 4.
+  stripe = tab.attribute(css(".stripe"), "d") else ""
+  expect stripe.starts_with("M7.04 2.28") and stripe.ends_with("L8.64 3.48")
+  tab.click("Hollow")
+  expect tab.count(css(".stripe")) == 0 and tab.texts(css(".time")) == ["No finish"]
+}
+
+test "an old answer is never shown for a changed track" {
+  tab = open_wall(long_jump)
+  wait(1s)
+  tab.click("Felt")
+  expect answers(tab) == ["Trying every point…", "Trying every point…"]
+  tab.press_in("Red bracket 3 at Q16", "right")
+  wait(1s)
+  expect answers(tab) == ["None works", "None works"]
+}
+
+test "sliding the release moves the ball, is saved, and is one step to undo" {
+  tab = open_wall("felt.solid-0-A1-U16")
+  tab.type("Release point", "45")
+  expect tab.texts(css("output")) == ["45 cm along, 94.0 cm high"]
+    and tab.texts(css(".time")) == ["0.54 s"]
+  expect tab.attribute(css(".ball"), "transform") == "translate(32.00 41.00)"
+  expect saved_wall(tab) == "felt.solid-45-A1-U16"
+  tab.click("Undo")
+  expect tab.value("Release point") == "0" and tab.is_disabled("Undo")
+}
+
+test "tracks are added and removed, and each has its own ball" {
+  tab = open_wall("felt.solid-0-C1-U16")
+  tab.click("Add a track")
+  tab.click("Both")
+  expect saved_wall(tab) == "felt.solid-0-C1-U16.both-0-C3-S16"
+  tab.click("Add a track")
+  expect not tab.is_visible("Add a track") and tab.count(css(".ball")) == 4
+  tab.click("Undo")
+  tab.click("Red")
+  tab.click("Remove this track")
+  expect saved_wall(tab) == "felt.both-0-C3-S16" and not tab.is_visible("Remove this track")
+}
