@@ -2,6 +2,7 @@
 import extra/zoomable { Zoomable }
 import ./balls { Balls, Flights }
 import ./brackets { Brackets }
+import ./callouts { Callouts }
 import ./dragging
 import ./drawing { margin }
 import ./release_panel { WorkingStripes }
@@ -31,6 +32,7 @@ pub view Board() {
       for lane in 0..workshop.layout.tracks.size {
         <Brackets lane={lane}/>
       }
+      <Callouts/>
       <Balls/>
     </svg>
   </Zoomable>

@@ -14,8 +14,8 @@ pub type Head = Int where 0 <= it <= most
 // A ball's moment of inertia is `inertia` times m r². When it rolls, that puts 10/35 of a solid
 // ball's motion into its spin, and 14/35 of a thin shell's.
 pub table Kind | label: Str | inertia: F64 | spin_share: u8 {
-  solid        | "solid"    | 0.4          | 10
-  hollow       | "hollow"   | 2.0 / 3.0    | 14
+  solid        | "Solid"    | 0.4          | 10
+  hollow       | "Hollow"   | 2.0 / 3.0    | 14
 }
 
 pub fn head_of(meters: F64) -> Head { (meters * nanometers).round().to_int_clamped(0, most) }

@@ -5,7 +5,7 @@ const track_names: List<Text> = ["Red", "Blue", "Purple"]
 
 pub fn track_name(lane: Int) -> Text { track_names[lane] }
 
-pub fn racer_name(racer: Racer) -> Text { "{track_name(racer.lane)} {racer.kind.label}" }
+pub fn racer_name(racer: Racer) -> Text { "{track_name(racer.lane)} {racer.kind.name}" }
 
 pub fn centimeters(meters: F64) -> Text { "{(meters * 100.0).to_fixed(1)} cm" }
 

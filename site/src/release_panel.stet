@@ -77,7 +77,7 @@ view Lowest(kind: Kind) {
     </span>
     <button
       class="small"
-      aria-label="Use the lowest release for the {kind.label} ball"
+      aria-label="Use the lowest release for the {kind.name} ball"
       disabled={@lowest is none}
       on.click={release_at(@lowest else return)}
     >

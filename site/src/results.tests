@@ -31,3 +31,12 @@ test "a flight is drawn from its take-off to its landing" {
   x = path.cut_last('L').1?.cut(' ').0.to_float() else panic("the path has another form")
   expect x.is_near(80.4, 0.2)
 }
+
+// With no more than 0.005 lost for each centimeter, the ball gets nearly back to row K's 80 cm.
+test "a stall is pointed out on the board, where it happens" {
+  tab = open_wall("polished.hollow-0-K1-U20-A48")
+  [words] = tab.texts(css(".callout")) else panic("there should be one label")
+  y = tab.attribute(css(".callout circle"), "cy")?.to_float() else panic("it has no point")
+  expect words.starts_with("Hollow: Stalls at K") and 55.5 < y < 56.5
+  expect open_wall("polished.hollow-0-K1-U20").count(css(".callout")) == 0
+}
