@@ -25,3 +25,7 @@ h2 { margin: 0; font-size: 1.1rem }
 /* The zoom buttons would cover the corner where tracks finish, so they go beside the race's clock. */
 .wall .zoomable { overflow: visible }
 .wall .zoomable-buttons { inset: calc(100% + 0.75rem) 0 auto auto }
+
+@media print {
+  :root .screen-only, .wall .zoomable-buttons { display: none !important }
+}

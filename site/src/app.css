@@ -7,3 +7,8 @@
   .page { padding-inline: 0.75rem }
   .bench { grid-template-columns: minmax(0, 1fr) }
 }
+
+@media print {
+  .page { padding: 0 }
+  .bench { display: block }
+}

@@ -1,6 +1,7 @@
 import widgets/toasts
 import widgets/tooltips
 import ./board { Board }
+import ./bracket_list { BracketList, Problems }
 import ./keys
 import ./masthead { Masthead }
 import ./results { Results }
@@ -16,11 +17,13 @@ view Page() {
         <Board/>
         <Transport/>
         <Tools/>
+        <Problems/>
       </div>
-      <div class="panels">
-        <Results/>
+      <div class="panels screen-only">
         <Settings/>
+        <Results/>
       </div>
+      <BracketList/>
     </main>
     <toasts.ToastList/>
     <tooltips.Tooltips/>

@@ -84,10 +84,6 @@ pub fn Edge.normal(self, sample: Sample) -> Vector { sample.tangent.left() * @fa
 
 pub fn Course.at(self, spot: Spot) -> Sample { @edges[spot.edge].at(spot.fraction) }
 
-pub fn Course.length_after(self, bracket: Int) -> F64 {
-  @edges.sum(edge => if edge.bracket == bracket { edge.length } else { 0.0 })
-}
-
 // The second test finds a track that folds straight back, which has a corner and no curve.
 pub fn Edge.is_kinked(self) -> Bool {
   @from.curvature.abs() * tightest_bend > 1.0 or @from.tangent.dot(@to.tangent) < 0.9

@@ -7,10 +7,14 @@ fn faces_up(text: Str, bracket: Int) -> Bool {
   edge.normal(edge.from).y > 0.0
 }
 
+fn length_after(course: Course, bracket: Int) -> F64 {
+  course.edges.filter(edge => edge.bracket == bracket).sum(edge => edge.length)
+}
+
 test "a gap has no track in it, and cuts the course into two pieces" {
   course = Course(brackets("A1 D5> F9 K21"))
-  expect course.length_after(0).is_near(0.25, 1e-9) and course.length_after(2).is_near(0.65, 1e-9)
-  expect course.length_after(1) == 0.0
+  expect length_after(course, 0).is_near(0.25, 1e-9) and length_after(course, 2).is_near(0.65, 1e-9)
+  expect length_after(course, 1) == 0.0
   expect course.edges.count(edge => edge.starts_piece) == 2
   expect course.edges.count(edge => edge.ends_piece) == 2
 }

@@ -38,7 +38,7 @@ pub view Masthead() {
       <h1>"Marble Track Builder"</h1>
       <p>"Try a run here before you screw it to the wall."</p>
     </hgroup>
-    <div class="row actions">
+    <div class="row screen-only">
       <button
         class="ghost icon"
         aria-label="Undo"

@@ -9,7 +9,7 @@ pub view Transport() {
   live now = hundredths(playback.time)
   live end = hundredths(playback.duration)
 
-  <div class="transport row" role="group" aria-label="Playback">
+  <div class="transport row screen-only" role="group" aria-label="Playback">
     <button class="primary" on.click={playback.toggle()}>
       <Icon name={if playback.is_playing { icons.pause } else { icons.play }}/>
       if playback.is_playing {

@@ -1,0 +1,41 @@
+import test_tabs { BrowserTab, css }
+import ./page_helpers { open_wall }
+
+with test_tabs
+
+fn rows(tab: BrowserTab) -> List<Text> {
+  tab.texts(css("tbody td")).filter(cell => cell != "").chunks(7).map(cells => cells.join(" | "))
+}
+
+// The pieces are triangles of 30 by 40, 25 by 60 and 5 by 100 centimeters.
+test "every bracket is listed, with where it goes and what it holds" {
+  tab = open_wall("felt.solid-12-A1-G9g-K12t-P24.solid-0-Z48-Y28")
+  expect rows(tab) == [
+    "Red | 1 | A1 | 5 | 130 | 37° down | Open, 50 cm",
+    "Red | 2 | G9 | 45 | 100 | 37° down | Gap, 25 cm",
+    "Red | 3 | K12 | 60 | 80 | 23° down | Tube, 65 cm",
+    "Red | 4 | P24 | 120 | 55 | 23° down | Finish",
+    "Blue | 1 | Z48 | 240 | 5 | 3° up | Open, 100 cm",
+    "Blue | 2 | Y28 | 140 | 10 | 3° up | Finish",
+  ]
+  expect tab.texts(css(".cutting")) == [
+    "Red: 4 brackets, and 2 pieces of track (50 cm, 65 cm). Release 12 cm along from bracket 1.",
+    "Blue: 2 brackets, and 1 piece of track (101 cm). Release 0 cm along from bracket 1.",
+  ]
+}
+
+test "a track that can't be built says so, until it's mended" {
+  tab = open_wall("felt.solid-0-A1-K11-F6")
+  expect tab.texts(css(".alert")) == ["The red track bends too tightly for a ball at K11."]
+  tab.press_in("Red bracket 3 at F6", "delete")
+  expect tab.count(css(".alert")) == 0 and rows(tab).size == 2
+}
+
+test "a printout has the wall and every bracket, and no controls" {
+  holes = List.filled_by(40, index => "M{index + 1}").join("-")
+  tab = open_wall("felt.solid-0-{holes}.solid-0-{holes.replace("M", "P")}")
+  expect tab.is_visible("Let go") and tab.is_visible("Print")
+  tab.set_printing(true)
+  expect rows(tab).size == 80 and tab.is_visible(css(".board"))
+  expect not tab.is_visible("Let go") and not tab.is_visible("Print")
+}

@@ -1,0 +1,105 @@
+// What to take to the wall: where each bracket goes, and how much track to cut.
+import fields
+import ./ball { radius }
+import ./course { Course, Edge }
+import ./names
+import ./pegboard { nearest_hole }
+import ./rails { rail_point }
+import ./track { Bracket }
+import ./vector { Vector }
+
+pub data Fitting {
+  track: Text,
+  number: Int,
+  hole: Text,
+  from_left: Int,
+  above_floor: Int,
+  tilt: Text,
+  onward: Text,
+}
+
+pub Fitting is fields.Fields
+
+fn whole_centimeters(meters: F64) -> Int { (meters * 100.0).round().to_int_clamped() }
+
+// The rail is what's cut, and round a loop it's longer than the ball's own path.
+fn rail_length(edges: [Edge]) -> F64 {
+  edges.sum(edge => rail_point(edge.from, edge.face).distance_to(rail_point(edge.to, edge.face)))
+}
+
+pub fn fittings(lane: Int, brackets: [Bracket], course: Course) -> List<Fitting> {
+  claim result.size == brackets.size
+
+  List.filled_by(brackets.size, index => {
+    position = brackets[index].hole.position()
+    Fitting {
+      track: names.track_name(lane),
+      number: index + 1,
+      hole: brackets[index].hole.name(),
+      from_left: whole_centimeters(position.x),
+      above_floor: whole_centimeters(position.y),
+      tilt: tilt(course, index),
+      onward: onward(brackets, course, index),
+    }
+  })
+}
+
+// The track's slope at a bracket, in the direction that the ball goes.
+fn tilt(course: Course, bracket: Int) -> Text {
+  edge = course.edges.first_where(each => each.bracket == bracket)
+    else course.edges.last_where(each => each.bracket == bracket - 1)
+    else panic("every bracket holds some track")
+  here = if edge.bracket == bracket { edge.from } else { edge.to }
+  degrees = here.tangent.y.atan2(here.tangent.x.abs()).to_degrees().round().to_int_clamped()
+  slope = if degrees == 0 {
+    "Level"
+  } else if degrees > 0 {
+    "{degrees}° up"
+  } else {
+    "{-degrees}° down"
+  }
+
+  if edge.normal(here).y < -0.01 and not edge.is_tube { "{slope}, overhanging" } else { slope }
+}
+
+fn onward(brackets: [Bracket], course: Course, index: Int) -> Text {
+  next = brackets.get(index + 1) else return "Finish"
+  span = brackets[index].onward
+  length = if span == :gap {
+    brackets[index].hole.position().distance_to(next.hole.position())
+  } else {
+    rail_length(course.edges.filter(edge => edge.bracket == index))
+  }
+
+  "{span.label}, {whole_centimeters(length)} cm"
+}
+
+// The length of each piece in centimeters, rounded up so that none is cut short.
+pub fn cut_lengths(course: Course) -> List<Int> {
+  var lengths = List<Int>(), first = 0
+  for index, edge in course.edges {
+    if not edge.ends_piece { continue }
+    lengths.push((rail_length(course.edges[first..=index]) * 100.0 - 1e-6).ceil().to_int_clamped())
+    first = index + 1
+  }
+
+  lengths
+}
+
+// Reasons that the track can't be built as it's drawn, whether or not a ball gets that far.
+pub fn problems(course: Course) -> List<Text> {
+  var found = List<Text>()
+  if course.edges.first_where(edge => edge.is_kinked()) is some(edge) {
+    found.push("bends too tightly for a ball at {nearest_hole(edge.from.position).name()}")
+  }
+
+  if course.edges.first_where(edge => not is_on_board(edge.to.position)) is some(edge) {
+    found.push("bulges off the board at {nearest_hole(edge.to.position).name()}")
+  }
+
+  found
+}
+
+fn is_on_board(point: Vector) -> Bool {
+  radius <= point.x <= pegboard.width - radius and radius <= point.y <= pegboard.height - radius
+}
