@@ -2,6 +2,7 @@ import widgets/toasts
 import widgets/tooltips
 import ./board { Board }
 import ./bracket_list { BracketList, Problems }
+import ./guide { Guide }
 import ./keys
 import ./masthead { Masthead }
 import ./results { Results }
@@ -13,17 +14,22 @@ view Page() {
   <div class="page" on.keydown={keys.press(event)}>
     <Masthead/>
     <main class="bench">
-      <div class="wall">
-        <Board/>
-        <Transport/>
-        <Tools/>
-        <Problems/>
+      <div class="column">
+        <div class="wall">
+          <Board/>
+          <Transport/>
+          <Tools/>
+          <Problems/>
+        </div>
+        <div class="fittings"><BracketList/></div>
       </div>
-      <div class="panels screen-only">
-        <Settings/>
-        <Results/>
+      <div class="column">
+        <div class="panels screen-only">
+          <Settings/>
+          <Results/>
+        </div>
+        <div class="notes"><Guide/></div>
       </div>
-      <BracketList/>
     </main>
     <toasts.ToastList/>
     <tooltips.Tooltips/>

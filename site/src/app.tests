@@ -1,8 +1,25 @@
-import test_tabs { css, open_tab }
+import test_tabs { css, open_tab, wait }
 
 with test_tabs
 
 test "the page opens on a track with a loop and a jump" {
   tab = open_tab("/")
   expect tab.count(css(".bracket")) == 13 and tab.count(css(".channel")) == 11
+}
+
+test "the page fits a phone, and the zoom buttons cover nothing" {
+  tab = open_tab("/")
+  tab.resize(each(360, 800, 1280), 800)
+  tab.click("Add a track")
+  expect not tab.overflows_horizontally(css("html"))
+  zoom = tab.bounding_box(css(".zoomable-buttons"))
+  expect tab.bounding_boxes(css(".board, .transport > *")).all(box => not box.overlaps(zoom))
+}
+
+test "random clicks and keys break nothing" {
+  set_time_limit(180s)
+
+  tab = open_tab("/")
+  tab.run_random_steps(120)
+  wait(1s)
 }

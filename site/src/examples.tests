@@ -1,14 +1,26 @@
+import ./energy { Kind }
 import ./race { Race }
 import ./release { works }
+import ./story { Happening }
 
 fn verdicts(example: Example) -> List<Bool> {
   Race(example.layout()).racers.map(racer => works(racer.outcome))
 }
 
+fn troubles(example: Example) -> List<Happening> {
+  Race(example.layout()).racers.filter_map(racer => racer.first_trouble()?.happening)
+}
+
+test "each example can be made to work by moving its release" (example: Example, kind: Kind) {
+  for lane in Race(example.layout()).lanes {
+    expect lane.marks.any(spot => release.works_from(lane.scene, kind, spot))
+  }
+}
+
 test "each example does what its title says" {
   expect verdicts(each(Example.leap, Example.switchbacks)) == [true, true]
-  expect verdicts(:close_call) == [true, false]
-  expect verdicts(:hump) == [false, false]
+  expect troubles(:slow_loop) == [:drops_off, :drops_off]
+  expect troubles(:hump) == [:flies_off, :flies_off]
   expect verdicts(:ramp) == [true]
 }
 

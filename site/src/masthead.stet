@@ -6,6 +6,7 @@ import widgets/menus
 import widgets/toasts
 import ./examples { Example }
 import ./notation
+import ./selection
 import ./workshop
 
 // A link's wall is taken out of the address once it's open, so that a reload keeps later work.
@@ -19,6 +20,11 @@ task open_link {
 
   workshop.replace_with(shared)
   toasts.show("This wall came from a link. Undo brings back the one that you had.")
+}
+
+fn open_example(example: Example) {
+  workshop.replace_with(example.layout())
+  selection.pick(0, none)
 }
 
 action copy_link() {
@@ -60,9 +66,7 @@ pub view Masthead() {
       <menus.Menu>
         view label() { "Examples" <Icon name={icons.chevron_down}/> }
         for example in Example.all {
-          <menus.MenuItem on.click={workshop.replace_with(example.layout())}>
-            {example.title}
-          </menus.MenuItem>
+          <menus.MenuItem on.click={open_example(example)}>{example.title}</menus.MenuItem>
         }
       </menus.Menu>
       <button on.click={copy_link()}><Icon name={icons.link}/>"Copy link"</button>

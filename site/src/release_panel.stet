@@ -46,7 +46,7 @@ pub view Release() {
       on.blur={if not dragging.is_dragging { workshop.keep_draft() }}
     />
   </label>
-  <div class="lowest">
+  <div class="lowest lane-{selection.lane}">
     <h3>"Lowest release that works"</h3>
     for kind in Kind.all {
       <Lowest kind={kind}/>

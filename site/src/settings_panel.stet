@@ -38,7 +38,9 @@ pub view Settings() {
         on.select={selection.pick(value, none)}
       >
         view label(lane) {
-          <span class="name lane-{lane}">{names.track_name(lane)}</span>
+          <span class="name lane-{lane}">
+            {names.track_name(lane)}if @lanes.size == 1 { " track" }
+          </span>
         }
       </tabs.Tabs>
       if @lanes.size < max_tracks {
