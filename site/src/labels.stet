@@ -17,28 +17,36 @@ fn Label.overlaps(self, other: Label) -> Bool {
     and (@middle.y - other.middle.y).abs() < height
 }
 
+// Whether the label would hide the track at a point on its middle line.
+fn Label.hides(self, point: Vector) -> Bool {
+  (@middle.x - point.x).abs() < @width() / 2.0 + 2.5
+    and (@middle.y - point.y).abs() < height / 2.0 + 2.5
+}
+
 pub fn for_race(race: Race) -> List<Label> {
+  track =
+    race.lanes.flat_map(lane => lane.scene.course.edges.map(edge => plotted(edge.to.position)))
   var labels = List<Label>()
   for racer in race.racers {
     trouble = racer.first_trouble() else continue
-    point = plotted(trouble.ball.position())
     words = "{racer.kind.label}: {trouble.words()}"
-    labels.push(placed(Label { words, lane: racer.lane, point, middle: point }, labels))
+    free = choices(words, racer.lane, plotted(trouble.ball.position()))
+      .filter(choice => { not labels.any(other => other.overlaps(choice)) })
+    clear = free.first_where(choice => not track.any(point => choice.hides(point)))
+    labels.push(clear else free.first() else continue)
   }
 
   labels
 }
 
-// A label goes above its point if it can, clear of the others and inside the board.
-fn placed(take label: Label, others: [Label]) -> Label {
-  half = label.width() / 2.0
-  label.point.x = label.point.x.clamp(-drawing.margin, drawing.board_width + drawing.margin)
-  label.middle.x = label.point.x.clamp(half, drawing.board_width - half)
-  above = List.filled_by(12, row => -11.0 - F64(row) * (height + 1.0))
-  for offset in above + above.map(up => -up) {
-    label.middle.y = label.point.y + offset
-    if label.middle.y > height / 2.0 and not others.any(other => other.overlaps(label)) { break }
-  }
-
-  label
+// The places on the board for a label, in a column above its point and then below it. A ball can
+// leave the picture, and then its label points at the edge.
+fn choices(words: Str, lane: Int, at: Vector) -> List<Label> {
+  point = Vector { ..at, x: at.x.clamp(-drawing.margin, drawing.board_width + drawing.margin) }
+  label = Label { words, lane, point, middle: point }
+  x = point.x.clamp(label.width() / 2.0, drawing.board_width - label.width() / 2.0)
+  offsets = List.filled_by(12, row => 9.0 + F64(row) * (height + 1.0))
+  (offsets.map(offset => point.y - offset) + offsets.map(offset => point.y + offset))
+    .filter(y => height / 2.0 < y < drawing.board_height)
+    .map(y => Label { ..label, middle: Vector { x, y } })
 }

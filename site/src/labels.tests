@@ -1,3 +1,4 @@
+import ./examples { Example }
 import ./notation
 
 test "six labels for one corner stay on the board, and clear of each other" {
@@ -12,4 +13,11 @@ test "six labels for one corner stay on the board, and clear of each other" {
     expect 0.0 < label.middle.y < drawing.board_height
     expect not labels[..index].any(other => other.overlaps(label))
   }
+}
+
+test "the labels for a fall from a loop go above the loop, and not over it" {
+  labels = for_race(Race(Example.slow_loop.layout()))
+
+  // The loop's top is in row N, 70 cm down the picture.
+  expect labels.size == 2 and labels.all(label => label.middle.y < 66.0)
 }
