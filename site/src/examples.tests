@@ -24,7 +24,7 @@ test "each example does what its title says" {
   expect verdicts(:ramp) == [true]
 }
 
-test "the fastest way down is the longest, and starts the lowest" {
+test "the fastest way down is the dip, though it starts the lowest" {
   [bulge, straight, dip] = Race(Example.fastest_way.layout()).racers
       .filter_map(it => it.hundredths())
     else panic("all three should finish")

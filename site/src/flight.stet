@@ -68,6 +68,8 @@ fn land(course: Course, ball: Ball, flight: Flight, spot: Spot) -> Ball {
   }
 }
 
+// The ball is lifted clear before it's slowed. Otherwise a slow one couldn't pay for the lift, and
+// would sink through the rail.
 fn knock(ball: Ball, flight: Flight, touch: Touch) -> Ball {
   velocity = flight.heading * ball.speed()
   impact = -velocity.dot(touch.outward)
@@ -77,7 +79,7 @@ fn knock(ball: Ball, flight: Flight, touch: Touch) -> Ball {
   Ball {
     ..ball,
     x: clear.x,
-    energy: ball.energy.slowed(head_for_speed(rebound.length())).flown(head_of(clear.y)),
+    energy: ball.energy.flown(head_of(clear.y)).slowed(head_for_speed(rebound.length())),
     motion: :flying(Flight { ..flight, heading: rebound.direction(), has_clipped }),
   }
 }

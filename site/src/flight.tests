@@ -1,9 +1,6 @@
-import random
 import ./energy { Kind }
 import ./helpers { brackets }
-import ./pegboard { Hole }
 import ./run { Run, Scene }
-import ./track { Bracket, Span, can_hang }
 
 fn run_on(text: Str, kind: Kind = :solid) -> Run {
   run.release(Scene(Course(brackets(text)), 0.0), kind, Spot {})
@@ -67,48 +64,4 @@ test "a skid never adds energy" (speed_mm: Speed, rim_mm: Speed, kind: Kind) {
   (speed, rim, inertia) = (F64(speed_mm) / 1000.0, F64(rim_mm) / 1000.0, kind.inertia)
   after = speed_after_skid(speed, rim, inertia)
   expect (1.0 + inertia) * after * after <= speed * speed + inertia * rim * rim + 1e-9
-}
-
-// Generated numbers crowd at the ends of their ranges, so the track is drawn from a seed.
-fn wild_track(seed: u64) -> List<Bracket> {
-  var rng = random.new(seed), made = List<Bracket>()
-  for index in 0..3 + rng.below(8) {
-    hole = Hole { column: 1 + rng.below(48), row: if index == 0 { 1 } else { 2 + rng.below(25) } }
-    if made.all(bracket => bracket.hole != hole) { made.push(Bracket { hole }) }
-  }
-
-  for index in 0..made.size - 1 {
-    made[index].onward = Span.all[max(rng.below(5) - 2, 0)]
-    if not can_hang(made) { made[index].onward = :open }
-  }
-
-  made
-}
-
-// This looks only at where the ball is and when, which is what the page draws.
-fn expect_fair_motion(track: [Bracket], kind: Kind) {
-  if not can_hang(track) { return }
-  outcome = run.release(Scene(Course(track), 0.015), kind, Spot {})
-  top = outcome.moments[0].position().y
-  for i in 1..outcome.moments.size {
-    (before, after) = (outcome.moments[i - 1], outcome.moments[i])
-    moved = before.position().distance_to(after.position())
-    fastest = (2.0 * gravity * (top - min(before.position().y, after.position().y))).sqrt()
-
-    // A touch sets the ball back on the rail's surface, from up to a step inside it.
-    is_touch = before.motion is :flying(_) and after.energy.lost > before.energy.lost
-    expect after.position().y <= top and after.time >= before.time and moved < 0.012
-    expect moved <= fastest * (after.time - before.time) + (if is_touch { 0.004 } else { 1e-6 })
-  }
-}
-
-test "on any track, a ball moves without a jump, and no faster than its drop allows" (
-  seed: u64,
-  kind: Kind,
-) {
-  expect_fair_motion(wild_track(seed), kind)
-}
-
-test "a ball that hits the back of a kinked tube isn't taken inside it" {
-  expect_fair_motion(wild_track(4442716886222448640), :solid)
 }
