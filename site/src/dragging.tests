@@ -112,3 +112,12 @@ test "changing the wall during a race puts the balls back at the start" {
   expect tab.is_visible("Let go")
     and tab.attribute(css(".ball"), "transform") == "translate(5.00 10.00)"
 }
+
+test "Undo during a drag takes back only the drag" {
+  tab = open_wall("felt.solid-0-A1-K31")
+  tab.click("Hollow")
+  pull(tab, ["K31", "P20"])
+  tab.press("ctrl+z")
+  tab.pointer_up()
+  expect saved_wall(tab) == "felt.hollow-0-A1-K31"
+}

@@ -27,6 +27,7 @@ pub type Run { pub readonly moments: List<Ball> }
 
 pub fn release(scene: Scene, kind: Kind, spot: Spot) -> Run {
   claim result.moments[0].energy.motion() == 0
+
   // No hill, bounce or landing ever takes the ball above its release.
   claim every ball in result.moments { ball.energy.height <= result.moments[0].energy.height }
 

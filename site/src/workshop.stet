@@ -50,8 +50,9 @@ pub fn keep_draft() {
 
 pub fn discard_draft() { @draft = none }
 
+// Partway through a gesture, the gesture is the thing to undo.
 pub fn undo() {
-  discard_draft()
+  if @is_drafting { return discard_draft() }
   var earlier = copy @kept
   if @history.undo(edit earlier) { @saved.set(notation.write(earlier)) }
 }
