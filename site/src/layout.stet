@@ -45,7 +45,13 @@ fn ramp(from: Hole, to: Hole) -> Track {
   Track { brackets: [Bracket { hole: from }, Bracket { hole: to }] }
 }
 
-pub fn Layout.is_free(self, hole: Hole) -> Bool { not @tracks.any(track => track.uses(hole)) }
+pub fn Layout.is_free(self, hole: Hole) -> Bool {
+  claim result == every track in @tracks {
+    every bracket in track.brackets { bracket.hole != hole }
+  }
+
+  not @tracks.any(track => track.uses(hole))
+}
 
 // The first free hole in a direction, stepping over those that are taken.
 pub fn Layout.next_free(self, from: Hole, right: Int, down: Int) -> Hole? {

@@ -68,3 +68,13 @@ test "tracks are added and removed, and each has its own ball" {
   tab.click("Remove this track")
   expect saved_wall(tab) == "felt.both-0-C3-S16" and not tab.is_visible("Remove this track")
 }
+
+test "the answers are for the track whose tab is open" {
+  tab = open_wall("{long_jump}.solid-0-Z1-M48")
+  tab.click("Blue")
+  wait(1s)
+  expect answers(tab) == ["None works", "None works"] and tab.is_disabled("Release point")
+  tab.click("Red")
+  wait(1s)
+  expect answers(tab) == ["2 cm along, 128.8 cm high", "None works"]
+}

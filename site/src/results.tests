@@ -20,6 +20,7 @@ test "the gauge shows where a ball's energy has gone" {
   expect tab.attribute(css(".energy"), "aria-label") == "Height 100%, Speed 0%, Spin 0%, Lost 0%"
   tab.type("Race clock", "74")
   expect tab.attribute(css(".energy"), "aria-label") == "Height 23%, Speed 44%, Spin 30%, Lost 3%"
+  expect tab.attribute(css(".energy .store-spin"), "style")?.contains("29.6") == true
   expect tab.texts(css(".speed")) == ["3.4 m/s"] and tab.count(css(".rank")) == 0
 }
 

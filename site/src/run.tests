@@ -115,3 +115,10 @@ test "a ball doesn't start on a level, rising or too gentle track" {
 test "a ball jams where the track folds back on itself" {
   expect run_on("A1= K11= F6").ending() == :jammed
 }
+
+test "a ball that presses on a tube's lid loses as much as one on its floor" {
+  var upside_down = Course(brackets("A1= U16"))
+  for edit edge in upside_down.edges { edge.face = -1.0 }
+  expect in_meters(run_along(upside_down, 0.05, :solid).last().energy.lost)
+    .is_near(0.05 * 0.75, 1e-6)
+}
