@@ -1,0 +1,48 @@
+// What the page says about walls that have tubes in them.
+import test_tabs { BrowserTab, css, wait }
+import ./examples { Example }
+import ./page_helpers { open_wall }
+
+with test_tabs
+
+// "Loop and leap", with a tube from each of these holes to the next bracket.
+fn leap_with_tubes(holes: Str) -> Text {
+  var text: Text = Example.leap.text
+  for hole in holes.words() { text = text.replace("-{hole}-", "-{hole}t-") }
+
+  text
+}
+
+fn lowest_releases(tab: BrowserTab) -> List<Text> {
+  wait(1s)
+  tab.texts(css(".answer span")).map(answer => answer.cut(',').0)
+}
+
+test "two tubes in a loop change neither the race nor the releases" {
+  tab = open_wall(leap_with_tubes(each("Q16 N13", "N19 N13", "P12 N13")))
+  expect tab.texts(css(".story")) == [
+    "Jumps from N23. Lands at X43. Finishes at X47.",
+    "Jumps from N23. Lands at W40. Finishes at X47.",
+  ]
+  expect tab.texts(css(".time")) == ["1.75 s", "1.85 s"]
+  expect lowest_releases(tab) == ["36 cm along", "31 cm along"]
+  expect tab.texts(css("tbody tr", showing: "K16"))[0].contains("1° down, overhanging")
+}
+
+test "the open top of a loop is drawn between two tubes just as it is without them" {
+  top = css(".span:nth-child(6) .rail")
+  plain = open_wall(leap_with_tubes("")).attribute(top, "d") else panic("it isn't drawn")
+  expect open_wall(leap_with_tubes("Q16 N13")).attribute(top, "d") == plain
+}
+
+test "a loop that runs leftward holds both balls between two tubes" {
+  tab = open_wall("plastic.both-0-D45-Q26t-N22-K25-N28t-Q24-V4")
+  expect tab.texts(css(".story")) == ["Finishes at V4.", "Finishes at V4."]
+  expect tab.texts(css(".time")) == ["1.41 s", "1.54 s"]
+}
+
+test "a tube turns both balls back on a switchback" {
+  tab = open_wall(Example.switchbacks.text)
+  expect tab.texts(css(".time")) == ["4.00 s", "4.38 s"]
+  expect lowest_releases(tab) == ["51 cm along", "51 cm along"]
+}
