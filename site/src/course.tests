@@ -1,4 +1,8 @@
-import ./helpers { brackets }
+import math { tau }
+import random
+import ./examples { Example }
+import ./helpers { brackets, hole }
+import ./pegboard { Hole }
 
 // Whether the ball's side of the track faces up, just after a bracket.
 fn faces_up(text: Str, bracket: Int) -> Bool {
@@ -32,4 +36,69 @@ test "a hairpin turns an open track over, and a tube lets it come out the right 
   expect not faces_up("A5 D20 G23 J20 M1", 3)
   expect faces_up("A5 D20 G23 J20 M1", 0)
   expect faces_up("A5 D20= G23= J20 M1", 3)
+}
+
+fn mirrored(place: Hole) -> Hole {
+  Hole { ..place, column: pegboard.columns + 1 - place.column }
+}
+
+// Looks at the open track from the first of a loop's brackets to the last, as it's given and in a
+// mirror. A rail on the outside pushes the ball toward the loop's center.
+fn expect_rail_outside(track: [Bracket], first: Int, last: Int, center: Hole) {
+  reflection = track.map(bracket => Bracket { ..bracket, hole: mirrored(bracket.hole) })
+  for (course, middle) in [(Course(track), center), (Course(reflection), mirrored(center))] {
+    for edge in course.edges {
+      if edge.is_tube or not (first <= edge.bracket < last) { continue }
+      expect edge.normal(edge.from).dot(middle.position() - edge.from.position) > 0.0
+    }
+  }
+}
+
+test "whichever stretches of an example's loop are tubes, the rest keep the rail outside" {
+  (example, center) = each((Example.leap, "N16"), (Example.slow_loop, "R25"))
+  var track = copy example.layout().tracks[0].brackets
+
+  // Each has nine stretches in its first piece, and a bit of `tubes` stands for each stretch.
+  for tubes in 0..512 {
+    for index in 0..9 {
+      track[index].onward = if (tubes >> index) & 1 == 1 { :tube } else { :open }
+    }
+
+    expect_rail_outside(track, 2, 8, hole(center))
+  }
+}
+
+test "a loop of any size keeps its open rail outside, wherever the tubes are" (seed: u64) {
+  var rng = random.new(seed)
+  (center, count) = (hole("P24"), 3 + rng.below(8))
+  (width, height) = (F64(3 + rng.below(5)), F64(3 + rng.below(4)))
+
+  // The loop comes after a ramp, a jump or a switchback, and is followed by a jump or a switchback.
+  var track = brackets(["A4 R14", "A2 F8> R14", "A40 C8= F5= I8 R14"][rng.below(3)])
+  first = track.size
+  for step in 0..=count {
+    angle = tau * F64(step) / F64(count)
+    crossing = if step == 0 { -1 } else if step == count { 1 } else { 0 }
+    right = (width * angle.sin()).round().to_int_clamped() + crossing
+    down = (height * angle.cos()).round().to_int_clamped()
+    track.push(Bracket { hole: center.shifted(right, down) else panic("it's off the board") })
+  }
+
+  track.append(brackets(["V36> W44 X30", "V40= X43= Z40 Z2"][rng.below(2)]))
+  for edit bracket in track {
+    if bracket.onward == :open and rng.below(2) == 0 { bracket.onward = :tube }
+  }
+
+  expect_rail_outside(track, first, first + count, center)
+}
+
+test "after a tube turns a run back, falling or climbing, the rail is under the ball" {
+  expect faces_up(each("A5 D20= G23 J20 M1", "A5 D20 G23= J20 M1"), 3)
+  expect faces_up("A5 D20= G23= J20 M6= P3= S6 V30", each(3, 6))
+  expect faces_up("A5 D20= D23= J23= J20 M1", 4)
+  expect faces_up(each("A5 T20= Q23= N20 P1", "A44 T29= Q26= N29 P48"), 3)
+}
+
+test "a piece with no tube is hung by its ends, whatever it does between them" {
+  expect not faces_up("A1 D9> R20 T24 Q27 N24 Q21 T25 W28 Z2", 2)
 }
