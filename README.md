@@ -46,9 +46,27 @@ millimeters of track.
   read from a link. A move is refused exactly when another bracket has the hole.
 - Only tested: that the picture and the bracket list show that layout.
 
+**A loop's open track keeps its rail on the outside.** This is only tested: with every choice of
+tubes on the examples' loops, and with random tubes on random loops, running both ways.
+
 It's also proved that, given which release marks work, the one reported is the furthest down the
 slope, and that given the times, first place goes to just those balls that nobody beats. Trying the
 marks, timing the balls and everything on the screen are only tested.
+
+## Which side the rail is on
+
+The rail can change sides only at a tube or a gap. Each length of open track between those has its
+rail underneath, going by whether it ends to the left or the right of where it begins. The length
+at a track's start goes by its first stretch, and one that's straight up or down counts as rightward.
+
+The exception is a later length that meets a tube and has any of a loop's top in it: its rail is on
+the outside of that loop. **A loop's top is wherever the holes of one piece turn back upward, and
+next turn forward again downward.** A switchback turns back downward, so it isn't a loop.
+
+The limit is that holes can't show what was meant. A tube that turns a run back upward, with a
+switchback as the next turn, has the shape of a wide loop, so the rail between them is put over the
+ball. Make that part a tube too. And a loop that's broken by a gap, or that ends before it has come
+round, isn't seen as one, so after a tube its top has the rail underneath.
 
 ## What was decided
 
@@ -78,7 +96,7 @@ It's all in site/src.
 | Part | Files |
 |-|-|
 | The wall | pegboard, track, layout, shapes, notation, examples |
-| Geometry | vector, spline, course, rails |
+| Geometry | vector, spline, loops, course, rails |
 | Physics | energy, ball, rolling, flight, run |
 | Answers | release, story, race, parts, names, labels, drawing |
 | State | workshop, selection, dragging, playback, survey, keys |

@@ -1,6 +1,7 @@
 // The path of a ball's center along a track, cut into edges of a few millimeters. The path goes
 // through the brackets' holes, and the rail that the ball rolls on is one ball's radius to its
 // side.
+import ./loops
 import ./spline { Sample }
 import ./track { Bracket, can_hang }
 import ./vector { Vector }
@@ -40,10 +41,12 @@ pub fn Course.new(brackets: [Bracket]) -> Course {
 }
 
 fn piece(brackets: [Bracket], first: Int, last: Int) -> List<Edge> {
+  held = brackets[first..=last]
   var edges = List<Edge>()
-  for offset, samples in spline.through(brackets[first..=last].map(each => each.hole.position())) {
+  for offset, samples in spline.through(held.map(each => each.hole.position())) {
     bracket = first + offset
-    (is_tube, face) = (brackets[bracket].onward == :tube, face_after(brackets, bracket))
+    is_tube = brackets[bracket].onward == :tube
+    face = if way_after(held, offset, first == 0) < 0 { -1.0 } else { 1.0 }
     for i in 1..samples.size {
       (from, to) = (samples[i - 1], samples[i])
       length = from.position.distance_to(to.position)
@@ -56,19 +59,25 @@ fn piece(brackets: [Bracket], first: Int, last: Int) -> List<Edge> {
   edges
 }
 
-// A track can't twist, so the ball keeps to one side of it from one tube or gap to the next. Each
-// such stretch is hung with that side up on the whole, and the first with that side up at the
-// start.
-fn face_after(brackets: [Bracket], index: Int) -> F64 {
-  span = brackets[index].onward
+// The way that the track after one of a piece's brackets is hung to run, which is negative for
+// leftward. A track can't twist, so the ball keeps to one side of it from one tube or gap to the
+// next. Each such length is hung with that side up on the whole, and a track's first with that side
+// up at the start.
+fn way_after(held: [Bracket], index: Int, starts_track: Bool) -> Int {
+  span = held[index].onward
   var first = index, last = index + 1
-  while first > 0 and brackets[first - 1].onward == span { first -= 1 }
-  while last < brackets.size - 1 and brackets[last].onward == span { last += 1 }
+  while first > 0 and held[first - 1].onward == span { first -= 1 }
+  while last < held.size - 1 and held[last].onward == span { last += 1 }
 
-  start = brackets[first].hole.column
-  opening = if first == 0 { brackets[1].hole.column - start } else { 0 }
-  across = if opening != 0 { opening } else { brackets[last].hole.column - start }
-  if across < 0 { -1.0 } else { 1.0 }
+  start = held[first].hole.column
+  if starts_track and first == 0 and held[1].hole.column != start {
+    return held[1].hole.column - start
+  }
+
+  // Tubes can cut out a length whose ends mislead, since the top of a loop runs backward.
+  is_whole_piece = first == 0 and last == held.size - 1
+  if not is_whole_piece and loops.way_between(held, first, last) is some(way) { return way }
+  held[last].hole.column - start
 }
 
 pub fn Edge.at(self, fraction: F64) -> Sample {

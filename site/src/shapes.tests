@@ -14,6 +14,20 @@ test "a loop that's added to a ramp turns the ball upside down and back, whichev
   expect release.works(race.racers[0].outcome)
 }
 
+test "no choice of tubes moves the rail of a loop that's added to a ramp" (from: Hole, to: Hole) {
+  if from == to { return }
+  var layout = Layout(from, to)
+  add(edit layout, :looping, 0, 0) catch _ { return }
+  face = if to.column > from.column { 1.0 } else { -1.0 }
+  for tubes in 0..64 {
+    for index in 0..6 {
+      layout.set_span(0, index, if (tubes >> index) & 1 == 1 { :tube } else { :open })
+    }
+
+    expect Course(layout.tracks[0].brackets).edges.all(edge => edge.face == face)
+  }
+}
+
 test "a shape moves aside for the board's edge and for other brackets" {
   var layout = wall("plastic.solid-0-A1-A21.solid-0-A11-Z1")
   add(edit layout, :looping, 0, 0) catch refusal { expect refusal == :no_room }
