@@ -46,3 +46,31 @@ test "a tube turns both balls back on a switchback" {
   expect tab.texts(css(".time")) == ["4.00 s", "4.38 s"]
   expect lowest_releases(tab) == ["51 cm along", "51 cm along"]
 }
+
+fn pieces(tab: BrowserTab) -> Text {
+  tab.texts(css(".cutting"))[0].split_text("(").list()[1].cut(')').0
+}
+
+fn onward(tab: BrowserTab, bracket: Int) -> Text {
+  tab.texts(css("tbody td:last-child"))[bracket - 1]
+}
+
+test "a tube in a loop is listed as long as the open track that it replaces" {
+  tab = open_wall(leap_with_tubes("N19"))
+  expect onward(tab, 5) == "Tube, 26 cm" and pieces(tab) == "257 cm, 93 cm"
+}
+
+test "two tubes in a loop leave the pieces as long as they were" {
+  expect pieces(open_wall(leap_with_tubes(each("Q16 N13", "N19 N13", "P12 N13"))))
+    == "257 cm, 93 cm"
+}
+
+test "a loop that runs leftward is cut as long with tubes as without" {
+  expect pieces(open_wall("plastic.both-0-D45-Q26t-N22-K25-N28t-Q24-V4")) == "341 cm"
+}
+
+test "a switchback's tube is listed by its outer wall" {
+  tab = open_wall(Example.switchbacks.text)
+  expect [onward(tab, 3), onward(tab, 4)] == ["Tube, 28 cm", "Tube, 28 cm"]
+  expect pieces(tab) == "337 cm, 230 cm"
+}
