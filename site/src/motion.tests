@@ -1,30 +1,13 @@
 // These judge a run from outside, on wild tracks, by where the ball is and when.
-import random
 import ./ball { Ball }
 import ./course { Course, Spot }
 import ./energy { Kind, gravity }
-import ./helpers { brackets }
+import ./helpers { brackets, wild_track }
 import ./pegboard { Hole }
 import ./rails { has_rail, rail_point }
 import ./run { Scene }
-import ./track { Bracket, Span, can_hang }
+import ./track { Bracket, can_hang }
 import ./vector { Vector }
-
-// Generated numbers crowd at the ends of their ranges, so the track is drawn from a seed.
-fn wild_track(seed: u64) -> List<Bracket> {
-  var rng = random.new(seed), made = List<Bracket>()
-  for index in 0..3 + rng.below(8) {
-    hole = Hole { column: 1 + rng.below(48), row: if index == 0 { 1 } else { 2 + rng.below(25) } }
-    if made.all(bracket => bracket.hole != hole) { made.push(Bracket { hole }) }
-  }
-
-  for index in 0..made.size - 1 {
-    made[index].onward = Span.all[max(rng.below(5) - 2, 0)]
-    if not can_hang(made) { made[index].onward = :open }
-  }
-
-  made
-}
 
 // This looks only at where the ball is and when, which is what the page draws.
 fn expect_fair_motion(track: [Bracket], kind: Kind) {

@@ -1,7 +1,9 @@
 import math { tau }
 import ./examples { Example }
-import ./helpers { brackets }
+import ./helpers { brackets, wild_track }
 import ./race { Race }
+import ./rails { has_rail }
+import ./track { can_hang }
 
 test "a loop's rail is longer than the ball's path by the ball's circumference" {
   course = Course(brackets("T1 T10 T20 T25 P29 L25 P21 T26 T31 T38 T48"))
@@ -17,4 +19,48 @@ test "a fold and a bulge are problems, and no example has either" {
   for example in Example.all {
     for lane in Race(example.layout()).lanes { expect problems(lane.scene.course) == [] }
   }
+}
+
+// The centimeters of wall that a ball could touch, on each side of these edges.
+fn walls(edges: [Edge]) -> List<F64> {
+  [1.0, -1.0].map(side => {
+    100.0 * edges.filter(edge => has_rail(edge, side)).sum(edge => {
+      rail_point(edge.from, side).distance_to(rail_point(edge.to, side))
+    })
+  })
+}
+
+test "on any track, no stretch or piece is listed shorter than either of its walls" (seed: u64) {
+  track = wild_track(seed)
+  if not can_hang(track) { return }
+  course = Course(track)
+  var needed: List<F64> = [0.0]
+  for index, fitting in fittings(0, track, course)[..track.size - 1] {
+    if track[index].onward == :gap {
+      needed.push(0.0)
+      continue
+    }
+
+    longer = walls(course.edges.filter(edge => edge.bracket == index)).max() else panic("no wall")
+    listed = fitting.onward.words().list()[1].to_float() else panic("it has no length")
+    expect listed.is_near(longer, 0.5001)
+    needed[needed.size - 1] += longer
+  }
+
+  expect cut_lengths(course).size == needed.size
+  for index, length in cut_lengths(course) {
+    expect needed[index] - 1e-4 <= F64(length) < needed[index] + 1.0
+  }
+}
+
+// On a bend that goes one way, the outer wall gains the ball's radius for each radian of the turn.
+test "a tube that bends one way and then the other is measured on the outside of each stretch" {
+  course = Course(brackets("A5= E20= I23= M20= Q17= U20 Y35"))
+  outside = List.filled_by(5, bracket => {
+    edges = course.edges.filter(edge => edge.bracket == bracket)
+    turn = edges.sum(edge => edge.from.tangent.cross(edge.to.tangent).asin())
+    edges.sum(edge => edge.length) + 0.02 * turn.abs()
+  })
+
+  expect rail_length(course.edges.filter(edge => edge.is_tube)).is_near(outside.sum(), 1e-4)
 }
