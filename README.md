@@ -49,6 +49,9 @@ millimeters of track.
 **A loop's open track keeps its rail on the outside.** This is only tested: with every choice of
 tubes on the examples' loops, and with random tubes on random loops, running both ways.
 
+**No piece is listed shorter than either of its walls.** This is only tested, on random tracks and
+on bends whose lengths are worked out another way.
+
 It's also proved that, given which release marks work, the one reported is the furthest down the
 slope, and that given the times, first place goes to just those balls that nobody beats. Trying the
 marks, timing the balls and everything on the screen are only tested.
@@ -67,6 +70,13 @@ The limit is that holes can't show what was meant. A tube that turns a run back 
 switchback as the next turn, has the shape of a wide loop, so the rail between them is put over the
 ball. Make that part a tube too. And a loop that's broken by a gap, or that ends before it has come
 round, isn't seen as one, so after a tube its top has the rail underneath.
+
+## How lengths are measured
+
+Open track is measured along its rail, which is 2 cm to one side of the holes. Each stretch of tube,
+from one bracket to the next, is measured along the longer of its two walls. A gap is the straight
+line between its holes. A row of the list is rounded to the nearest centimeter. A piece is the sum of
+its stretches before they're rounded, and is then rounded up.
 
 ## What was decided
 

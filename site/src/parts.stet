@@ -4,7 +4,7 @@ import ./ball { radius }
 import ./course { Course, Edge }
 import ./names
 import ./pegboard { nearest_hole }
-import ./rails { rail_point }
+import ./rails { has_rail, rail_point }
 import ./track { Bracket }
 import ./vector { Vector }
 
@@ -22,9 +22,22 @@ pub Fitting is fields.Fields
 
 fn whole_centimeters(meters: F64) -> Int { (meters * 100.0).round().to_int_clamped() }
 
-// The rail is what's cut, and round a loop it's longer than the ball's own path.
+// The rail is what's cut, and round a loop it's longer than the ball's own path. Each stretch of
+// tube has two walls, and is as long as the longer.
 fn rail_length(edges: [Edge]) -> F64 {
-  edges.sum(edge => rail_point(edge.from, edge.face).distance_to(rail_point(edge.to, edge.face)))
+  var length = 0.0
+  for bracket in edges[0].bracket..=edges[edges.size - 1].bracket {
+    stretch = edges.filter(edge => edge.bracket == bracket)
+    length += max(wall_length(stretch, 1.0), wall_length(stretch, -1.0))
+  }
+
+  length
+}
+
+fn wall_length(edges: [Edge], side: F64) -> F64 {
+  edges.filter(edge => has_rail(edge, side)).sum(edge => {
+    rail_point(edge.from, side).distance_to(rail_point(edge.to, side))
+  })
 }
 
 pub fn fittings(lane: Int, brackets: [Bracket], course: Course) -> List<Fitting> {

@@ -2,7 +2,6 @@ import math { tau }
 import ./examples { Example }
 import ./helpers { brackets, wild_track }
 import ./race { Race }
-import ./rails { has_rail }
 import ./track { can_hang }
 
 test "a loop's rail is longer than the ball's path by the ball's circumference" {
@@ -63,4 +62,9 @@ test "a tube that bends one way and then the other is measured on the outside of
   })
 
   expect rail_length(course.edges.filter(edge => edge.is_tube)).is_near(outside.sum(), 1e-4)
+}
+
+test "the first piece of the switchbacks is just over 336 cm" {
+  edges = Course(Example.switchbacks.layout().tracks[0].brackets).edges
+  expect rail_length(edges.filter(edge => edge.bracket < 6)).is_near(3.3605, 0.0001)
 }
