@@ -1,4 +1,4 @@
-import test_tabs { BrowserTab, css }
+import test_tabs { BrowserTab, css, open_tab }
 import ./page_helpers { open_wall }
 
 with test_tabs
@@ -38,4 +38,36 @@ test "a printout has the wall and every bracket, and no controls" {
   tab.set_printing(true)
   expect rows(tab).size == 80 and tab.is_visible(css(".board"))
   expect not tab.is_visible("Let go") and not tab.is_visible("Print")
+}
+
+// Nothing in these cells is cut off, and they're all inside the list's card with no scrolling.
+fn expect_in_sight(tab: BrowserTab, cells: Str) {
+  expect not tab.overflows_horizontally(cells)
+  card = tab.bounding_box(css(".fittings .card"))
+  for box in tab.bounding_boxes(cells) {
+    expect card.x <= box.x and box.x + box.width <= card.x + card.width
+  }
+}
+
+// A line is about 21 pixels high, and a row has 12 more around it.
+fn expect_one_line_each(tab: BrowserTab, cells: Str) {
+  for box in tab.bounding_boxes(cells) { expect box.height < 42.0 }
+}
+
+test "a hole with a wide name is shown whole" {
+  tab = open_tab("/")
+  tab.resize(each(390, 1024, 1280, 1920), 900)
+  expect_in_sight(tab, css("td", text: "W39"))
+}
+
+test "the top of the loop is shown whole, on one line, in a wide window and in print" {
+  tab = open_tab("/")
+  width = each(718, 1024, 1280, 1920)
+  tab.resize(width, 900)
+  tab.set_printing(width == 718)
+  expect rows(tab)[5] == "Red | 6 | K16 | 80 | 80 | 1° down, overhanging | Open, 26 cm"
+  for entry in ["1° down, overhanging", "Open, 26 cm"] {
+    expect_in_sight(tab, css("td", text: entry))
+    expect_one_line_each(tab, css("td", text: entry))
+  }
 }
