@@ -71,3 +71,66 @@ test "the top of the loop is shown whole, on one line, in a wide window and in p
     expect_one_line_each(tab, css("td", text: entry))
   }
 }
+
+// Three full tracks, with the widest entries that each column can have.
+fn open_widest_wall() -> BrowserTab {
+  row = List.filled_by(40, index => "W{index + 9}").join("-")
+  rest = List.filled_by(34, index => "Y{34 - index}").join("-")
+  open_wall(
+    "felt.solid-0-{row}.solid-0-{row.replace("W", "M")}.solid-0-A1-D40-H44-N43-T38-Y35-{rest}"
+  )
+}
+
+// Only the rows in view are drawn, so this checks the list one screen at a time.
+fn scroll_through(tab: BrowserTab, check: fn()) {
+  var seen = Set<Text>()
+  for _ in 0..12 {
+    for line in rows(tab) { _ = seen.add(line) }
+    check()
+    tab.scroll_by(css("html"), 0.0, 600.0)
+  }
+
+  expect seen.size == 120
+    and seen.has("Purple | 4 | N43 | 215 | 65 | 57° down, overhanging | Open, 40 cm")
+}
+
+fn expect_whole_list(tab: BrowserTab) {
+  expect not tab.overflows_horizontally(css("html, .data-table, th span"))
+  expect_in_sight(tab, css("th, td"))
+  expect_one_line_each(tab, css("td"))
+}
+
+// A scroll bar leaves 1009 pixels of 1024. The page is at its narrowest in a window that isn't
+// tall.
+test "on the fullest wall, every entry is in sight on one line, in a wide window" {
+  set_time_limit(120s)
+
+  tab = open_widest_wall()
+  tab.resize(each(1009, 1024, 1280, 1920), 600)
+  scroll_through(tab, () => expect_whole_list(tab))
+}
+
+test "on the fullest wall, every entry is in sight on one line, in print" {
+  tab = open_widest_wall()
+  tab.resize(718, 1000)
+  tab.set_printing(true)
+  expect rows(tab).size == 120
+  expect_whole_list(tab)
+}
+
+test "on a phone no entry is cut off, and the track, the number and the hole need no scrolling" {
+  set_time_limit(120s)
+
+  tab = open_widest_wall()
+  tab.resize(each(320, 390), 800)
+  scroll_through(tab, () => {
+    expect not tab.overflows_horizontally(css("html, th, th *, td"))
+    expect_in_sight(tab, css("td:nth-child(-n + 3)"))
+    expect_one_line_each(tab, css("td"))
+  })
+
+  heading = tab.bounding_box(css("thead"))
+  for box in tab.bounding_boxes(css("th *")) {
+    expect heading.y <= box.y and box.y + box.height <= heading.y + heading.height
+  }
+}
