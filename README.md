@@ -52,6 +52,10 @@ tubes on the examples' loops, and with random tubes on random loops, running bot
 **No piece is listed shorter than either of its walls.** This is only tested, on random tracks and
 on bends whose lengths are worked out another way.
 
+**Every entry in the bracket list is shown whole.** From 1024 pixels up and in print, all seven
+columns are in sight, with one line for each bracket. On a phone the list scrolls sideways, and the
+track, the number and the hole show without scrolling. This is only tested, on the fullest wall.
+
 It's also proved that, given which release marks work, the one reported is the furthest down the
 slope, and that given the times, first place goes to just those balls that nobody beats. Trying the
 marks, timing the balls and everything on the screen are only tested.

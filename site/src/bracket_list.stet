@@ -6,13 +6,13 @@ import ./parts
 import ./workshop
 
 const columns: List<data_table.Column> = [
-  data_table.column("track", "Track", width: 80),
-  data_table.column("number", "No.", width: 64, numeric: true),
-  data_table.column("hole", "Hole", sortable: false, width: 88),
-  data_table.column("from_left", "From left (cm)", width: 130, numeric: true),
-  data_table.column("above_floor", "Above floor (cm)", width: 150, numeric: true),
-  data_table.column("tilt", "Tilt", sortable: false, width: 210),
-  data_table.column("onward", "On to the next", sortable: false, width: 120),
+  data_table.column("track", "Track"),
+  data_table.column("number", "No.", numeric: true),
+  data_table.column("hole", "Hole", sortable: false),
+  data_table.column("from_left", "From left (cm)", numeric: true),
+  data_table.column("above_floor", "Above floor (cm)", numeric: true),
+  data_table.column("tilt", "Tilt", sortable: false),
+  data_table.column("onward", "On to the next", sortable: false),
 ]
 
 fn all_fittings() -> List<parts.Fitting> {
