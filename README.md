@@ -46,8 +46,9 @@ millimeters of track.
   read from a link. A move is refused exactly when another bracket has the hole.
 - Only tested: that the picture and the bracket list show that layout.
 
-**A loop's open track keeps its rail on the outside.** This is only tested: with every choice of
-tubes on the examples' loops, and with random tubes on random loops, running both ways.
+**Tubes don't move a loop's rail to the inside,** within the limit that's given below. This is only
+tested: with every choice of tubes on the examples' loops and the Loop button's, and with random
+tubes on random loops, running both ways.
 
 **No piece is listed shorter than either of its walls.** This is only tested, on random tracks and
 on bends whose lengths are worked out another way.
@@ -62,13 +63,14 @@ marks, timing the balls and everything on the screen are only tested.
 
 ## Which side the rail is on
 
-The rail can change sides only at a tube or a gap. Each length of open track between those has its
-rail underneath, going by whether it ends to the left or the right of where it begins. The length
-at a track's start goes by its first stretch, and one that's straight up or down counts as rightward.
+The rail can change sides only at a tube or a gap. Each length of open track between those is hung
+with its rail underneath, going by whether it ends to the left or the right of where it begins.
+The same column counts as right. The length at a track's start goes by its first stretch instead,
+unless that's straight up or down.
 
-The exception is a later length that meets a tube and has any of a loop's top in it: its rail is on
-the outside of that loop. **A loop's top is wherever the holes of one piece turn back upward, and
-next turn forward again downward.** A switchback turns back downward, so it isn't a loop.
+The exception is a length after the start that meets a tube, and has some of a loop's top in it. Its
+rail is on the outside of that loop. **A loop's top is wherever the holes of one piece turn back
+upward, and next turn forward again downward.** A switchback turns back downward, so it isn't a loop.
 
 The limit is that holes can't show what was meant. A tube that turns a run back upward, with a
 switchback as the next turn, has the shape of a wide loop, so the rail between them is put over the

@@ -35,3 +35,16 @@ test "a ball that turns round on a switchback isn't in trouble" {
   racer = Race(Example.switchbacks.layout()).racers[0]
   expect racer.events.any(event => event.happening == :turns_back) and racer.first_trouble() is none
 }
+
+test "whichever stretches round the loop are tubes, both balls finish as they do with none" {
+  var layout = Example.leap.layout()
+  for tubes in 0..64 {
+    for bit in 0..6 {
+      layout.set_span(0, 2 + bit, if (tubes >> bit) & 1 == 1 { :tube } else { :open })
+    }
+
+    racers = Race(layout).racers
+    expect racers.all(racer => works(racer.outcome))
+    expect racers.map(racer => racer.hundredths()) == [175, 185]
+  }
+}
