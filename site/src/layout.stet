@@ -67,10 +67,29 @@ pub fn Layout.has_bracket(self, lane: Int, index: Int) -> Bool {
   0 <= lane < @tracks.size and 0 <= index < @tracks[lane].brackets.size
 }
 
+// The surface and the other tracks are as they were, and so are this track's ball and release.
+spec fn differs_only_in_brackets(before: Layout, after: Layout, lane: Int) -> Bool {
+  after.surface == before.surface
+    and after.tracks.size == before.tracks.size
+    and every other, track in before.tracks {
+      after.tracks[other].balls == track.balls
+        and after.tracks[other].release == track.release
+        and (other == lane or after.tracks[other].brackets == track.brackets)
+    }
+}
+
 pub fn Layout.move_bracket(edit self, lane: Int, index: Int, hole: Hole) {
   require @has_bracket(lane, index)
   claim succeeds == (old @is_free(hole) or old @tracks[lane].brackets[index].hole == hole)
   claim if fails { identical(self, old self) } else { @tracks[lane].brackets[index].hole == hole }
+
+  // Every other bracket stays put, and no stretch changes between open, tube and gap.
+  claim differs_only_in_brackets(old self, self, lane)
+  claim @tracks[lane].brackets.size == old @tracks[lane].brackets.size
+  claim every at, was in old @tracks[lane].brackets {
+    @tracks[lane].brackets[at]
+      == if at == index and succeeds { Bracket { ..was, hole } } else { was }
+  }
 
   if @tracks[lane].brackets[index].hole == hole { return }
   if not @is_free(hole) { fail Refusal.hole_taken }
@@ -83,6 +102,14 @@ pub fn Layout.add_bracket(edit self, lane: Int, after: Int, hole: Hole) {
   claim if fails { identical(self, old self) }
   claim if succeeds {
     @has_bracket(lane, after + 1) and @tracks[lane].brackets[after + 1].hole == hole
+  }
+
+  claim differs_only_in_brackets(old self, self, lane)
+  claim if succeeds {
+    @tracks[lane].brackets.size == old @tracks[lane].brackets.size + 1
+      and every at, was in old @tracks[lane].brackets {
+        @tracks[lane].brackets[if at <= after { at } else { at + 1 }].hole == was.hole
+      }
   }
 
   var brackets = @tracks[lane].brackets
@@ -99,6 +126,13 @@ pub fn Layout.remove_bracket(edit self, lane: Int, index: Int) {
   require @has_bracket(lane, index)
   claim if fails { identical(self, old self) }
   claim if succeeds { @is_free(old @tracks[lane].brackets[index].hole) }
+  claim differs_only_in_brackets(old self, self, lane)
+  claim if succeeds {
+    @tracks[lane].brackets.size == old @tracks[lane].brackets.size - 1
+      and every at, now in @tracks[lane].brackets {
+        now.hole == (old @tracks[lane].brackets)[if at < index { at } else { at + 1 }].hole
+      }
+  }
 
   var brackets = @tracks[lane].brackets
   removed = brackets.remove(index)
@@ -109,6 +143,12 @@ pub fn Layout.remove_bracket(edit self, lane: Int, index: Int) {
 pub fn Layout.set_span(edit self, lane: Int, index: Int, span: Span) {
   require @has_bracket(lane, index)
   claim if fails { identical(self, old self) } else { @tracks[lane].brackets[index].onward == span }
+  claim differs_only_in_brackets(old self, self, lane)
+  claim @tracks[lane].brackets.size == old @tracks[lane].brackets.size
+  claim every at, was in old @tracks[lane].brackets {
+    @tracks[lane].brackets[at].hole == was.hole
+      and (at == index or @tracks[lane].brackets[at].onward == was.onward)
+  }
 
   var brackets = @tracks[lane].brackets
   brackets[index].onward = span
@@ -122,6 +162,9 @@ fn hung(take brackets: List<Bracket>) -> List<Bracket> {
 
 pub fn Layout.add_track(edit self, from: Hole, to: Hole) {
   claim if fails { identical(self, old self) } else { @tracks == old @tracks + [ramp(from, to)] }
+  claim succeeds
+    == (old @tracks.size < 3 and from != to and old @is_free(from) and old @is_free(to))
+  claim @surface == old @surface
 
   if @tracks.size == max_tracks { fail Refusal.too_many_tracks }
   if from == to or not @is_free(from) or not @is_free(to) { fail Refusal.hole_taken }
@@ -130,6 +173,10 @@ pub fn Layout.add_track(edit self, from: Hole, to: Hole) {
 
 pub fn Layout.remove_track(edit self, lane: Int) {
   require 0 <= lane < @tracks.size
+  claim succeeds == (old @tracks.size > 1)
+  claim if fails { identical(self, old self) }
+  claim if succeeds { @tracks == (old @tracks)[..lane] + (old @tracks)[lane + 1..] }
+  claim @surface == old @surface
 
   if @tracks.size == 1 { fail Refusal.last_track }
   _ = @tracks.remove(lane)
@@ -137,14 +184,26 @@ pub fn Layout.remove_track(edit self, lane: Int) {
 
 pub fn Layout.set_balls(edit self, lane: Int, balls: Balls) {
   require 0 <= lane < @tracks.size
+  claim @surface == old @surface and @tracks.size == old @tracks.size
+  claim every at, was in old @tracks {
+    @tracks[at] == if at == lane { Track { ..was, balls } } else { was }
+  }
 
   @tracks[lane].balls = balls
 }
 
 pub fn Layout.set_release(edit self, lane: Int, release: Mark) {
   require 0 <= lane < @tracks.size
+  claim @surface == old @surface and @tracks.size == old @tracks.size
+  claim every at, was in old @tracks {
+    @tracks[at] == if at == lane { Track { ..was, release } } else { was }
+  }
 
   @tracks[lane].release = release
 }
 
-pub fn Layout.set_surface(edit self, surface: Surface) { @surface = surface }
+pub fn Layout.set_surface(edit self, surface: Surface) {
+  claim @surface == surface and @tracks == old @tracks
+
+  @surface = surface
+}
