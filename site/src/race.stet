@@ -53,6 +53,11 @@ pub fn Race.duration(self) -> F64 {
 
 // Races are timed to a hundredth of a second, so two balls that show the same time share a place.
 pub fn Racer.hundredths(self) -> Int? {
+  claim if result is not none { @outcome.last().motion == :ended(:finished) }
+  claim if @outcome.last().motion == :ended(:finished) and 0.0 <= @outcome.last().time <= 1e6 {
+    result is some(shown) and (F64(shown) - 100.0 * @outcome.last().time).abs() <= 0.500001
+  }
+
   if @outcome.ending() != :finished { return none }
   (@outcome.last().time * 100.0).round().to_int()
 }
@@ -84,6 +89,33 @@ pub fn place(times: [Int?], racer: Int) -> Int? {
     (result == 1) == (every time in times { time is not some(other) or own <= other })
   }
 
+  // A place counts every racer but those that tie, are slower or don't finish.
+  claim if times[racer] is some(own) {
+    result == 1 + times.size - times.count(time => time is not some(other) or own <= other)
+  }
+
   own = try times[racer]
   1 + times.count(time => time is some(other) and other < own)
+}
+
+// A faster ball is always placed ahead of a slower one, and a tie is never split.
+pub proof fn places_are_fair(times: [Int?], one: Int, another: Int) {
+  require 0 <= one < times.size, 0 <= another < times.size
+  claim if times[one] == times[another] { place(times, one) == place(times, another) }
+  claim if (times[one], times[another]) is (some(faster), some(slower)) and faster < slower {
+    (place(times, one), place(times, another)) is (some(ahead), some(behind)) and ahead < behind
+  }
+}
+
+// Every racer once, from the fastest to the slowest, and then those that don't finish.
+pub fn finishing_order(times: [Int?]) -> List<Int> {
+  claim is_permutation(result, range_list(0, times.size))
+  claim every i in 1..result.size {
+    times[result[i]] is not some(later)
+      or (times[result[i - 1]] is some(earlier) and earlier <= later)
+  }
+
+  List
+    .filled_by(times.size, racer => racer)
+    .sorted_by(racer => (times[racer] is none, times[racer] else 0))
 }

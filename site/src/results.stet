@@ -3,7 +3,7 @@ import ./balls { BallPicture }
 import ./energy { Energy }
 import ./names
 import ./playback
-import ./race { place }
+import ./race { finishing_order, place }
 import ./workshop
 
 table Store | label: Str {
@@ -26,9 +26,7 @@ fn percent(energy: Energy, store: Store) -> F64 {
 
 pub view Results() {
   live times = workshop.race.racers.map(racer => racer.hundredths())
-  live order = List
-    .filled_by(@times.size, index => index)
-    .sorted_by(index => @times[index] else Int.max_value())
+  live order = finishing_order(@times)
 
   <section class="card stack" aria-label="The race">
     <h2>"The race"</h2>

@@ -13,6 +13,23 @@ test "the balls are listed in the order that they finish" {
   expect tab.texts(css(".story .trouble")) == ["Won't start from M30."]
 }
 
+// The ramps are alike, and the red and purple ones have the same release.
+test "with six balls, ties share a place and the next place is skipped" {
+  tab = open_wall("felt.both-0-A1-U16.both-45-A2-U17.both-0-A3-U18")
+  expect tab.texts(css(".results h3"))
+    == ["Blue solid", "Blue hollow", "Red solid", "Purple solid", "Red hollow", "Purple hollow"]
+  expect tab.texts(css(".time")) == ["0.54 s", "0.59 s", "0.68 s", "0.68 s", "0.74 s", "0.74 s"]
+  expect tab.texts(css(".rank")) == ["1st", "2nd", "3rd", "3rd", "5th", "5th"]
+  expect tab.texts(css(".rank.success")) == ["1st"]
+}
+
+// From 10 cm along, 115 are left, which takes a solid ball 0.653 s and a hollow one 0.712.
+test "six balls with different times take first to sixth place" {
+  tab = open_wall("felt.both-10-A1-U16.both-45-A2-U17.both-0-A3-U18")
+  expect tab.texts(css(".time")) == ["0.54 s", "0.59 s", "0.65 s", "0.68 s", "0.71 s", "0.74 s"]
+  expect tab.texts(css(".rank")) == ["1st", "2nd", "3rd", "4th", "5th", "6th"]
+}
+
 // Of the 130 cm that it starts with, 30 are left at the finish, and 0.05 of 75 are lost. The other
 // 96.25 are shared 3 to 2 between travel and spin.
 test "the gauge shows where a ball's energy has gone" {
