@@ -1,5 +1,10 @@
 import random
-import ./pegboard { Hole, hole_named }
+import ./course { Course }
+import ./energy { Kind }
+import ./layout { Surface }
+import ./pegboard { Hole, hole_at, hole_named }
+import ./release
+import ./run { Run, Scene }
 import ./track { Bracket, Span, can_hang }
 
 pub fn hole(name: Str) -> Hole { hole_named(name) else panic("there's no such hole") }
@@ -21,10 +26,50 @@ pub fn wild_track(seed: u64) -> List<Bracket> {
     if made.all(bracket => bracket.hole != hole) { made.push(Bracket { hole }) }
   }
 
+  with_spans(made, edit rng)
+}
+
+// Few balls finish a wild track. This one wanders down and across, as a real one would.
+fn downhill_track(seed: u64) -> List<Bracket> {
+  var rng = random.new(seed), made = List<Bracket>()
+  var column = 1 + rng.below(5), row = 1
+  is_leftward = rng.below(2) == 0
+  for _ in 0..3 + rng.below(10) {
+    hole = hole_at(if is_leftward { 49 - column } else { column }, row) else break
+    if made.all(bracket => bracket.hole != hole) { made.push(Bracket { hole }) }
+    column += rng.below(12) - 1
+    row = (row + rng.below(9) - 2).clamp(1, 26)
+  }
+
+  with_spans(made, edit rng)
+}
+
+fn with_spans(take made: List<Bracket>, edit rng: random.Rng) -> List<Bracket> {
   for index in 0..made.size - 1 {
     made[index].onward = Span.all[max(rng.below(5) - 2, 0)]
     if not can_hang(made) { made[index].onward = :open }
   }
 
   made
+}
+
+pub fn random_tracks(seed: u64) -> List<List<Bracket>> {
+  [wild_track(seed), downhill_track(seed)].filter(track => can_hang(track))
+}
+
+// A run, and the scene that it's in.
+pub data Trial { scene: Scene, outcome: Run }
+
+pub fn Trial.new(track: [Bracket], kind: Kind, surface: Surface, mark: Int) -> Trial {
+  scene = Scene(Course(track), surface.resistance)
+  Trial { scene, outcome: run.release(scene, kind, release.marks(scene.course)[mark]) }
+}
+
+// Runs on random tracks, from the first bracket and from a random mark.
+pub fn random_trials(seed: u64, kind: Kind, surface: Surface) -> List<Trial> {
+  var rng = random.new(seed)
+  random_tracks(seed).flat_map(track => {
+    marks = [0, rng.below(release.marks(Course(track)).size)]
+    marks.map(mark => Trial(track, kind, surface, mark))
+  })
 }

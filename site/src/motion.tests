@@ -1,26 +1,51 @@
-// These judge a run from outside, on wild tracks, by where the ball is and when.
+// These judge a run from outside, on random tracks, by where the ball is and when.
 import ./ball { Ball }
 import ./course { Course, Spot }
 import ./energy { Kind, gravity }
-import ./helpers { brackets, wild_track }
+import ./helpers { Trial, brackets, random_trials, wild_track }
+import ./layout { Surface }
 import ./pegboard { Hole }
 import ./rails { has_rail, rail_point }
+import ./release
 import ./run { Scene }
-import ./track { Bracket, can_hang }
+import ./track { Bracket }
 import ./vector { Vector }
 
-// This looks only at where the ball is and when, which is what the page draws.
-fn expect_fair_motion(track: [Bracket], kind: Kind) {
-  if not can_hang(track) { return }
-  outcome = run.release(Scene(Course(track), 0.015), kind, Spot {})
+// Whether a step through the air is just what gravity would make of it.
+fn is_free_fall(before: Ball, after: Ball) -> Bool {
+  (:flying(was), :flying(now)) = (before.motion, after.motion) else return false
+  (time, start) = (after.time - before.time, was.heading * before.speed())
+  end = start - Vector { y: 9.81 * time }
+  after.position().distance_to(before.position() + (start + end) * (time / 2.0)) < 1e-8
+    and (now.heading * after.speed()).distance_to(end) < 2e-4
+    and after.rim_speed() == before.rim_speed()
+}
+
+// This tries every rail, so that it doesn't depend on how the code finds a touch.
+fn is_against_rail(course: Course, point: Vector) -> Bool {
+  course.edges.any(edge => {
+    [1.0, -1.0].any(side => {
+      (from, to) = (rail_point(edge.from, side), rail_point(edge.to, side))
+      part = (point - from).dot(to - from) / max((to - from).dot(to - from), 1e-18)
+      has_rail(edge, side) and point.distance_to(from.toward(to, part.clamp(0.0, 1.0))) < 0.0205
+    })
+  })
+}
+
+// This judges where the ball is and when, which is what the page draws.
+fn expect_fair_motion(trial: Trial) {
+  outcome = trial.outcome
   top = outcome.moments[0].position().y
   for i in 1..outcome.moments.size {
     (before, after) = (outcome.moments[i - 1], outcome.moments[i])
     moved = before.position().distance_to(after.position())
     fastest = (2.0 * gravity * (top - min(before.position().y, after.position().y))).sqrt()
 
-    // A touch sets the ball back on the rail's surface, from up to a step inside it.
-    is_touch = before.motion is :flying(_) and after.energy.lost > before.energy.lost
+    // Only a touch takes a flying ball off its parabola. It sets the ball back on the rail's
+    // surface, from up to a step inside it.
+    is_touch =
+      before.motion is :flying(_) and after.time > before.time and not is_free_fall(before, after)
+    expect not is_touch or is_against_rail(trial.scene.course, after.position())
     expect after.position().y <= top and after.time >= before.time and moved < 0.012
     expect moved <= fastest * (after.time - before.time) + (if is_touch { 0.004 } else { 1e-6 })
   }
@@ -29,12 +54,17 @@ fn expect_fair_motion(track: [Bracket], kind: Kind) {
 test "on any track, a ball moves without a jump, and no faster than its drop allows" (
   seed: u64,
   kind: Kind,
+  surface: Surface,
 ) {
-  expect_fair_motion(wild_track(seed), kind)
+  for trial in random_trials(seed, kind, surface) { expect_fair_motion(trial) }
 }
 
 test "a ball that hits the back of a kinked tube isn't taken inside it" {
-  expect_fair_motion(wild_track(4442716886222448640), :solid)
+  expect_fair_motion(Trial(wild_track(4442716886222448640), :solid, :plastic, 0))
+}
+
+test "a slow ball that grazes a tip is lifted clear, though that loses it nothing" {
+  for trial in random_trials(2052565893306646848, :solid, :plastic) { expect_fair_motion(trial) }
 }
 
 fn velocity(from: Ball, to: Ball) -> Vector {
@@ -47,32 +77,44 @@ fn force(before: Ball, now: Ball, after: Ball) -> Vector {
     + Vector { y: gravity }
 }
 
-fn expect_no_pull(track: [Bracket], kind: Kind) {
-  if not can_hang(track) { return }
-  course = Course(track)
-  moments = run.release(Scene(course, 0.015), kind, Spot {}).moments
+fn expect_no_pull(trial: Trial) {
+  (course, moments) = (trial.scene.course, trial.outcome.moments)
   for i in 2..moments.size {
     (before, now, after) = (moments[i - 2], moments[i - 1], moments[i])
     (:rolling(was), :rolling(roll), :rolling(next)) =
       (before.motion, now.motion, after.motion) else continue
     edge = course.edges[roll.spot.edge]
 
-    // Three points only give a force if they're whole edges apart, and on one stretch of track.
+    // Three points only give a force if they're whole edges apart.
     is_whole = was.spot.fraction == next.spot.fraction and was.turns == next.turns
-    if edge.is_tube or not is_whole or course.edges[was.spot.edge].bracket != edge.bracket {
-      continue
-    }
+    if edge.is_tube or not is_whole { continue }
 
-    push = force(before, now, after).dot(edge.normal(course.at(roll.spot)))
-    expect push > -0.01 * gravity
+    // The rail can only push the ball away from itself. Heights are rounded to a nanometer, which
+    // shows as a force where a track folds and its edges are a hundredth of their usual length.
+    away = (now.position() - rail_point(course.at(roll.spot), edge.face)).direction()
+    rounding = 2e-9 / ((now.time - before.time) * (after.time - now.time))
+    expect force(before, now, after).dot(away) > -0.01 * gravity - rounding
   }
 }
 
 test "on any open track, a rolling ball moves as if it's pushed and never pulled" (
   seed: u64,
   kind: Kind,
+  surface: Surface,
 ) {
-  expect_no_pull(wild_track(seed), kind)
+  for trial in random_trials(seed, kind, surface) { expect_no_pull(trial) }
+}
+
+test "a ball that rolls into a fold isn't pulled on the way" {
+  expect_no_pull(Trial(brackets("A37 Q5 G25"), :solid, :felt, 15))
+}
+
+// Each of these crests is sharpest at a bracket, and the marks go from too fast for it to too slow.
+test "a ball isn't pulled over a crest at a bracket, whatever its release" {
+  track = brackets(each("C2 O7 T13 Q22 V32", "C46 O41= T35= Q26 V16", "A1 P10 N16 T22 V48"))
+  for mark in 0..release.marks(Course(track)).size by 3 {
+    expect_no_pull(Trial(track, :solid, :polished, mark))
+  }
 }
 
 fn crosses(a: Vector, b: Vector, c: Vector, d: Vector) -> Bool {
