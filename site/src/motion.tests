@@ -67,6 +67,46 @@ test "a slow ball that grazes a tip is lifted clear, though that loses it nothin
   for trial in random_trials(2052565893306646848, :solid, :plastic) { expect_fair_motion(trial) }
 }
 
+// A rolling ball covers what its speed says, no more and no less, and spins to match.
+fn expect_true_pace(trial: Trial) {
+  (course, moments) = (trial.scene.course, trial.outcome.moments)
+  for i in 1..moments.size {
+    (before, after) = (moments[i - 1], moments[i])
+    (:rolling(_), :rolling(roll)) = (before.motion, after.motion) else continue
+    moved = before.position().distance_to(after.position())
+    expect after.position().distance_to(course.at(roll.spot).position) < 1e-8
+    expect after.rim_speed().is_near(after.speed(), 3e-4)
+    expect ((after.angle - before.angle).abs() * 0.02).is_near(moved, 1e-8)
+
+    // A few micrometers from rest gain a ball only a nanometer or two, too little to give a speed.
+    speed = (before.speed() + after.speed()) / 2.0
+    expect moved.is_near(speed * (after.time - before.time), if speed < 1e-4 { 3e-5 } else { 1e-8 })
+  }
+}
+
+test "on any track, a rolling ball is on its path, and its clock agrees with its speed" (
+  seed: u64,
+  kind: Kind,
+  surface: Surface,
+) {
+  for trial in random_trials(seed, kind, surface) { expect_true_pace(trial) }
+}
+
+// Felt holds a ball back by a twentieth of its push, which is just what these slopes give it.
+test "a ball doesn't creep down a slope that only balances its rolling loss" {
+  kind = each(Kind.solid, Kind.hollow)
+  track = brackets(each("M1 N21", "A1 C41", "M21 N1", "A48 B28> N47 K3 T24 R31"))
+  for mark in 0..release.marks(Course(track)).size {
+    trial = Trial(track, kind, :felt, mark)
+    expect trial.outcome.ending() == :stalled and trial.outcome.last().time == 0.0
+    expect_true_pace(trial)
+  }
+}
+
+test "a ball starts on the next steepest slope that holes allow" {
+  expect Trial(brackets("M1 N20"), :hollow, :felt, 0).outcome.ending() == :finished
+}
+
 fn velocity(from: Ball, to: Ball) -> Vector {
   (to.position() - from.position()) / (to.time - from.time)
 }

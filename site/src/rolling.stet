@@ -6,6 +6,11 @@ import ./energy { follows, gravity, head_of, in_meters }
 // A ball that has turned back this often has tried both ways out of a dip, and is staying there.
 const most_turns = 3
 
+// A ball with less motion than this, in meters of head, is at rest. It only starts on a slope that
+// beats its drag by this grade, since on a gentler one it would creep along with no speed at all.
+const resting_head = 1e-8
+const starting_grade = 1e-4
+
 // How hard the track has to push to keep a ball on it, for each kilogram. It's negative if the
 // track would have to pull. `upward` is how far the track faces up, from 1 to -1, and `cupping` is
 // its curvature, which is positive in a dip or a loop and negative over a crest.
@@ -86,11 +91,12 @@ fn advance(course: Course, ball: Ball, roll: Roll, drag: F64) -> Ball {
   ahead = (if roll.is_forward { 1.0 } else { 0.0 }) - roll.spot.fraction
   cost = ahead * (edge.to.position.y - edge.from.position.y) + ahead.abs() * edge.length * drag
   in_hand = in_meters(ball.energy.motion())
-  if cost <= in_hand {
+  is_held = in_hand < resting_head and cost > -starting_grade * ahead.abs() * edge.length
+  if cost <= in_hand and not is_held {
     return moved(edge, ball, roll, ahead, drag, crossed(edge, roll))
   }
 
-  part = ahead * in_hand / cost
+  part = if is_held { 0.0 } else { ahead * in_hand / cost }
   spot = Spot { ..roll.spot, fraction: roll.spot.fraction + part }
   turned = Roll { spot, is_forward: not roll.is_forward, turns: roll.turns + 1 }
   moved(edge, ball, roll, part, drag, turned)
