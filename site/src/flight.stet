@@ -15,6 +15,10 @@ const bounciness = 0.35
 // A touch that's gentler than this, in meters a second, is only a slow ball tipping over an end.
 const gentlest_clip = 0.3
 
+// A ball that comes down on a rail is at most a step and a graze inside it. One that's further than
+// this from the track's path has hit a corner or a fold, where there's no room for it to land.
+const landing_reach = 0.0035
+
 // No free flight lasts this many seconds, so the ball has lodged on the back of the track.
 const longest_flight = 3.0
 
@@ -39,11 +43,15 @@ pub fn step(course: Course, rails: Rails, ball: Ball, flight: Flight) -> Ball {
 
   touch = rails.touch(ball.position(), after.position()) else return after
   if velocity.dot(touch.outward) >= 0.0 { return after }
-  if touch.landing is some(spot) {
-    land(course, after, onward, spot)
-  } else {
-    knock(after, onward, touch)
+  spot = touch.landing else return knock(after, onward, touch)
+  place = course.at(spot).position
+  if not (place.distance_to(after.position()) <= landing_reach) {
+    return knock(after, onward, touch)
   }
+
+  // A ball that can't rise to a rail's face didn't come down on it, and is passing beside it.
+  if head_of(place.y) > after.energy.total() { return after }
+  land(course, after, onward, spot)
 }
 
 // A flexible track soaks up the speed into it. The ball then skids until its spin matches its

@@ -107,6 +107,25 @@ test "a ball starts on the next steepest slope that holes allow" {
   expect Trial(brackets("M1 N20"), :hollow, :felt, 0).outcome.ending() == :finished
 }
 
+// Each is let go where its track crosses itself, and already overlaps the other part by a little.
+test "a ball doesn't land on a rail that's higher than it can reach" {
+  (text, mark) = each(("A45 N47 X27= S42 R30 V1", 179), ("A39 M43 N3= S41> C36 O38", 125))
+  trial = Trial(brackets(text), :solid, :felt, mark)
+  expect_true_pace(trial)
+  expect_fair_motion(trial)
+  expect trial.outcome.ending() is not none
+}
+
+test "a ball that hits the tip of a fold isn't taken inside it" {
+  expect_fair_motion(
+    Trial(brackets("A1 E8= L11 O20 S19 X23 Z26 Z29> Z34 Z33= Z38"), :solid, :felt, 142)
+  )
+}
+
+test "a ball that hits a corner of the rail isn't moved along it" {
+  for trial in random_trials(each(65467, 88945), :hollow, :plastic) { expect_fair_motion(trial) }
+}
+
 fn velocity(from: Ball, to: Ball) -> Vector {
   (to.position() - from.position()) / (to.time - from.time)
 }
