@@ -2,6 +2,10 @@
 import ./ball { Ball, Flight, Roll, radius }
 import ./course { Course, Edge, Spot }
 import ./energy { follows, gravity, head_of, in_meters }
+import ./rails { rail_point }
+import ./spline { Sample }
+import ./support { has_run_out, needs_pull }
+import ./vector { Vector }
 
 // A ball that has turned back this often has tried both ways out of a dip, and is staying there.
 const most_turns = 3
@@ -29,20 +33,26 @@ pub proof fn pushes_make_sense(upward: F64, cupping: F64, speed: F64) {
   claim if upward <= -1e-6 { push_needed(upward, cupping, 0.0) < 0.0 }
 }
 
-fn push_on(course: Course, ball: Ball, spot: Spot) -> F64 {
-  edge = course.edges[spot.edge]
-  here = edge.at(spot.fraction)
-  push_needed(edge.normal(here).y, here.curvature * edge.face, ball.speed())
+fn push_at(edge: Edge, here: Sample, speed: F64) -> F64 {
+  push_needed(edge.normal(here).y, here.curvature * edge.face, speed)
 }
 
-// Whether the ball is on an open track that would have to pull it to keep it there.
-pub spec fn needs_pull(course: Course, ball: Ball) -> Bool {
-  ball.motion is :rolling(roll)
-    and course.edges.get(roll.spot.edge)?.is_tube == false
-    and push_on(course, ball, roll.spot) < 0.0
+// By Newton's second law, the track's force is what turns the ball, less its weight. The push is
+// the part of that force that points to the ball from its rail, where that rail is drawn and hit.
+pub proof fn push_is_newtons(edge: Edge, here: Sample, speed: F64) {
+  require edge.face == 1.0 or edge.face == -1.0
+  require here.position.x.abs() <= 10.0, here.position.y.abs() <= 10.0
+  require here.tangent.x.abs() <= 1.001, here.tangent.y.abs() <= 1.001
+  require (here.tangent.dot(here.tangent) - 1.0).abs() <= 1e-14
+  require here.curvature.abs() <= 100.0, 0.0 <= speed <= 50.0
+
+  spec turning = here.curvature * (speed * speed)
+  spec force = Vector { x: -here.tangent.y * turning, y: here.tangent.x * turning + 9.81 }
+  spec away = (here.position - rail_point(here, edge.face)) / 0.02
+  claim (push_at(edge, here, speed) - force.dot(away)).abs() <= 1e-6
 }
 
-pub fn is_at_end(course: Course, roll: Roll) -> Bool {
+fn is_at_end(course: Course, roll: Roll) -> Bool {
   edge = course.edges[roll.spot.edge]
   if roll.is_forward {
     edge.ends_piece and roll.spot.fraction == 1.0
@@ -56,10 +66,10 @@ pub fn step(course: Course, resistance: F64, ball: Ball, roll: Roll) -> Ball {
   proved require identical(ball.motion, :rolling(roll))
   claim follows(ball.energy, result.energy)
   claim if needs_pull(course, ball) { result.motion is :flying(_) }
-  claim if result.motion is :flying(_) { needs_pull(course, ball) or is_at_end(course, roll) }
+  claim if result.motion is :flying(_) { needs_pull(course, ball) or has_run_out(course, ball) }
 
   edge = course.edges[roll.spot.edge]
-  push = push_on(course, ball, roll.spot)
+  push = push_at(edge, edge.at(roll.spot.fraction), ball.speed())
   if push < 0.0 and not edge.is_tube { return take_off(course, ball, roll) }
   if is_at_end(course, roll) { return run_out(course, ball, roll) }
   if edge.is_kinked() { return ball.ended(:jammed) }

@@ -4,7 +4,8 @@ import ./course { Course, Spot }
 import ./energy { Energy, Kind, follows, head_of }
 import ./flight
 import ./rails { Rails }
-import ./rolling { needs_pull }
+import ./rolling
+import ./support { has_run_out, needs_pull }
 
 // A run is followed for this many seconds at most, and this many steps.
 pub const time_limit = 30.0
@@ -34,6 +35,14 @@ pub fn release(scene: Scene, kind: Kind, spot: Spot) -> Run {
   // The ball leaves an open track wherever it would have to be pulled to stay on.
   claim every i in 1..result.moments.size {
     if needs_pull(scene.course, result.moments[i - 1]) { result.moments[i].motion is :flying(_) }
+  }
+
+  // It leaves nowhere else, but for the end of a piece.
+  claim every i in 1..result.moments.size {
+    if result.moments[i - 1].motion is :rolling(_) and result.moments[i].motion is :flying(_) {
+      needs_pull(scene.course, result.moments[i - 1])
+        or has_run_out(scene.course, result.moments[i - 1])
+    }
   }
 
   start = scene.course.at(spot).position

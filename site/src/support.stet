@@ -1,0 +1,34 @@
+// What it takes to hold a ball on a track. The claims about rolling are stated in these terms,
+// which are worked out from an edge's own numbers and share no function with the code that they
+// judge.
+import ./ball { Ball, Roll }
+import ./course { Course, Edge }
+
+// The push that the rail has to give, for each kilogram: the part of the ball's weight that leans
+// on it, and v²/r for the bend. A ball on the left of a rail that runs to the right is on top of
+// it.
+pub spec fn push_from_rail(edge: Edge, fraction: F64, travel: Int) -> F64 {
+  across = edge.from.tangent.x + (edge.to.tangent.x - edge.from.tangent.x) * fraction
+  up = edge.from.tangent.y + (edge.to.tangent.y - edge.from.tangent.y) * fraction
+  length = (across * across + up * up).sqrt()
+  cosine = if length < 1e-12 { 0.0 } else { across / length }
+  bend = edge.from.curvature + (edge.to.curvature - edge.from.curvature) * fraction
+  speed = (2.0 * 9.81 * (F64(travel) / 1e9)).sqrt()
+  9.81 * (cosine * edge.face) + bend * edge.face * (speed * speed)
+}
+
+// Whether the ball is on an open track that would have to pull it to keep it there.
+pub spec fn needs_pull(course: Course, ball: Ball) -> Bool {
+  ball.motion is :rolling(roll)
+    and course.edges.get(roll.spot.edge) is some(edge)
+    and not edge.is_tube
+    and push_from_rail(edge, roll.spot.fraction, ball.energy.travel) < 0.0
+}
+
+// Whether the ball is rolling off either end of a piece.
+pub spec fn has_run_out(course: Course, ball: Ball) -> Bool {
+  ball.motion is :rolling(roll)
+    and course.edges.get(roll.spot.edge) is some(edge)
+    and ((roll.is_forward and edge.ends_piece and roll.spot.fraction == 1.0)
+      or (not roll.is_forward and edge.starts_piece and roll.spot.fraction == 0.0))
+}
