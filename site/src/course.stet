@@ -3,7 +3,7 @@
 // side.
 import ./loops
 import ./spline { Sample }
-import ./track { Bracket, can_hang }
+import ./track { Bracket, Span, can_hang }
 import ./vector { Vector }
 
 // The radius of the tightest bend that a ball can get round, in meters.
@@ -27,11 +27,38 @@ pub data Course { edges: List<Edge> }
 // A point on a course, some fraction of the way along one of its edges.
 pub data Spot { edge: Int = 0, fraction: F64 = 0.0 }
 
+// An edge is open or a tube as its stretch was chosen to be, and has its rail on one side or the
+// other. A piece starts and ends only at a gap, or at an end of the track.
+spec fn is_as_chosen(edge: Edge, brackets: [Bracket]) -> Bool {
+  at = edge.bracket
+  0 <= at < brackets.size - 1
+    and brackets[at].onward == (if edge.is_tube { Span.tube } else { Span.open })
+    and (edge.face == 1.0 or edge.face == -1.0)
+    and (not edge.starts_piece or at == 0 or brackets[at - 1].onward == :gap)
+    and (not edge.ends_piece or at + 2 == brackets.size or brackets[at + 1].onward == :gap)
+}
+
+// The rail changes sides only at a tube or a gap.
+spec fn never_twists(edges: [Edge]) -> Bool {
+  every i in 1..edges.size {
+    edges[i].starts_piece
+      or edges[i - 1].is_tube
+      or edges[i].is_tube
+      or edges[i - 1].face == edges[i].face
+  }
+}
+
 pub fn Course.new(brackets: [Bracket]) -> Course {
   require can_hang(brackets)
+  claim every edge in result.edges { is_as_chosen(edge, brackets) }
+  claim never_twists(result.edges)
 
   var edges = List<Edge>(), first = 0
   for index, bracket in brackets {
+    invariant 0 <= first <= index
+      and (first == 0 or first == brackets.size or brackets[first - 1].onward == :gap)
+    invariant every at in first..index { brackets[at].onward != :gap }
+
     if bracket.onward != :gap and index < brackets.size - 1 { continue }
     edges.append(piece(brackets, first, index))
     first = index + 1
@@ -41,13 +68,39 @@ pub fn Course.new(brackets: [Bracket]) -> Course {
 }
 
 fn piece(brackets: [Bracket], first: Int, last: Int) -> List<Edge> {
+  proved require 0 <= first <= last < brackets.size
+  proved require first == 0 or brackets[first - 1].onward == :gap
+  proved require last == brackets.size - 1 or brackets[last].onward == :gap
+  proved require every at in first..last { brackets[at].onward != :gap }
+  claim result.size >= 1 and result[0].starts_piece
+  claim every edge in result { is_as_chosen(edge, brackets) }
+  claim never_twists(result)
+
   held = brackets[first..=last]
-  var edges = List<Edge>()
+  var edges = List<Edge>(), face = 1.0
   for offset, samples in spline.through(held.map(each => each.hole.position())) {
+    invariant (face == 1.0 or face == -1.0) and (offset == 0) == edges.is_empty()
+    invariant never_twists(edges) and every edge in edges { is_as_chosen(edge, brackets) }
+    invariant if offset > 0 {
+      edges[0].bracket == first
+        and edges[edges.size - 1].bracket == first + offset - 1
+        and edges[edges.size - 1].face == face
+    }
+
     bracket = first + offset
     is_tube = brackets[bracket].onward == :tube
-    face = if way_after(held, offset, first == 0) < 0 { -1.0 } else { 1.0 }
+    if offset == 0 or brackets[bracket - 1].onward != brackets[bracket].onward {
+      face = if way_from(held, offset, first == 0) < 0 { -1.0 } else { 1.0 }
+    }
+
     for i in 1..samples.size {
+      invariant never_twists(edges) and every edge in edges { is_as_chosen(edge, brackets) }
+      invariant edges.is_empty() == (offset == 0 and i == 1)
+      invariant edges.is_empty() or edges[0].bracket == first
+      invariant if edges.last() is some(edge) { is_tube or edge.is_tube or edge.face == face }
+      invariant i == 1
+        or (edges[edges.size - 1].bracket == bracket and edges[edges.size - 1].face == face)
+
       (from, to) = (samples[i - 1], samples[i])
       length = from.position.distance_to(to.position)
       edges.push(Edge { from, to, length, bracket, is_tube, face })
@@ -59,14 +112,13 @@ fn piece(brackets: [Bracket], first: Int, last: Int) -> List<Edge> {
   edges
 }
 
-// The way that the track after one of a piece's brackets is hung to run, which is negative for
-// leftward. A track can't twist, so the ball keeps to one side of it from one tube or gap to the
-// next. Each such length is hung with that side up on the whole, and a track's first with that side
-// up at the start.
-fn way_after(held: [Bracket], index: Int, starts_track: Bool) -> Int {
-  span = held[index].onward
-  var first = index, last = index + 1
-  while first > 0 and held[first - 1].onward == span { first -= 1 }
+// The way that the length that begins at one of a piece's brackets is hung to run, which is
+// negative for leftward. A track can't twist, so the ball keeps to one side of it from one tube or
+// gap to the next. Each such length is hung with that side up on the whole, and a track's first
+// with that side up at the start.
+fn way_from(held: [Bracket], first: Int, starts_track: Bool) -> Int {
+  span = held[first].onward
+  var last = first + 1
   while last < held.size - 1 and held[last].onward == span { last += 1 }
 
   start = held[first].hole.column

@@ -1,8 +1,9 @@
 import math { tau }
 import random
 import ./examples { Example }
-import ./helpers { brackets, hole }
+import ./helpers { brackets, hole, random_tracks }
 import ./pegboard { Hole }
+import ./rails { rail_point }
 
 // Whether the ball's side of the track faces up, just after a bracket.
 fn faces_up(text: Str, bracket: Int) -> Bool {
@@ -21,6 +22,61 @@ test "a gap has no track in it, and cuts the course into two pieces" {
   expect length_after(course, 1) == 0.0
   expect course.edges.count(edge => edge.starts_piece) == 2
   expect course.edges.count(edge => edge.ends_piece) == 2
+}
+
+// The curvature of the circle through three points, which is positive if they turn left.
+fn curvature_through(a: Vector, b: Vector, c: Vector) -> F64 {
+  2.0 * (b - a).cross(c - b) / (a.distance_to(b) * b.distance_to(c) * a.distance_to(c))
+}
+
+// These are what the push is worked out from. Here they're found again from positions alone.
+test "on any track, the slope and the bend are those of its path, at a bracket too" (seed: u64) {
+  for track in random_tracks(seed) {
+    edges = Course(track).edges
+    for i in 1..edges.size {
+      (before, edge) = (edges[i - 1], edges[i])
+      if edge.starts_piece or before.is_kinked() or edge.is_kinked() { continue }
+      if edge.to.curvature.abs() * tightest_bend > 1.0 { continue }
+      (a, b, c) = (before.from.position, edge.from.position, edge.to.position)
+      (behind, ahead) = (a.distance_to(b), b.distance_to(c))
+      slope = ((b - a) * (ahead / behind) + (c - b) * (behind / ahead)).direction()
+      change = (before.from.curvature - edge.from.curvature).abs()
+        + (edge.to.curvature - edge.from.curvature).abs()
+      expect edge.at(0.0).tangent.distance_to(slope) < 0.01
+      expect before.at(1.0).tangent.distance_to(slope) < 0.01
+      expect edge.at(0.0).curvature.is_near(curvature_through(a, b, c), 0.01 + change / 3.0)
+      expect before.at(1.0).curvature.is_near(edge.at(0.0).curvature, 1e-6)
+    }
+  }
+}
+
+// README.md's rule, for a piece that has no tube.
+test "on any track, a piece with no tube has its rail under the way that it runs" (seed: u64) {
+  for track in random_tracks(seed) {
+    edges = Course(track).edges
+    var first = 0
+    for last, bracket in track {
+      if bracket.onward != :gap and last < track.size - 1 { continue }
+      columns = track[first..=last].map(each => each.hole.column)
+      ahead = if first == 0 and columns[1] != columns[0] {
+        columns[1]
+      } else {
+        columns[columns.size - 1]
+      }
+
+      if track[first..last].all(each => each.onward == :open) {
+        for edge in edges.filter(edge => first <= edge.bracket < last) {
+          rail = rail_point(edge.from, edge.face)
+          is_running_that_way = (edge.from.tangent.x > 0.0) == (ahead >= columns[0])
+          if edge.from.tangent.x.abs() > 1e-6 {
+            expect (rail.y < edge.from.position.y) == is_running_that_way
+          }
+        }
+      }
+
+      first = last + 1
+    }
+  }
 }
 
 test "the ball rides on top, whichever way a piece runs" {

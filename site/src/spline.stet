@@ -12,6 +12,7 @@ pub data Sample { position: Vector, tangent: Vector, curvature: F64 }
 // One list of samples from each point to the next, with both of its ends.
 pub fn through(points: [Vector]) -> List<List<Sample>> {
   require points.size >= 2
+  claim result.size == points.size - 1 and every samples in result { samples.size >= 2 }
 
   chords = List.filled_by(points.size - 1, i => points[i].distance_to(points[i + 1]))
   bends = second_derivatives(points, chords)
