@@ -48,6 +48,30 @@ spec fn never_twists(edges: [Edge]) -> Bool {
   }
 }
 
+// An edge's numbers are of a size that rounding can't spoil, and it's no shorter than it is wide.
+pub spec fn is_in_range(edge: Edge) -> Bool {
+  (from, to) = (edge.from.position, edge.to.position)
+  from.x.abs() <= 10.0
+    and from.y.abs() <= 10.0
+    and to.x.abs() <= 10.0
+    and to.y.abs() <= 10.0
+    and 1e-20 <= edge.length <= 0.02
+    and (to.x - from.x).abs() <= edge.length + 1e-12
+    and (to.y - from.y).abs() <= edge.length + 1e-12
+}
+
+// The claims about distances take this as given, and it's tested of the courses that are built.
+pub spec fn is_sound(course: Course) -> Bool {
+  every i, edge in course.edges {
+    is_in_range(edge)
+      and (edge.ends_piece
+        or (i + 1 < course.edges.size
+          and identical(course.edges[i + 1].from.position, edge.to.position)))
+      and (edge.starts_piece
+        or (i > 0 and identical(course.edges[i - 1].to.position, edge.from.position)))
+  }
+}
+
 pub fn Course.new(brackets: [Bracket]) -> Course {
   require can_hang(brackets)
   claim every edge in result.edges { is_as_chosen(edge, brackets) }

@@ -24,6 +24,11 @@ test "a gap has no track in it, and cuts the course into two pieces" {
   expect course.edges.count(edge => edge.ends_piece) == 2
 }
 
+test "every course is sound, as the claims about distances suppose" (seed: u64) {
+  courses = random_tracks(seed).map(track => Course(track))
+  claim every course in courses { is_sound(course) }
+}
+
 // The curvature of the circle through three points, which is positive if they turn left.
 fn curvature_through(a: Vector, b: Vector, c: Vector) -> F64 {
   2.0 * (b - a).cross(c - b) / (a.distance_to(b) * b.distance_to(c) * a.distance_to(c))

@@ -1,23 +1,103 @@
 // Where a ball can be let go, and which of those places work.
 import ./ball { radius }
-import ./course { Course, Spot }
+import ./course { Course, Spot, is_in_range, is_sound }
 import ./energy { Kind }
 import ./run { Run, Scene }
 import ./track { last_mark }
 
+spec fn height_at(course: Course, spot: Spot) -> F64 {
+  edge = course.edges[spot.edge]
+  edge.from.position.y + (edge.to.position.y - edge.from.position.y) * spot.fraction
+}
+
+// One height is no greater than another, give or take a picometer of rounding in each.
+spec fn is_no_higher(height: F64, than: F64) -> Bool { height - 1e-12 <= than + 1e-12 }
+
+// Whether the track is one piece, and all downhill, from its start to the end of this edge.
+spec fn is_first_slope(course: Course, last: Int) -> Bool {
+  0 <= last < course.edges.size
+    and (every edge in course.edges[..=last] { edge.to.position.y < edge.from.position.y })
+    and (every edge in course.edges[..last] { not edge.ends_piece })
+}
+
+spec fn is_further(spot: Spot, than: Spot) -> Bool {
+  spot.edge > than.edge or (spot.edge == than.edge and spot.fraction > than.fraction)
+}
+
+// Each mark is further down the first slope than all those before it.
+spec fn go_downhill(course: Course, spots: [Spot]) -> Bool {
+  every later in 1..spots.size {
+    is_first_slope(course, spots[later].edge)
+      and 0.0 <= spots[later].fraction <= 1.0
+      and every earlier in 0..later {
+        is_further(spots[later], spots[earlier])
+          and is_no_higher(height_at(course, spots[later]), height_at(course, spots[earlier]))
+      }
+  }
+}
+
+proof fn lies_between(course: Course, spot: Spot) {
+  require 0 <= spot.edge < course.edges.size
+
+  spec edge = course.edges[spot.edge]
+  claim if is_in_range(edge)
+      and edge.to.position.y < edge.from.position.y
+      and 0.0 <= spot.fraction <= 1.0 {
+    height_at(course, spot) - 1e-12 <= edge.from.position.y
+      and edge.to.position.y <= height_at(course, spot) + 1e-12
+  }
+}
+
 // The release points are a centimeter apart, from the first bracket to the foot of the first slope.
 // So each is lower than the one before.
 pub fn marks(course: Course) -> List<Spot> {
-  claim result.size >= 1
+  claim 1 <= result.size <= last_mark + 1 and identical(result[0], Spot { edge: 0, fraction: 0.0 })
+  claim if is_sound(course) { go_downhill(course, result) }
 
   var spots: List<Spot> = [Spot {}], along = 0.0
   for index, edge in course.edges {
-    invariant spots.size >= 1
+    invariant 1 <= spots.size <= last_mark and identical(spots[0], Spot { edge: 0, fraction: 0.0 })
+    invariant if index == 0 {
+      along == 0.0 and spots.size == 1
+    } else {
+      every spot in spots { 0 <= spot.edge < index }
+    }
+
+    invariant if is_sound(course) { 0.0 <= along <= F64(index) * 0.03 }
+    invariant if is_sound(course) { go_downhill(course, spots) }
+    invariant if is_sound(course) and index > 0 {
+      is_first_slope(course, index - 1) and not course.edges[index - 1].ends_piece
+    }
+
+    invariant if is_sound(course) and index > 0 {
+      every spot in spots {
+        course.edges[index - 1].to.position.y <= height_at(course, spot) + 1e-12
+      }
+    }
 
     if edge.to.position.y >= edge.from.position.y or edge.to.position.y < radius { break }
+    proof lies_between(course, Spot {})
+    prove if is_sound(course) { is_in_range(edge) and is_first_slope(course, index) }
+    prove if is_sound(course) {
+      every spot in spots { edge.from.position.y <= height_at(course, spot) + 1e-12 }
+    }
+
     next = F64(spots.size) / 100.0
     if next < along + edge.length - 1e-9 {
-      spots.push(Spot { edge: index, fraction: max(next - along, 0.0) / edge.length })
+      spot = Spot { edge: index, fraction: max(next - along, 0.0) / edge.length }
+      prove 0.01 <= next <= 3.0
+      prove if is_sound(course) {
+        0.0 <= spot.fraction <= 1.0 and (index > 0 or spot.fraction > 0.0)
+      }
+
+      proof lies_between(course, spot)
+      prove if is_sound(course) {
+        every earlier in spots {
+          is_no_higher(height_at(course, spot), height_at(course, earlier))
+        }
+      }
+
+      spots.push(spot)
     }
 
     if edge.ends_piece or spots.size > last_mark { break }
@@ -50,6 +130,20 @@ pub fn lowest_working(verdicts: [Bool]) -> Int? {
   }
 
   verdicts.find_last_where(verdict => verdict)
+}
+
+// No mark that works is lower on the wall than the one that's reported.
+pub proof fn lowest_is_lowest(course: Course, verdicts: [Bool]) {
+  require is_sound(course)
+  claim if marks(course) returns spots {
+    if verdicts.size == spots.size and lowest_working(verdicts) is some(lowest) {
+      every mark in 0..spots.size {
+        mark == lowest
+          or not verdicts[mark]
+          or is_no_higher(height_at(course, spots[lowest]), height_at(course, spots[mark]))
+      }
+    }
+  }
 }
 
 // The first and last mark of each unbroken run of marks that work.

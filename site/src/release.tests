@@ -1,4 +1,4 @@
-import ./helpers { brackets }
+import ./helpers { brackets, random_tracks }
 
 fn scene_of(text: Str, resistance: F64 = 0.0) -> Scene { Scene(Course(brackets(text)), resistance) }
 
@@ -24,6 +24,35 @@ test "marks stop at the foot of the first slope, and a rising track has only its
   heights = marks(course).map(spot => course.at(spot).position.y)
   expect heights.size > 50 and every i in 1..heights.size { heights[i] < heights[i - 1] }
   expect marks(scene_of("K1 A20 Z48").course).size == 1
+}
+
+test "on any track, there's a mark at each centimeter of the first slope, each lower than the last" (
+  seed: u64,
+) {
+  for track in random_tracks(seed) {
+    course = Course(track)
+    spots = marks(course)
+    for mark in 1..spots.size {
+      spot = spots[mark]
+      along = course.edges[..spot.edge].sum(edge => edge.length)
+        + spot.fraction * course.edges[spot.edge].length
+      expect along.is_near(F64(mark) / 100.0, 1e-8)
+      expect course.at(spot).position.y < course.at(spots[mark - 1]).position.y
+    }
+
+    // The slope ends where the track stops falling, meets the floor or breaks off.
+    foot = course.edges.find_where(edge => {
+      not (0.02 <= edge.to.position.y < edge.from.position.y)
+        or (edge.starts_piece and edge.bracket > 0)
+    }) else course.edges.size
+
+    length = course.edges[..foot].sum(edge => edge.length)
+    expect spots.size == ((length - 1e-9) * 100.0).ceil().to_int_clamped(1, 301)
+  }
+}
+
+test "marks stop 3 m along a longer slope" {
+  expect marks(scene_of("A1 M44 Y1").course).size == 301
 }
 
 test "with no losses, the lowest release is just above the finish of a dip" {
