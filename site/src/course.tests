@@ -26,6 +26,7 @@ test "a gap has no track in it, and cuts the course into two pieces" {
 
 test "every course is sound, as the claims about distances suppose" (seed: u64) {
   courses = random_tracks(seed).map(track => Course(track))
+  expect courses.all(course => course.edges.size > 0)
   claim every course in courses { is_sound(course) }
 }
 

@@ -3,6 +3,7 @@ import ./ball { Ball, Flight, Roll, radius }
 import ./course { Course, Spot }
 import ./energy { follows, gravity, head_for_speed, head_of }
 import ./rails { Rails, Touch }
+import ./support { is_truly_told }
 import ./vector { Vector }
 
 // A step is short enough that a ball can't pass through a rail unnoticed.
@@ -23,7 +24,9 @@ const landing_reach = 0.0035
 const longest_flight = 3.0
 
 pub fn step(course: Course, rails: Rails, ball: Ball, flight: Flight) -> Ball {
+  proved require identical(ball.motion, :flying(flight))
   claim follows(ball.energy, result.energy)
+  claim is_truly_told(course, ball, result)
 
   if ball.position().y <= radius { return ball.ended(:floored) }
   if ball.time - flight.began > longest_flight { return ball.ended(:stranded) }
@@ -79,6 +82,9 @@ fn land(course: Course, ball: Ball, flight: Flight, spot: Spot) -> Ball {
 // The ball is lifted clear before it's slowed. Otherwise a slow one couldn't pay for the lift, and
 // would sink through the rail.
 fn knock(ball: Ball, flight: Flight, touch: Touch) -> Ball {
+  spec closing = -(flight.heading.x * ball.speed() * touch.outward.x + flight.heading.y * ball.speed() * touch.outward.y)
+  claim result.motion is :flying(after) and after.has_clipped == (flight.has_clipped or closing > 0.3)
+
   velocity = flight.heading * ball.speed()
   impact = -velocity.dot(touch.outward)
   rebound = velocity + touch.outward * ((1.0 + bounciness) * impact)

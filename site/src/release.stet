@@ -1,8 +1,9 @@
 // Where a ball can be let go, and which of those places work.
-import ./ball { radius }
+import ./ball { Ball, radius }
 import ./course { Course, Spot, is_in_range, is_sound }
 import ./energy { Kind }
 import ./run { Run, Scene }
+import ./support { has_run_out, is_at_finish, is_truly_told, needs_pull }
 import ./track { last_mark }
 
 spec fn height_at(course: Course, spot: Spot) -> F64 {
@@ -115,8 +116,48 @@ pub fn works(outcome: Run) -> Bool {
   })
 }
 
+// What "works" means, by where the ball goes: it rolls off the finish, it leaves the track only at
+// the end of a piece, and it clips nothing.
+spec fn is_clean_finish(course: Course, moments: [Ball]) -> Bool {
+  moments.size >= 2
+    and moments[moments.size - 1].motion is :ended(:finished)
+    and is_at_finish(course, moments[moments.size - 2])
+    and every i in 1..moments.size {
+      if moments[i].motion is :flying(flight) {
+        not flight.has_clipped
+          and (moments[i - 1].motion is :flying(_) or has_run_out(course, moments[i - 1]))
+      }
+    }
+}
+
 pub fn works_from(scene: Scene, kind: Kind, spot: Spot) -> Bool {
-  works(run.release(scene, kind, spot))
+  spec moments = run.release(scene, kind, spot).moments
+  claim result == is_clean_finish(scene.course, moments)
+
+  // On a run that works, the track never has to pull the ball, unless it's leaving a piece anyway.
+  claim if result {
+    every ball in moments {
+      not needs_pull(scene.course, ball) or has_run_out(scene.course, ball)
+    }
+  }
+
+  outcome = run.release(scene, kind, spot)
+  proof flies_from_ends(scene.course, outcome.moments)
+  works(outcome)
+}
+
+proof fn flies_from_ends(course: Course, moments: [Ball]) {
+  require moments.size >= 1, moments[0].motion is :rolling(_)
+  require every i in 1..moments.size { is_truly_told(course, moments[i - 1], moments[i]) }
+  claim if every i in 1..moments.size {
+    if moments[i].motion is :flying(_) {
+      moments[i - 1].motion is :flying(_) or has_run_out(course, moments[i - 1])
+    }
+  } {
+    every ball in moments { ball.motion is not :flying(flight) or flight.is_from_end }
+  }
+
+  if moments.size > 1 { flies_from_ends(course, moments[..moments.size - 1]) }
 }
 
 // The lowest mark that works, given whether each one does. Every mark has to be tried, since a
@@ -148,8 +189,22 @@ pub proof fn lowest_is_lowest(course: Course, verdicts: [Bool]) {
 
 // The first and last mark of each unbroken run of marks that work.
 pub fn working_ranges(verdicts: [Bool]) -> List<(Int, Int)> {
+  claim every (first, last) in result { 0 <= first <= last < verdicts.size }
+  claim every mark, verdict in verdicts {
+    verdict == any (first, last) in result { first <= mark <= last }
+  }
+
   var ranges = List<(Int, Int)>()
   for mark, verdict in verdicts {
+    invariant every (first, last) in ranges { 0 <= first <= last < mark }
+    invariant every done in 0..mark {
+      verdicts[done] == any (first, last) in ranges { first <= done <= last }
+    }
+
+    invariant if mark > 0 and verdicts[mark - 1] {
+      ranges.size > 0 and ranges[ranges.size - 1].1 == mark - 1
+    }
+
     if not verdict { continue }
     if mark > 0 and verdicts[mark - 1] {
       ranges[ranges.size - 1].1 = mark

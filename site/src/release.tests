@@ -1,4 +1,7 @@
-import ./helpers { brackets, random_tracks }
+import random
+import ./helpers { Trial, brackets, random_tracks }
+import ./layout { Surface }
+import ./story
 
 fn scene_of(text: Str, resistance: F64 = 0.0) -> Scene { Scene(Course(brackets(text)), resistance) }
 
@@ -79,4 +82,28 @@ test "a ball that bounces off a landing's tip doesn't work, though it finishes" 
 
 test "a slow ball that tips over an open end and drops onto the next piece works" {
   expect works_from(scene_of("A1 B31> E28 K48", 0.0325), :solid, Spot {})
+}
+
+// This goes by the holes, where the claims go by the marks on a course's edges.
+test "on any track, a release works if no trouble is shown, and then leaves only from a piece's end" (
+  seed: u64,
+  kind: Kind,
+  surface: Surface,
+) {
+  var rng = random.new(seed)
+  for track in random_tracks(seed) {
+    trial = Trial(track, kind, surface, rng.below(marks(Course(track)).size))
+    (course, moments) = (trial.scene.course, trial.outcome.moments)
+    expect works(trial.outcome)
+      == story.events(course, trial.outcome).all(event => not event.is_trouble())
+    if not works(trial.outcome) { continue }
+    expect trial.outcome.last().position().distance_to(track[track.size - 1].hole.position()) < 1e-8
+    for i in 1..moments.size {
+      (:rolling(_), :flying(_)) = (moments[i - 1].motion, moments[i].motion) else continue
+      at = track.find_where(
+        bracket => bracket.hole.position().distance_to(moments[i].position()) < 1e-8
+      ) else panic("it left between brackets")
+      expect track[at].onward == :gap or (at > 0 and track[at - 1].onward == :gap)
+    }
+  }
 }

@@ -21,6 +21,20 @@ test "the lowest release works, and the next mark down doesn't" {
   expect tab.count(css(".results li:has(.trouble)")) == 2
 }
 
+// Each answer is checked against the race, which is run apart from the survey.
+test "where the green has a hole in it, the lowest release is past the hole" {
+  tab = open_wall("plastic.solid-0-A7t-F4-K28")
+  wait(1s)
+  expect answers(tab).all(answer => answer.starts_with("69 cm along"))
+  green = ".answer.solid + .ranges rect"
+  expect tab.count(css(green)) == 2 and tab.attribute(css("{green}:first-of-type"), "width") == "24"
+  expect tab.attribute(css("{green}:last-of-type"), "x") == "35"
+  for (mark, works) in [(23, true), (24, false), (34, false), (35, true), (69, true), (70, false)] {
+    tab.type("Release point", "{mark}")
+    expect (tab.count(css(".results .trouble")) == 0) == works
+  }
+}
+
 test "a hollow ball can't make a jump that a solid one just makes" {
   tab = open_wall(long_jump)
   wait(1s)

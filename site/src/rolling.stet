@@ -4,7 +4,7 @@ import ./course { Course, Edge, Spot }
 import ./energy { follows, gravity, head_of, in_meters }
 import ./rails { rail_point }
 import ./spline { Sample }
-import ./support { has_run_out, needs_pull }
+import ./support { has_run_out, is_at_finish, is_truly_told, needs_pull }
 import ./vector { Vector }
 
 // A ball that has turned back this often has tried both ways out of a dip, and is staying there.
@@ -67,6 +67,10 @@ pub fn step(course: Course, resistance: F64, ball: Ball, roll: Roll) -> Ball {
   claim follows(ball.energy, result.energy)
   claim if needs_pull(course, ball) { result.motion is :flying(_) }
   claim if result.motion is :flying(_) { needs_pull(course, ball) or has_run_out(course, ball) }
+  claim is_truly_told(course, ball, result)
+  claim if is_at_finish(course, ball) and not needs_pull(course, ball) {
+    result.motion is :ended(:finished)
+  }
 
   edge = course.edges[roll.spot.edge]
   push = push_at(edge, edge.at(roll.spot.fraction), ball.speed())

@@ -5,7 +5,7 @@ import ./energy { Energy, Kind, follows, head_of }
 import ./flight
 import ./rails { Rails }
 import ./rolling
-import ./support { has_run_out, needs_pull }
+import ./support { has_run_out, is_truly_told, needs_pull }
 
 // A run is followed for this many seconds at most, and this many steps.
 pub const time_limit = 30.0
@@ -43,6 +43,11 @@ pub fn release(scene: Scene, kind: Kind, spot: Spot) -> Run {
       needs_pull(scene.course, result.moments[i - 1])
         or has_run_out(scene.course, result.moments[i - 1])
     }
+  }
+
+  claim result.moments[0].motion is :rolling(_)
+  claim every i in 1..result.moments.size {
+    is_truly_told(scene.course, result.moments[i - 1], result.moments[i])
   }
 
   start = scene.course.at(spot).position

@@ -32,3 +32,25 @@ pub spec fn has_run_out(course: Course, ball: Ball) -> Bool {
     and ((roll.is_forward and edge.ends_piece and roll.spot.fraction == 1.0)
       or (not roll.is_forward and edge.starts_piece and roll.spot.fraction == 0.0))
 }
+
+// Whether the ball is rolling off the far end of the track's last piece.
+pub spec fn is_at_finish(course: Course, ball: Ball) -> Bool {
+  has_run_out(course, ball)
+    and ball.motion is :rolling(roll)
+    and roll.is_forward
+    and roll.spot.edge == course.edges.size - 1
+}
+
+// What a moment says has happened is what did. A flight is from an end if that's where it began,
+// and a ball finishes by rolling off the finish.
+pub spec fn is_truly_told(course: Course, before: Ball, after: Ball) -> Bool {
+  match (before.motion, after.motion) {
+    (:rolling(_), :flying(flight)) =>
+      flight.is_from_end == has_run_out(course, before) and not flight.has_clipped
+    (:flying(was), :flying(now)) =>
+      now.is_from_end == was.is_from_end and (now.has_clipped or not was.has_clipped)
+    (_, :ended(:finished)) => is_at_finish(course, before)
+    (:ended(_), _) => false
+    else => true
+  }
+}
