@@ -4,7 +4,7 @@
 import ./loops
 import ./spline { Sample }
 import ./track { Bracket, Span, can_hang }
-import ./vector { Vector }
+import ./vector { Vector, is_heading }
 
 // The radius of the tightest bend that a ball can get round, in meters.
 pub const tightest_bend = 0.03
@@ -56,8 +56,13 @@ pub spec fn is_in_range(edge: Edge) -> Bool {
     and to.x.abs() <= 10.0
     and to.y.abs() <= 10.0
     and 1e-20 <= edge.length <= 0.02
-    and (to.x - from.x).abs() <= edge.length + 1e-12
-    and (to.y - from.y).abs() <= edge.length + 1e-12
+    and ((to.x - from.x) / edge.length).abs() <= 1.000001
+    and ((to.y - from.y) / edge.length).abs() <= 1.000001
+    and (edge.face == 1.0 or edge.face == -1.0)
+    and is_heading(edge.from.tangent)
+    and is_heading(edge.to.tangent)
+    and edge.from.curvature.abs() <= 1e15
+    and edge.to.curvature.abs() <= 1e15
 }
 
 // The claims about distances take this as given, and it's tested of the courses that are built.

@@ -82,8 +82,12 @@ fn land(course: Course, ball: Ball, flight: Flight, spot: Spot) -> Ball {
 // The ball is lifted clear before it's slowed. Otherwise a slow one couldn't pay for the lift, and
 // would sink through the rail.
 fn knock(ball: Ball, flight: Flight, touch: Touch) -> Ball {
-  spec closing = -(flight.heading.x * ball.speed() * touch.outward.x + flight.heading.y * ball.speed() * touch.outward.y)
-  claim result.motion is :flying(after) and after.has_clipped == (flight.has_clipped or closing > 0.3)
+  spec closing = -(
+    flight.heading.x * ball.speed() * touch.outward.x
+      + flight.heading.y * ball.speed() * touch.outward.y
+  )
+  claim result.motion is :flying(after)
+    and after.has_clipped == (flight.has_clipped or closing > 0.3)
 
   velocity = flight.heading * ball.speed()
   impact = -velocity.dot(touch.outward)

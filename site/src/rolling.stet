@@ -1,7 +1,8 @@
 // How a ball rolls, and where the track stops holding it.
 import ./ball { Ball, Flight, Roll, radius }
-import ./course { Course, Edge, Spot }
+import ./course { Course, Edge, Spot, is_in_range, is_sound }
 import ./energy { follows, gravity, head_of, in_meters }
+import ./pace { is_across_from, is_on_path, is_under_way, keeps_rolling_pace, rolls_in_time }
 import ./rails { rail_point }
 import ./spline { Sample }
 import ./support { has_run_out, is_at_finish, is_truly_told, needs_pull }
@@ -72,12 +73,17 @@ pub fn step(course: Course, resistance: F64, ball: Ball, roll: Roll) -> Ball {
     result.motion is :ended(:finished)
   }
 
+  claim if is_under_way(course, ball) and 0.0 <= resistance <= 1.0 {
+    keeps_rolling_pace(course, ball, result) and is_on_path(course, result)
+  }
+
   edge = course.edges[roll.spot.edge]
   push = push_at(edge, edge.at(roll.spot.fraction), ball.speed())
   if push < 0.0 and not edge.is_tube { return take_off(course, ball, roll) }
   if is_at_end(course, roll) { return run_out(course, ball, roll) }
   if edge.is_kinked() { return ball.ended(:jammed) }
   if roll.turns >= most_turns { return ball.ended(:stalled) }
+  proof push_is_finite(edge, roll.spot.fraction, ball.speed())
   advance(course, ball, roll, resistance * push.abs() / gravity)
 }
 
@@ -101,18 +107,33 @@ fn run_out(course: Course, ball: Ball, roll: Roll) -> Ball {
 
 // `drag` is the head that rolling costs for each meter.
 fn advance(course: Course, ball: Ball, roll: Roll, drag: F64) -> Ball {
+  proved require identical(ball.motion, :rolling(roll))
+  claim follows(ball.energy, result.energy) and result.motion is :rolling(_)
+  claim if is_under_way(course, ball) and 0.0 <= drag <= 1e20 {
+    rolls_in_time(course.edges[roll.spot.edge], roll.is_forward, ball, result)
+  }
+
+  claim if is_under_way(course, ball) and 0.0 <= drag <= 1e20 { is_on_path(course, result) }
+
   edge = course.edges[roll.spot.edge]
   ahead = (if roll.is_forward { 1.0 } else { 0.0 }) - roll.spot.fraction
   cost = ahead * (edge.to.position.y - edge.from.position.y) + ahead.abs() * edge.length * drag
   in_hand = in_meters(ball.energy.motion())
   is_held = in_hand < resting_head and cost > -starting_grade * ahead.abs() * edge.length
   if cost <= in_hand and not is_held {
+    proof pace.crosses_over(course, roll.spot, roll.is_forward, crossed(edge, roll).spot)
     return moved(edge, ball, roll, ahead, drag, crossed(edge, roll))
   }
 
-  part = if is_held { 0.0 } else { ahead * in_hand / cost }
-  spot = Spot { ..roll.spot, fraction: roll.spot.fraction + part }
+  share = if is_held { 0.0 } else { in_hand / cost }
+  part = ahead * share
+  spot = Spot { ..roll.spot, fraction: (roll.spot.fraction + part).clamp(0.0, 1.0) }
   turned = Roll { spot, is_forward: not roll.is_forward, turns: roll.turns + 1 }
+  prove if is_under_way(course, ball) and 0.0 <= drag <= 1e20 {
+    is_in_range(edge) and cost.abs() <= 1e21 and 0.0 <= share <= 1.0 + 1e-15
+  }
+
+  proof pace.stops_short(edge, roll.spot.fraction, roll.is_forward, share)
   moved(edge, ball, roll, part, drag, turned)
 }
 
@@ -131,6 +152,19 @@ fn crossed(edge: Edge, roll: Roll) -> Roll {
 
 // `part` is a fraction of the edge, and is negative for a ball that rolls backward.
 fn moved(edge: Edge, ball: Ball, roll: Roll, part: F64, drag: F64, next: Roll) -> Ball {
+  claim follows(ball.energy, result.energy) and identical(result.motion, :rolling(next))
+  claim identical(
+    result.x,
+    edge.from.position.x
+      + (edge.to.position.x - edge.from.position.x) * (roll.spot.fraction + part),
+  )
+  claim if is_in_range(edge)
+      and 0.0 <= ball.time <= 30.0
+      and is_across_from(ball.x, edge, roll.spot.fraction)
+      and (if roll.is_forward { 0.0 <= part <= 1.001 } else { -1.001 <= part <= 0.0 }) {
+    rolls_in_time(edge, roll.is_forward, ball, result)
+  }
+
   to = edge.from.position.toward(edge.to.position, roll.spot.fraction + part)
   distance = part.abs() * edge.length
   energy = ball.energy.rolled(head_of(to.y), head_of(distance * drag), ball.kind)
@@ -138,9 +172,19 @@ fn moved(edge: Edge, ball: Ball, roll: Roll, part: F64, drag: F64, next: Roll) -
 
   // An edge is straight, so the ball's speed changes along it at a steady rate.
   mean_speed = max((ball.speed() + after.speed()) / 2.0, 1e-4)
+  proof pace.covers_its_part(
+    edge.from.position.x, edge.to.position.x, edge.length, roll.spot.fraction, part, ball.x,
+    ball.time, mean_speed,
+  )
   Ball {
     ..after,
     time: ball.time + distance / mean_speed,
     angle: ball.angle - edge.face * part * edge.length / radius,
+  }
+}
+
+proof fn push_is_finite(edge: Edge, fraction: F64, speed: F64) {
+  claim if is_in_range(edge) and 0.0 <= fraction <= 1.0 and 0.0 <= speed <= 50.0 {
+    push_at(edge, edge.at(fraction), speed).abs() <= 1e20
   }
 }

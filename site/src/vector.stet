@@ -10,8 +10,15 @@ pub fn Vector.distance_to(self, other: Vector) -> F64 { (other - self).length() 
 // The vector turned a quarter turn counterclockwise.
 pub fn Vector.left(self) -> Vector { Vector { x: -@y, y: @x } }
 
+// Neither part of a direction is more than 1, but for rounding.
+pub spec fn is_heading(vector: Vector) -> Bool {
+  vector.x.abs() <= 1.0 + 1e-12 and vector.y.abs() <= 1.0 + 1e-12
+}
+
 // A vector of zero has no direction, and is taken to point down, the way that a ball would fall.
 pub fn Vector.direction(self) -> Vector {
+  claim if @x.abs() <= 1e6 and @y.abs() <= 1e6 { is_heading(result) }
+
   length = @length()
   if length < 1e-12 { Vector { y: -1.0 } } else { self / length }
 }
