@@ -30,6 +30,16 @@ test "every course is sound, as the claims about distances suppose" (seed: u64) 
   claim every course in courses { is_sound(course) }
 }
 
+// Generated holes crowd into corners and lines, so these tracks fold, and have their longest and
+// shortest stretches side by side.
+test "a course is sound however its holes are placed" (holes: [Hole]) {
+  track = Set.of(holes).keys().map(place => Bracket { hole: place })
+  if not (2 <= track.size <= 40) { return }
+  course = Course(track)
+  expect course.edges.size > 0
+  claim is_sound(course)
+}
+
 // The curvature of the circle through three points, which is positive if they turn left.
 fn curvature_through(a: Vector, b: Vector, c: Vector) -> F64 {
   2.0 * (b - a).cross(c - b) / (a.distance_to(b) * b.distance_to(c) * a.distance_to(c))

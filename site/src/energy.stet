@@ -18,7 +18,12 @@ pub table Kind | label: Str | inertia: F64 | spin_share: u8 {
   hollow       | "Hollow"   | 2.0 / 3.0    | 14
 }
 
-pub fn head_of(meters: F64) -> Head { (meters * nanometers).round().to_int_clamped(0, most) }
+pub fn head_of(meters: F64) -> Head {
+  claim if 0.0 <= meters <= 100.0 { (F64(result) / 1e9 - meters).abs() <= 6e-10 }
+  claim if 100.0 <= meters <= 1e3 { result == 100_000_000_000 }
+
+  (meters * nanometers).round().to_int_clamped(0, most)
+}
 
 pub fn in_meters(head: Head) -> F64 { F64(head) / nanometers }
 
@@ -67,7 +72,7 @@ pub fn Energy.rolled(self, to: Head, toll: Head, kind: Kind) -> Energy {
 // In the air a ball keeps its spin, so only its travel can be traded for height.
 pub fn Energy.flown(self, to: Head) -> Energy {
   claim follows(self, result) and result.spin == @spin and result.lost == @lost
-  claim if to <= @height + @travel { result.height == to }
+  claim if to <= @height + @travel { result.height == to } else { result.travel == 0 }
 
   height = min(to, @height + @travel)
   Energy { ..self, height, travel: @height + @travel - height }

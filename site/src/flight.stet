@@ -1,10 +1,12 @@
 // How a ball flies, and what happens when it comes down.
 import ./ball { Ball, Flight, Roll, radius }
-import ./course { Course, Spot }
+import ./course { Course, Spot, is_sound }
 import ./energy { follows, gravity, head_for_speed, head_of }
+import ./pace { flies_in_time, is_on_path, is_placed, is_under_way, is_unmoved }
 import ./rails { Rails, Touch }
+import ./rounding
 import ./support { is_truly_told }
-import ./vector { Vector }
+import ./vector { Vector, is_heading }
 
 // A step is short enough that a ball can't pass through a rail unnoticed.
 const longest_step_time = 0.002
@@ -23,17 +25,76 @@ const landing_reach = 0.0035
 // No free flight lasts this many seconds, so the ball has lodged on the back of the track.
 const longest_flight = 3.0
 
+// A step through the air follows the parabola, unless the flight is over or the parabola touches a
+// rail. A touch takes no time, and moves the ball sideways by no more than its radius.
+pub spec fn keeps_flying_pace(rails: Rails, before: Ball, after: Ball) -> Bool {
+  opaque
+  :flying(flight) = before.motion else return true
+  free = coast(before, flight).0
+  is_touch = rails.touch(before.position(), free.position()) is not none
+    and identical(after.time, free.time)
+    and free.x - 0.0201 <= after.x <= free.x + 0.0201
+  (is_unmoved(before, after) and after.motion is :ended(_))
+    or (flies_in_time(flight, before, free) and (identical(after, free) or is_touch))
+}
+
 pub fn step(course: Course, rails: Rails, ball: Ball, flight: Flight) -> Ball {
   proved require identical(ball.motion, :flying(flight))
   claim follows(ball.energy, result.energy)
   claim is_truly_told(course, ball, result)
+  claim if is_under_way(course, ball) { keeps_flying_pace(rails, ball, result) }
+  claim if is_under_way(course, ball) { is_placed(course, result) and result.time >= ball.time }
+  claim if is_under_way(course, ball) { ball.x - 0.03 <= result.x <= ball.x + 0.03 }
 
   if ball.position().y <= radius { return ball.ended(:floored) }
   if ball.time - flight.began > longest_flight { return ball.ended(:stranded) }
 
+  prove ball.energy.height >= 20_000_000
+  (after, onward) = coast(ball, flight)
+  prove if is_under_way(course, ball) {
+    is_heading(onward.heading) and after.x.abs() <= 2e4 and flies_in_time(flight, ball, after)
+  }
+
+  proof rounding.moves_add_up(ball.x, after.x)
+  touch = rails.touch(ball.position(), after.position()) else return after
+  if onward.heading.dot(touch.outward) >= 0.0 { return after }
+  spot = touch.landing else return knock(after, onward, touch)
+  place = course.at(spot).position
+  if not (place.distance_to(after.position()) <= landing_reach) {
+    return knock(after, onward, touch)
+  }
+
+  proof rounding.is_at_spot(course, spot)
+  proof vector.has_short_parts(after.position() - place)
+  prove if is_under_way(course, ball) { after.x - 0.0201 <= place.x <= after.x + 0.0201 }
+
+  // A ball that can't rise to a rail's face didn't come down on it, and is passing beside it.
+  if head_of(place.y) > after.energy.total() { return after }
+  land(course, after, onward, spot)
+}
+
+// One step through the air, as if nothing were in the way.
+fn coast(ball: Ball, flight: Flight) -> (Ball, Flight) {
+  spec is_aloft = is_heading(flight.heading)
+    and 0.0 <= ball.time <= 30.0
+    and ball.x.abs() <= 1e4
+    and ball.energy.height >= 20_000_000
+  claim if is_aloft { flies_in_time(flight, ball, result.0) }
+  claim if is_aloft {
+    is_heading(result.1.heading)
+      and ball.x - 0.005 <= result.0.x <= ball.x + 0.005
+      and result.0.x.abs() <= 2e4
+      and ball.time <= result.0.time
+  }
+
+  claim follows(ball.energy, result.0.energy) and identical(result.0.motion, :flying(result.1))
+  claim identical(result.1, Flight { ..flight, heading: result.1.heading })
+
   time = longest_step / max(ball.speed(), longest_step / longest_step_time)
   velocity = flight.heading * ball.speed() - Vector { y: gravity * time }
   to = ball.position() + velocity * time + Vector { y: gravity * time * time / 2.0 }
+  prove 0.0 <= ball.speed() <= 50.0 and 5e-5 <= time <= 0.00201 and ball.speed() * time <= 0.0031
+  prove if is_aloft { velocity.x.abs() <= 60.0 and velocity.y.abs() <= 60.0 }
   onward = Flight { ..flight, heading: velocity.direction() }
   after = Ball {
     ..ball,
@@ -44,17 +105,12 @@ pub fn step(course: Course, rails: Rails, ball: Ball, flight: Flight) -> Ball {
     motion: :flying(onward),
   }
 
-  touch = rails.touch(ball.position(), after.position()) else return after
-  if velocity.dot(touch.outward) >= 0.0 { return after }
-  spot = touch.landing else return knock(after, onward, touch)
-  place = course.at(spot).position
-  if not (place.distance_to(after.position()) <= landing_reach) {
-    return knock(after, onward, touch)
+  proof if is_aloft {
+    rounding.follows_parabola(flight.heading, ball, time, to, after.energy.height)
   }
 
-  // A ball that can't rise to a rail's face didn't come down on it, and is passing beside it.
-  if head_of(place.y) > after.energy.total() { return after }
-  land(course, after, onward, spot)
+  prove if is_aloft { (after.position().y - to.y).abs() <= 2e-9 }
+  (after, onward)
 }
 
 // A flexible track soaks up the speed into it. The ball then skids until its spin matches its
@@ -64,6 +120,11 @@ pub fn speed_after_skid(speed: F64, rim_speed: F64, inertia: F64) -> F64 {
 }
 
 fn land(course: Course, ball: Ball, flight: Flight, spot: Spot) -> Ball {
+  claim follows(ball.energy, result.energy) and result.motion is :rolling(_)
+  claim identical(result.time, ball.time) and identical(result.x, course.at(spot).position.x)
+  claim if is_sound(course) and 0.0 <= spot.fraction <= 1.0 { is_on_path(course, result) }
+
+  proof rounding.is_at_spot(course, spot)
   (here, inertia) = (course.at(spot), ball.kind.inertia)
   along = flight.heading.dot(here.tangent) * ball.speed()
   rim_along = -course.edges[spot.edge].face * flight.spin_sense * ball.rim_speed()
@@ -88,10 +149,25 @@ fn knock(ball: Ball, flight: Flight, touch: Touch) -> Ball {
   )
   claim result.motion is :flying(after)
     and after.has_clipped == (flight.has_clipped or closing > 0.3)
+  claim result.motion is :flying(after) and after.is_from_end == flight.is_from_end
+  claim follows(ball.energy, result.energy) and identical(result.time, ball.time)
+  claim if is_heading(flight.heading)
+      and is_heading(touch.outward)
+      and 0.0 < touch.depth <= 0.02
+      and ball.x.abs() <= 2e4 {
+    result.motion is :flying(after)
+      and is_heading(after.heading)
+      and ball.x - 0.0201 <= result.x <= ball.x + 0.0201
+  }
 
   velocity = flight.heading * ball.speed()
   impact = -velocity.dot(touch.outward)
   rebound = velocity + touch.outward * ((1.0 + bounciness) * impact)
+  prove 0.0 <= ball.speed() <= 50.0
+  prove if is_heading(flight.heading) and is_heading(touch.outward) {
+    rebound.x.abs() <= 1e3 and rebound.y.abs() <= 1e3
+  }
+
   has_clipped = flight.has_clipped or impact > gentlest_clip
   clear = ball.position() + touch.outward * touch.depth
   Ball {

@@ -2,7 +2,7 @@
 import ./ball { radius }
 import ./course { Course, Edge, Spot }
 import ./spline { Sample }
-import ./vector { Vector }
+import ./vector { Vector, is_heading }
 
 // A ball that has just taken off still grazes its rail, so a touch has to be deeper than this.
 const graze = 0.0002
@@ -75,6 +75,12 @@ fn cell_key(column: Int, row: Int) -> Int { column * 4096 + row }
 
 // The deepest touch of a ball that moves from one point to another close by.
 pub fn Rails.touch(self, from: Vector, to: Vector) -> Touch? {
+  claim if result is some(touch) {
+    is_heading(touch.outward)
+      and 0.0 < touch.depth <= radius
+      and (touch.landing is not some(spot) or 0.0 <= spot.fraction <= 1.0)
+  }
+
   nearby = @near.get(cell_key(cell(to.x), cell(to.y))) else return none
   touched = nearby.filter(index => @all[index].depth_at(to) > graze)
   passing = touched.filter(index => @all[index].depth_at(from) > passing_depth)
@@ -90,13 +96,21 @@ fn Rail.nearest_fraction(self, point: Vector) -> F64 {
   ((point - @from).dot(along) / max(along.dot(along), 1e-18)).clamp(0.0, 1.0)
 }
 
-fn Rail.depth_at(self, point: Vector) -> F64 {
-  radius - point.distance_to(@from.toward(@to, @nearest_fraction(point)))
+// From the rail's nearest point to this one.
+fn Rail.offset_of(self, point: Vector) -> Vector {
+  point - @from.toward(@to, @nearest_fraction(point))
 }
 
+fn Rail.depth_at(self, point: Vector) -> F64 { radius - @offset_of(point).length() }
+
 fn Rail.touch_at(self, point: Vector) -> Touch {
+  claim if @depth_at(point) > graze { 0.0 < result.depth <= radius }
+  claim if @depth_at(point) > graze { is_heading(result.outward) }
+  claim if @depth_at(point) > graze and result.landing is some(spot) { 0.0 <= spot.fraction <= 1.0 }
+
   fraction = @nearest_fraction(point)
-  outward = (point - @from.toward(@to, fraction)).direction()
+  proof vector.has_short_parts(@offset_of(point))
+  outward = @offset_of(point).direction()
   is_tip = (fraction == 0.0 and @starts_at_tip) or (fraction == 1.0 and @ends_at_tip)
   is_face = not is_tip and outward.dot(@facing) > 0.97
   landing = if is_face { some(Spot { edge: @edge, fraction }) } else { none }

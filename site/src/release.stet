@@ -102,6 +102,7 @@ pub fn marks(course: Course) -> List<Spot> {
     }
 
     if edge.ends_piece or spots.size > last_mark { break }
+    prove if is_sound(course) { 0.0 <= edge.length <= 0.02 }
     along += edge.length
   }
 

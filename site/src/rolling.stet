@@ -2,8 +2,12 @@
 import ./ball { Ball, Flight, Roll, radius }
 import ./course { Course, Edge, Spot, is_in_range, is_sound }
 import ./energy { follows, gravity, head_of, in_meters }
-import ./pace { is_across_from, is_on_path, is_under_way, keeps_rolling_pace, rolls_in_time }
+import ./pace {
+  is_across_from, is_on_path, is_placed, is_under_way, is_unmoved, keeps_rolling_pace,
+  rolls_in_time,
+}
 import ./rails { rail_point }
+import ./rounding
 import ./spline { Sample }
 import ./support { has_run_out, is_at_finish, is_truly_told, needs_pull }
 import ./vector { Vector }
@@ -74,7 +78,7 @@ pub fn step(course: Course, resistance: F64, ball: Ball, roll: Roll) -> Ball {
   }
 
   claim if is_under_way(course, ball) and 0.0 <= resistance <= 1.0 {
-    keeps_rolling_pace(course, ball, result) and is_on_path(course, result)
+    keeps_rolling_pace(course, ball, result) and is_placed(course, result)
   }
 
   edge = course.edges[roll.spot.edge]
@@ -88,6 +92,13 @@ pub fn step(course: Course, resistance: F64, ball: Ball, roll: Roll) -> Ball {
 }
 
 fn take_off(course: Course, ball: Ball, roll: Roll) -> Ball {
+  proved require identical(ball.motion, :rolling(roll))
+  claim result.motion is :flying(_)
+    and is_unmoved(ball, result)
+    and is_truly_told(course, ball, result)
+  claim if is_under_way(course, ball) { is_placed(course, result) }
+
+  proof rounding.is_at_spot(course, roll.spot)
   flight = Flight {
     heading: course.at(roll.spot).tangent * roll.way(),
     spin_sense: -course.edges[roll.spot.edge].face * roll.way(),
@@ -100,6 +111,8 @@ fn take_off(course: Course, ball: Ball, roll: Roll) -> Ball {
 
 // The track's start has a stop on it. Every other end of a piece is open.
 fn run_out(course: Course, ball: Ball, roll: Roll) -> Ball {
+  proved require identical(ball.motion, :rolling(roll))
+
   if roll.is_forward and roll.spot.edge == course.edges.size - 1 { return ball.ended(:finished) }
   if not roll.is_forward and roll.spot.edge == 0 { return ball.ended(:stalled) }
   take_off(course, ball, roll)
@@ -121,7 +134,7 @@ fn advance(course: Course, ball: Ball, roll: Roll, drag: F64) -> Ball {
   in_hand = in_meters(ball.energy.motion())
   is_held = in_hand < resting_head and cost > -starting_grade * ahead.abs() * edge.length
   if cost <= in_hand and not is_held {
-    proof pace.crosses_over(course, roll.spot, roll.is_forward, crossed(edge, roll).spot)
+    proof rounding.crosses_over(course, roll.spot, roll.is_forward, crossed(edge, roll).spot)
     return moved(edge, ball, roll, ahead, drag, crossed(edge, roll))
   }
 
@@ -133,7 +146,7 @@ fn advance(course: Course, ball: Ball, roll: Roll, drag: F64) -> Ball {
     is_in_range(edge) and cost.abs() <= 1e21 and 0.0 <= share <= 1.0 + 1e-15
   }
 
-  proof pace.stops_short(edge, roll.spot.fraction, roll.is_forward, share)
+  proof rounding.stops_short(edge, roll.spot.fraction, roll.is_forward, share)
   moved(edge, ball, roll, part, drag, turned)
 }
 
@@ -172,7 +185,7 @@ fn moved(edge: Edge, ball: Ball, roll: Roll, part: F64, drag: F64, next: Roll) -
 
   // An edge is straight, so the ball's speed changes along it at a steady rate.
   mean_speed = max((ball.speed() + after.speed()) / 2.0, 1e-4)
-  proof pace.covers_its_part(
+  proof rounding.covers_its_part(
     edge.from.position.x, edge.to.position.x, edge.length, roll.spot.fraction, part, ball.x,
     ball.time, mean_speed,
   )

@@ -27,5 +27,10 @@ pub fn Vector.toward(self, other: Vector, fraction: F64) -> Vector {
   self + (other - self) * fraction
 }
 
+pub proof fn has_short_parts(vector: Vector) {
+  claim if vector.length() <= 1.0 { vector.x.abs() <= 2.0 and vector.y.abs() <= 2.0 }
+  claim if vector.length() <= 0.01 { vector.x.abs() <= 0.02 }
+}
+
 expect Vector { x: 3.0, y: 4.0 }.direction() == Vector { x: 0.6, y: 0.8 }
 expect Vector { x: 1.0, y: 2.0 }.left() == Vector { x: -2.0, y: 1.0 }
