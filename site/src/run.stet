@@ -36,7 +36,9 @@ spec fn keeps_pace(scene: Scene, moments: [Ball]) -> Bool {
 }
 
 pub fn release(scene: Scene, kind: Kind, spot: Spot) -> Run {
-  claim result.moments[0].energy.motion() == 0
+  // All that the ball starts with is the height of the spot where it's let go.
+  claim result.moments[0].energy.motion() == 0 and result.moments[0].energy.lost == 0
+  claim result.moments[0].energy.height == head_of(scene.course.at(spot).position.y)
 
   // No hill, bounce or landing ever takes the ball above its release.
   claim every ball in result.moments { ball.energy.height <= result.moments[0].energy.height }

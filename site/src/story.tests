@@ -2,8 +2,8 @@ import ./course { Spot }
 import ./helpers { brackets }
 import ./run { Scene }
 
-fn story_of(text: Str) -> List<Text> {
-  scene = Scene(Course(brackets(text)), 0.0)
+fn story_of(text: Str, resistance: F64 = 0.0) -> List<Text> {
+  scene = Scene(Course(brackets(text)), resistance)
   events(scene.course, run.release(scene, :solid, Spot {})).map(event => event.words())
 }
 
@@ -27,4 +27,17 @@ test "a ball flies off a crest, and falls off an overhang" {
 test "a ball that bounces off the back of the track says so once" {
   expect story_of("A1 G9> C13 S15")[..2] == ["Jumps from G9", "Clips the track at L13"]
   expect story_of("A1 G9> C13 S15").size == 3
+}
+
+test "a ball that skims the track is told as one flight" {
+  expect story_of("A44 B44= G41", 0.015) == ["Flies off at A44", "Lands at B44", "Finishes at G41"]
+}
+
+test "a ball that comes to rest on the back of the track is said to lodge there" {
+  expect story_of("A6= T45 P43", 0.015).last() == "Lodges behind the track at W43"
+}
+
+// The slope beats the loss by 1 in 5000, so the ball gains 1.4 mm/s each second, and goes 63 cm.
+test "a ball is followed for 30 seconds" {
+  expect story_of("M1 N21", 0.0498) == ["Is still going at N14"]
 }
