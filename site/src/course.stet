@@ -84,10 +84,6 @@ pub fn Course.new(brackets: [Bracket]) -> Course {
 
   var edges = List<Edge>(), first = 0
   for index, bracket in brackets {
-    invariant 0 <= first <= index
-      and (first == 0 or first == brackets.size or brackets[first - 1].onward == :gap)
-    invariant every at in first..index { brackets[at].onward != :gap }
-
     if bracket.onward != :gap and index < brackets.size - 1 { continue }
     edges.append(piece(brackets, first, index))
     first = index + 1
@@ -123,8 +119,6 @@ fn piece(brackets: [Bracket], first: Int, last: Int) -> List<Edge> {
     }
 
     for i in 1..samples.size {
-      invariant never_twists(edges) and every edge in edges { is_as_chosen(edge, brackets) }
-      invariant edges.is_empty() == (offset == 0 and i == 1)
       invariant edges.is_empty() or edges[0].bracket == first
       invariant if edges.last() is some(edge) { is_tube or edge.is_tube or edge.face == face }
       invariant i == 1

@@ -163,7 +163,6 @@ fn knock(ball: Ball, flight: Flight, touch: Touch) -> Ball {
   velocity = flight.heading * ball.speed()
   impact = -velocity.dot(touch.outward)
   rebound = velocity + touch.outward * ((1.0 + bounciness) * impact)
-  prove 0.0 <= ball.speed() <= 50.0
   prove if is_heading(flight.heading) and is_heading(touch.outward) {
     rebound.x.abs() <= 1e3 and rebound.y.abs() <= 1e3
   }

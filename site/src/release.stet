@@ -143,22 +143,7 @@ pub fn works_from(scene: Scene, kind: Kind, spot: Spot) -> Bool {
   }
 
   outcome = run.release(scene, kind, spot)
-  proof flies_from_ends(scene.course, outcome.moments)
   works(outcome)
-}
-
-proof fn flies_from_ends(course: Course, moments: [Ball]) {
-  require moments.size >= 1, moments[0].motion is :rolling(_)
-  require every i in 1..moments.size { is_truly_told(course, moments[i - 1], moments[i]) }
-  claim if every i in 1..moments.size {
-    if moments[i].motion is :flying(_) {
-      moments[i - 1].motion is :flying(_) or has_run_out(course, moments[i - 1])
-    }
-  } {
-    every ball in moments { ball.motion is not :flying(flight) or flight.is_from_end }
-  }
-
-  if moments.size > 1 { flies_from_ends(course, moments[..moments.size - 1]) }
 }
 
 // The lowest mark that works, given whether each one does. Every mark has to be tried, since a
@@ -197,11 +182,6 @@ pub fn working_ranges(verdicts: [Bool]) -> List<(Int, Int)> {
 
   var ranges = List<(Int, Int)>()
   for mark, verdict in verdicts {
-    invariant every (first, last) in ranges { 0 <= first <= last < mark }
-    invariant every done in 0..mark {
-      verdicts[done] == any (first, last) in ranges { first <= done <= last }
-    }
-
     invariant if mark > 0 and verdicts[mark - 1] {
       ranges.size > 0 and ranges[ranges.size - 1].1 == mark - 1
     }

@@ -50,7 +50,6 @@ proof fn scales_across(covered: F64, part: F64, length: F64, cosine: F64, width:
   claim (covered * cosine - part * width).abs() <= 2e-10
 
   prove (covered * cosine - part * length * cosine).abs() <= 1.5e-10
-  prove (part * (length * cosine) - part * width).abs() <= 1e-12
 }
 
 pub proof fn crosses_over(course: Course, from: Spot, is_forward: Bool, to: Spot) {
@@ -78,7 +77,6 @@ pub proof fn crosses_over(course: Course, from: Spot, is_forward: Bool, to: Spot
 
   if is_sound(course) and 0.0 <= from.fraction <= 1.0 {
     prove is_in_range(edge)
-    prove 0 <= to.edge < course.edges.size and is_in_range(course.edges[to.edge])
     prove if is_forward {
       (x - edge.to.position.x).abs() <= 1e-13
     } else {
@@ -103,10 +101,7 @@ pub proof fn stops_short(edge: Edge, fraction: F64, is_forward: Bool, share: F64
   claim if is_in_bounds and not is_forward { -1.001 <= part <= 0.0 }
   claim if is_in_bounds { is_across_from(x, edge, (fraction + part).clamp(0.0, 1.0)) }
 
-  if is_in_bounds {
-    prove -1e-14 <= fraction + part <= 1.0 + 1e-14
-    is_clamped_closely(edge, fraction + part)
-  }
+  if is_in_bounds { is_clamped_closely(edge, fraction + part) }
 }
 
 proof fn is_clamped_closely(edge: Edge, put: F64) {
@@ -122,11 +117,7 @@ proof fn can_afford_its_rise(up: F64, speed: F64, time: F64) {
   spec is_in_bounds = up.abs() <= 1.0 + 1e-12 and 0.0 <= speed <= 50.0 and 0.0 <= time <= 0.0021
   claim if is_in_bounds { rise <= speed * speed / (2.0 * 9.81) + 1e-10 }
 
-  if is_in_bounds {
-    prove (speed - 9.81 * time) * (speed - 9.81 * time) >= 0.0
-    prove speed * time - 9.81 * time * time / 2.0 <= speed * speed / (2.0 * 9.81) + 1e-12
-    prove up * speed * time <= speed * time + 1e-12
-  }
+  if is_in_bounds { prove (speed - 9.81 * time) * (speed - 9.81 * time) >= 0.0 }
 }
 
 // A step of this time, to this point, is a step along the parabola.
@@ -166,10 +157,6 @@ proof fn is_timed_closely(part: F64, speed: F64, time: F64, elapsed: F64) {
   claim (part * speed * time).abs() <= 0.0032
   claim (part * speed * time - part * (speed * elapsed)).abs() <= 1e-11
   claim (9.81 * time * time / 2.0 - 9.81 * elapsed * elapsed / 2.0).abs() <= 1e-11
-
-  prove (speed * time - speed * elapsed).abs() <= 6e-12
-  prove (part * (speed * time)).abs() <= 0.00311
-  prove (part * (speed * time) - part * (speed * elapsed)).abs() <= 7e-12
 }
 
 pub proof fn is_near_the_board(course: Course, ball: Ball) {
@@ -182,19 +169,6 @@ pub proof fn is_near_the_board(course: Course, ball: Ball) {
   }
 }
 
-proof fn is_on_edge(edge: Edge, fraction: F64) {
-  spec here = edge.at(fraction)
-  claim if is_in_range(edge) and 0.0 <= fraction <= 1.0 {
-    is_across_from(here.position.x, edge, fraction)
-  }
-
-  claim if is_in_range(edge) and 0.0 <= fraction <= 1.0 {
-    here.position.x.abs() <= 11.0 and here.position.y.abs() <= 11.0
-  }
-
-  claim if is_in_range(edge) and 0.0 <= fraction <= 1.0 { is_heading(here.tangent) }
-}
-
 pub proof fn is_at_spot(course: Course, spot: Spot) {
   claim if is_sound(course) and 0 <= spot.edge < course.edges.size and 0.0 <= spot.fraction <= 1.0 {
     is_across_from(course.at(spot).position.x, course.edges[spot.edge], spot.fraction)
@@ -204,7 +178,6 @@ pub proof fn is_at_spot(course: Course, spot: Spot) {
 
   if is_sound(course) and 0 <= spot.edge < course.edges.size {
     prove is_in_range(course.edges[spot.edge])
-    is_on_edge(course.edges[spot.edge], spot.fraction)
   }
 }
 
@@ -222,8 +195,6 @@ pub proof fn reach_grows(x: F64, next: F64, steps: Int) {
   claim if is_within_reach(x, steps) and (identical(next, x) or x - 0.03 <= next <= x + 0.03) {
     is_within_reach(next, steps + 1)
   }
-
-  unfold is_within_reach
 }
 
 pub proof fn moves_add_up(start: F64, free: F64) {

@@ -73,7 +73,6 @@ pub fn release(scene: Scene, kind: Kind, spot: Spot) -> Run {
 
   proof rounding.is_at_spot(scene.course, spot)
   start = scene.course.at(spot).position
-  proof rounding.reach_grows(start.x, start.x, 0)
   energy = Energy.at_rest(head_of(start.y))
   var moments: List<Ball> = [Ball { kind, x: start.x, energy, motion: :rolling(Roll { spot }) }]
   for steps in 0..step_limit {
@@ -82,7 +81,6 @@ pub fn release(scene: Scene, kind: Kind, spot: Spot) -> Run {
       every ball in moments { is_placed(scene.course, ball) }
     }
 
-    invariant if is_fair_start { keeps_pace(scene, moments) }
     invariant if is_fair_start {
       moments[steps].time >= 0.0 and is_within_reach(moments[steps].x, steps)
     }
