@@ -23,28 +23,71 @@ only been tried in Chromium.
 
 ## The rules, and how they're checked
 
+What's proved is about the numbers. Everything on the screen is only tested. A proof says nothing of
+a call that panics, and indexes and sums are checked at run time where they aren't proved safe.
+
+Some proofs suppose a **sound course**: its edges join up, each is no longer than 2 cm, and its
+numbers are of a sane size. That every course is sound is only tested, on random tracks.
+
 **The ball never gains energy.** A ball's height, speed and spin all come from one ledger.
 
-- Proved: in any run on any track, the ledger's total never rises from one moment to a later one,
-  all that leaves it is counted as lost, and the ball is never above its release.
-- Only tested: that it loses the right amounts, and that its clock and its sideways motion agree with
-  its speed. The tests compare ramps, loops, a dome, parabolas and landings with textbook answers,
-  and check on random tracks that it never moves faster than its drop allows.
+- Proved: in any run on any track, the ledger starts with just the height of the release, its total
+  never rises from one moment to a later one, all that leaves it is counted as lost, and the ball is
+  never above its release.
+- Proved, on a sound course: the clock and the sideways motion agree with the ledger at every step.
+  A rolling ball is as far across as its place on the track, and goes across as its mean speed and
+  the slope say. A mean speed under 0.1 mm a second counts as that. Each step of a flight follows the
+  parabola from its heading and its speed, unless it's found to touch a rail, which moves the ball
+  sideways by at most its radius.
+- Only tested: that it loses the right amounts, that a rolling ball is at the track's height, that a
+  flight's heading turns as gravity turns it, and all else about a touch. The tests compare ramps,
+  loops, a dome, parabolas and landings with textbook answers. They also follow runs on random
+  tracks, with both balls, on every surface, from the first bracket and from a random mark.
 
 **The ball leaves an open track wherever staying on would take a pull.** This is looked at every few
-millimeters of track.
+millimeters of track, and not between.
 
 - Proved: whenever the push that a rolling ball needs comes out negative on an open track, it's
-  flying at the next moment. It starts to fly only then, or at the end of a piece. The formula for
-  that push is never negative in a dip, and always is for a still ball under an overhang.
-- Only tested: the slope and the bend that are fed to the formula, and finding where a flight lands.
-  On random tracks, a test works out the force from the ball's positions alone, and finds no pull.
+  flying at the next moment. It starts to fly only then, or at the end of a piece. The claims work
+  that push out for themselves, and call none of the code's functions for it.
+- Proved: given a slope and a bend with a radius of 1 cm or more, the push is Newton's force on the
+  ball, taken in the direction from the rail to the ball. It's never negative in a dip, and always is
+  for a still ball under an overhang.
+- Proved: each stretch is open or a tube just as it was chosen, a gap has no track in it, and the
+  rail changes sides only at a tube or a gap.
+- Only tested: that the slope and the bend are those of the path, which side the rail is on, that a
+  piece ends right at its bracket, and finding where a flight lands. On random tracks, one test finds
+  the slope and the bend again from the path's positions. Another works out the force from the
+  ball's positions alone, across brackets too, and finds no pull above 1% of its weight.
 
 **Brackets sit only on whole holes, and no hole is used twice.**
 
 - Proved: this holds for every layout, across all of its tracks, whether it was made by dragging or
-  read from a link. A move is refused exactly when another bracket has the hole.
-- Only tested: that the picture and the bracket list show that layout.
+  read from a link. A move is refused exactly when another bracket has the hole, and changes nothing
+  but that bracket's hole.
+- Proved: adding or removing a bracket, or making a stretch open, a tube or a gap, leaves every other
+  bracket in its hole and in its order. No change to one track alters another.
+- Only tested: that a drag, a key or a button asks for the right change, and that the picture and
+  the bracket list show that layout.
+
+**The lowest release is the lowest that works.**
+
+- Proved, on a sound course: each mark is further along than the one before, and the track is one
+  piece and downhill all the way to it. So it's lower, but for picometers of rounding.
+- Proved: a release works exactly when its ball rolls off the finish, leaves the track only at the
+  ends of pieces, and clips nothing. A bounce is a clip exactly when it closes at over 0.3 m/s.
+- Proved: given which marks work, the one reported is the furthest down the slope, none is reported
+  only if none works, and the green ranges cover just those that do.
+- Only tested: that the marks are a centimeter apart and reach the foot of the slope, and that the
+  page tries each one with the right ball and surface.
+
+**The faster ball is placed higher.**
+
+- Proved: given the times, a ball's place is one more than the number that beat it, so a tie shares
+  a place. A ball that doesn't finish has no time and no place. The order of the list has every ball
+  once, fastest first, with those that don't finish last. A time is its run's clock, to the nearest
+  hundredth.
+- Only tested: that each ball is run on its own track from its own mark.
 
 **Tubes don't move a loop's rail to the inside,** within the limit that's given below. This is only
 tested: with every choice of tubes on the examples' loops and the Loop button's, and with random
@@ -56,10 +99,6 @@ on bends whose lengths are worked out another way.
 **Every entry in the bracket list is shown whole.** From 1024 pixels up and in print, all seven
 columns are in sight, with one line for each bracket. On a phone the list scrolls sideways, and the
 track, the number and the hole show without scrolling. This is only tested, on the fullest wall.
-
-It's also proved that, given which release marks work, the one reported is the furthest down the
-slope, and that given the times, first place goes to just those balls that nobody beats. Trying the
-marks, timing the balls and everything on the screen are only tested.
 
 ## Which side the rail is on
 
@@ -95,10 +134,14 @@ The brief leaves these open.
   figures, and weren't measured.
 - A ball never slips while it rolls, however steep the track, and keeps its spin if it changes walls
   in a tube. There's no air. So leave a margin on a real wall.
-- A ball that lands doesn't bounce, and skids at once to a roll. One that hits a rail's back or its
-  tip bounces off. A run ends at the floor, at a ball's third turn in a dip, or after 30 seconds.
+- A ball at rest starts only on a slope that beats its rolling loss by 1 in 10,000. So on felt it
+  won't start on a slope of 1 in 20.
+- A ball that lands doesn't bounce, and skids at once to a roll. One that hits a rail's back, its tip
+  or a corner bounces off. A run ends at the floor, at a ball's third turn in a dip, when it has been
+  off the track for 3 seconds, or with the step that takes it past 30 seconds.
 - Each track stands at its own distance from the wall, as do the two sides of a loop's crossing. A
-  rolling ball passes them all, and a flying one can hit any part of its own track.
+  rolling ball passes them all, and a flying one can hit any part of its own track, but for one that
+  it already overlaps.
 - A release **works** if the ball finishes, flies only from the ends of pieces, and clips nothing.
   A ball that finishes after a mishap still gets a time and a place.
 - Releases are tried at every centimeter of the first slope, up to 3 m along it. A higher one isn't
@@ -114,6 +157,7 @@ It's all in site/src.
 | The wall | pegboard, track, layout, shapes, notation, examples |
 | Geometry | vector, spline, loops, course, rails |
 | Physics | energy, ball, rolling, flight, run |
+| The claims' terms and lemmas | support, pace, rounding |
 | Answers | release, story, race, parts, names, labels, drawing |
 | State | workshop, selection, dragging, playback, survey, keys |
 | Views | app, and the rest, each with its own style sheet |
