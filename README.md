@@ -58,7 +58,7 @@ millimeters of track, and not between.
 - Only tested: that the slope and the bend are those of the path, which side the rail is on, that a
   piece ends right at its bracket, and finding where a flight lands. On random tracks, one test finds
   the slope and the bend again from the path's positions. Another works out the force from the
-  ball's positions alone, across brackets too, and finds no pull above 1% of its weight.
+  ball's positions alone, across brackets too, and fails on a pull of over 1% of its weight.
 
 **Brackets sit only on whole holes, and no hole is used twice.**
 
@@ -140,8 +140,8 @@ The brief leaves these open.
   or a corner bounces off. A run ends at the floor, at a ball's third turn in a dip, when it has been
   off the track for 3 seconds, or with the step that takes it past 30 seconds.
 - Each track stands at its own distance from the wall, as do the two sides of a loop's crossing. A
-  rolling ball passes them all, and a flying one can hit any part of its own track, but for one that
-  it already overlaps.
+  rolling ball passes them all, and a flying one can hit any part of its own track, unless it's
+  already passing beside that part.
 - A release **works** if the ball finishes, flies only from the ends of pieces, and clips nothing.
   A ball that finishes after a mishap still gets a time and a place.
 - Releases are tried at every centimeter of the first slope, up to 3 m along it. A higher one isn't
