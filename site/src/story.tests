@@ -41,3 +41,9 @@ test "a ball that comes to rest on the back of the track is said to lodge there"
 test "a ball is followed for 30 seconds" {
   expect story_of("M1 N21", 0.0498) == ["Is still going at N14"]
 }
+
+// This is the Switchbacks example, with its finish dragged up out of the ball's reach.
+test "a ball that turns round on a switchback is said to stall on the hill that stops it" {
+  expect story_of("B3 E20 F36= I40= L36 N24 O14> Q3 U6 W20 N46", 0.015)
+    == ["Jumps from O14", "Lands at S4", "Turns back at R4", "Stalls at S35"]
+}
