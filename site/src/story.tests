@@ -1,5 +1,8 @@
+import random
 import ./course { Spot }
-import ./helpers { brackets }
+import ./energy { Kind }
+import ./helpers { Trial, brackets, random_trials }
+import ./layout { Surface }
 import ./run { Scene }
 
 fn story_of(text: Str, resistance: F64 = 0.0) -> List<Text> {
@@ -46,4 +49,42 @@ test "a ball is followed for 30 seconds" {
 test "a ball that turns round on a switchback is said to stall on the hill that stops it" {
   expect story_of("B3 E20 F36= I40= L36 N24 O14> Q3 U6 W20 N46", 0.015)
     == ["Jumps from O14", "Lands at S4", "Turns back at R4", "Stalls at S35"]
+}
+
+// A ramp that throws the ball onto a piece that runs back under it, and ends at any height.
+fn switchback_trial(seed: u64, kind: Kind, surface: Surface) -> Trial {
+  var rng = random.new(seed)
+  (dip, finish) = (pegboard.row_letter(20 + rng.below(5)), pegboard.row_letter(5 + rng.below(22)))
+  track = brackets("A{25 + rng.below(15)} F20> K2 {dip}{20 + rng.below(10)} {finish}48")
+  Trial(track, kind, surface, rng.below(30))
+}
+
+// How far along the track a ball is, in edges, at each moment from this one until it stops rolling.
+fn progress(moments: [Ball]) -> List<F64> {
+  var along = List<F64>()
+  for ball in moments {
+    :rolling(roll) = ball.motion else break
+    along.push(F64(roll.spot.edge) + roll.spot.fraction)
+  }
+
+  along
+}
+
+test "on any track, a ball gets no further than where it stalls, and moves after it turns back" (
+  seed: u64,
+  kind: Kind,
+  surface: Surface,
+) {
+  for trial in random_trials(seed, kind, surface) + [switchback_trial(seed, kind, surface)] {
+    told = events(trial.scene.course, trial.outcome)
+    for event in told {
+      along = progress(trial.outcome.moments[event.moment..])
+      if event.happening == :stalls { expect along.all(later => later < along[0] + 0.01) }
+      if event.happening == :turns_back { expect trial.outcome.last().time > event.ball.time }
+    }
+
+    if trial.outcome.ending() == :stalled {
+      expect told.last()?.happening is some(:stalls | :ends(some(:stalled)))
+    }
+  }
 }
