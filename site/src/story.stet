@@ -27,12 +27,14 @@ pub fn events(course: Course, outcome: Run) -> List<Event> {
     happening = between(course, outcome.moments[moment - 1], ball) else continue
     if is_skim(found, happening, ball) {
       _ = found.pop()
-    } else {
-      found.push(Event { happening, ball, moment })
+      continue
     }
+
+    if is_dead_stop(found, happening, ball) { _ = found.pop() }
+    found.push(Event { happening, ball, moment })
   }
 
-  // A ball that goes on to finish was only changing direction, as on a switchback.
+  // A ball that goes on to finish was only changing direction, to leave its piece backward.
   for edit event in found {
     if event.happening == :stalls and outcome.ending() == :finished {
       event.happening = :turns_back
@@ -57,7 +59,14 @@ fn between(course: Course, before: Ball, after: Ball) -> Happening? {
     }
     (:flying(was), :flying(now)) if now.has_clipped and not was.has_clipped => :clips
     (:flying(_), :rolling(_)) => :lands
-    (:rolling(was), :rolling(now)) if was.turns == 0 and now.turns == 1 => :stalls
+
+    // A ball that lands on a switchback rolls the wrong way at first. It only stalls when it stops
+    // on its way to the finish, and any turns after that are rocking.
+    (:rolling(was), :rolling(now)) if now.turns > was.turns => match now.is_forward {
+      true if now.turns == 1 => :turns_back
+      false if now.turns <= 2 => :stalls
+      else => none
+    }
     else => none
   }
 }
@@ -67,6 +76,12 @@ fn is_skim(found: [Event], happening: Happening, ball: Ball) -> Bool {
   happening is :flies_off | :drops_off
     and left.happening is :flies_off | :drops_off
     and ball.time - landed.ball.time < skim_time
+}
+
+// A ball that stalls at the instant that it turns has only come to rest.
+fn is_dead_stop(found: [Event], happening: Happening, ball: Ball) -> Bool {
+  turn = found.last() else return false
+  happening == :stalls and turn.happening == :turns_back and turn.ball.time == ball.time
 }
 
 pub fn Event.is_trouble(self) -> Bool {

@@ -51,6 +51,11 @@ test "a ball that turns round on a switchback is said to stall on the hill that 
     == ["Jumps from O14", "Lands at S4", "Turns back at R4", "Stalls at S35"]
 }
 
+test "a ball that rolls to a stop the wrong way along a level piece stalls, and doesn't turn back" {
+  [_, _, last] = story_of("A48 B44> E1 E48", 0.05) else panic("there should be three events")
+  expect last.starts_with("Stalls at E")
+}
+
 // A ramp that throws the ball onto a piece that runs back under it, and ends at any height.
 fn switchback_trial(seed: u64, kind: Kind, surface: Surface) -> Trial {
   var rng = random.new(seed)
