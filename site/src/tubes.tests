@@ -74,3 +74,14 @@ test "a switchback's tube is listed by its outer wall" {
   expect [onward(tab, 3), onward(tab, 4)] == ["Tube, 28 cm", "Tube, 28 cm"]
   expect pieces(tab) == "337 cm, 230 cm"
 }
+
+// The ball is on the floor of the last stretch either way, so it leaves with the same spin.
+test "a lid on the way to a jump doesn't change how the balls land" {
+  tab = open_wall("plastic.both-0-B3t-E20t-F36t-I40t-L36t-N24t-O14g-Q3-U6-W20-Y46")
+  expect tab.texts(css(".time")) == ["4.00 s", "4.38 s"]
+}
+
+test "a ball that jumps from a tube climbs the slope that it lands on, as it does from open track" {
+  tab = open_wall("plastic.solid-0-B3t-E20t-F36t-I40t-{each("L36", "L36t")}-N24g-R22-V10-R1")
+  expect tab.texts(css(".story")) == ["Jumps from N24. Lands at V9. Finishes at R1."]
+}
