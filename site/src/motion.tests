@@ -1,7 +1,7 @@
 // These judge a run from outside, on random tracks, by where the ball is and when.
 import ./ball { Ball }
 import ./course { Course, Spot }
-import ./energy { Kind, gravity }
+import ./energy { Kind, gravity, in_meters }
 import ./helpers { Trial, brackets, random_trials, wild_track }
 import ./layout { Surface }
 import ./pegboard { Hole }
@@ -173,6 +173,45 @@ test "a ball isn't pulled over a crest at a bracket, whatever its release" {
   track = brackets(each("C2 O7 T13 Q22 V32", "C46 O41= T35= Q26 V16", "A1 P10 N16 T22 V48"))
   for mark in 0..release.marks(Course(track)).size by 3 {
     expect_no_pull(Trial(track, :solid, :polished, mark))
+  }
+}
+
+// A ball that doesn't slip turns counterclockwise if the wall that it's on is to its left.
+fn expect_rolls_on_its_wall(course: Course, before: Ball, after: Ball) {
+  :rolling(roll) = before.motion else return
+  (edge, here) = (course.edges[roll.spot.edge], course.at(roll.spot))
+  pressing = 9.81 * here.tangent.x + here.curvature * before.speed() * before.speed()
+  side = if edge.is_tube { pressing } else { edge.face }
+  if side.abs() < 1e-9 { return }
+  if after.motion is :flying(flight) { expect flight.spin_sense * side * roll.way() < 0.0 }
+  expect (after.angle - before.angle) * side * roll.way() <= 0.0
+}
+
+// A landing keeps the ball's angular momentum about the point that it touches. Being set back on
+// the rail's surface can cost it a few millimeters of head.
+fn expect_skids_on_its_wall(course: Course, before: Ball, after: Ball) {
+  (:flying(flight), :rolling(roll)) = (before.motion, after.motion) else return
+  (here, time, inertia) = (course.at(roll.spot), after.time - before.time, before.kind.inertia)
+  arriving = flight.heading * before.speed() - Vector { y: gravity * time }
+  sunk_to = before.position() + (arriving + flight.heading * before.speed()) * (time / 2.0)
+  is_wall_on_left = here.tangent.cross(sunk_to - here.position) > 0.0
+  rim = flight.spin_sense * before.rim_speed() * (if is_wall_on_left { 1.0 } else { -1.0 })
+  momentum = arriving.dot(here.tangent) + inertia * rim
+  head = momentum * momentum / (1.0 + inertia) / (2.0 * gravity)
+  expect head - 0.0035 <= in_meters(after.energy.motion()) <= head + 1e-4
+}
+
+test "on any track, a ball's spin goes with the wall that it rolls on, leaves or lands on" (
+  seed: u64,
+  kind: Kind,
+  surface: Surface,
+) {
+  for trial in random_trials(seed, kind, surface) {
+    (course, moments) = (trial.scene.course, trial.outcome.moments)
+    for i in 1..moments.size {
+      expect_rolls_on_its_wall(course, moments[i - 1], moments[i])
+      expect_skids_on_its_wall(course, moments[i - 1], moments[i])
+    }
   }
 }
 
