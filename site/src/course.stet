@@ -17,6 +17,7 @@ pub data Edge {
   bracket: Int,
   is_tube: Bool,
   // 1 if the ball rides on the left of the rail, looking toward the finish, and -1 on its right.
+  // In a tube it can ride either way, whatever this says.
   face: F64 = 1.0,
   starts_piece: Bool = false,
   ends_piece: Bool = false,

@@ -70,7 +70,7 @@ pub fn step(course: Course, rails: Rails, ball: Ball, flight: Flight) -> Ball {
 
   // A ball that can't rise to a rail's face didn't come down on it, and is passing beside it.
   if head_of(place.y) > after.energy.total() { return after }
-  land(course, after, onward, spot)
+  land(course, after, onward, spot, touch.side)
 }
 
 // One step through the air, as if nothing were in the way.
@@ -119,7 +119,7 @@ pub fn speed_after_skid(speed: F64, rim_speed: F64, inertia: F64) -> F64 {
   (speed + inertia * rim_speed) / (1.0 + inertia)
 }
 
-fn land(course: Course, ball: Ball, flight: Flight, spot: Spot) -> Ball {
+fn land(course: Course, ball: Ball, flight: Flight, spot: Spot, side: F64) -> Ball {
   claim follows(ball.energy, result.energy) and result.motion is :rolling(_)
   claim identical(result.time, ball.time) and identical(result.x, course.at(spot).position.x)
   claim if is_sound(course) and 0.0 <= spot.fraction <= 1.0 { is_on_path(course, result) }
@@ -127,7 +127,7 @@ fn land(course: Course, ball: Ball, flight: Flight, spot: Spot) -> Ball {
   proof rounding.is_at_spot(course, spot)
   (here, inertia) = (course.at(spot), ball.kind.inertia)
   along = flight.heading.dot(here.tangent) * ball.speed()
-  rim_along = -course.edges[spot.edge].face * flight.spin_sense * ball.rim_speed()
+  rim_along = -side * flight.spin_sense * ball.rim_speed()
   speed = speed_after_skid(along, rim_along, inertia)
   kept = head_for_speed(speed * (1.0 + inertia).sqrt())
   height = head_of(here.position.y)

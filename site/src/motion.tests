@@ -194,11 +194,25 @@ fn expect_skids_on_its_wall(course: Course, before: Ball, after: Ball) {
   (here, time, inertia) = (course.at(roll.spot), after.time - before.time, before.kind.inertia)
   arriving = flight.heading * before.speed() - Vector { y: gravity * time }
   sunk_to = before.position() + (arriving + flight.heading * before.speed()) * (time / 2.0)
-  is_wall_on_left = here.tangent.cross(sunk_to - here.position) > 0.0
+  edge = course.edges[roll.spot.edge]
+  is_wall_on_left = if edge.is_tube {
+    here.tangent.cross(sunk_to - here.position) > 0.0
+  } else {
+    edge.face < 0.0
+  }
+
   rim = flight.spin_sense * before.rim_speed() * (if is_wall_on_left { 1.0 } else { -1.0 })
   momentum = arriving.dot(here.tangent) + inertia * rim
   head = momentum * momentum / (1.0 + inertia) / (2.0 * gravity)
   expect head - 0.0035 <= in_meters(after.energy.motion()) <= head + 1e-4
+}
+
+fn expect_true_spin(trial: Trial) {
+  (course, moments) = (trial.scene.course, trial.outcome.moments)
+  for i in 1..moments.size {
+    expect_rolls_on_its_wall(course, moments[i - 1], moments[i])
+    expect_skids_on_its_wall(course, moments[i - 1], moments[i])
+  }
 }
 
 test "on any track, a ball's spin goes with the wall that it rolls on, leaves or lands on" (
@@ -206,13 +220,11 @@ test "on any track, a ball's spin goes with the wall that it rolls on, leaves or
   kind: Kind,
   surface: Surface,
 ) {
-  for trial in random_trials(seed, kind, surface) {
-    (course, moments) = (trial.scene.course, trial.outcome.moments)
-    for i in 1..moments.size {
-      expect_rolls_on_its_wall(course, moments[i - 1], moments[i])
-      expect_skids_on_its_wall(course, moments[i - 1], moments[i])
-    }
-  }
+  for trial in random_trials(seed, kind, surface) { expect_true_spin(trial) }
+}
+
+test "a ball that lands at the tip of a fold skids on the one wall that's there" {
+  for trial in random_trials(1501, :hollow, :plastic) { expect_true_spin(trial) }
 }
 
 fn crosses(a: Vector, b: Vector, c: Vector, d: Vector) -> Bool {

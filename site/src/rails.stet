@@ -15,11 +15,12 @@ const passing_edges = 15
 
 const cell_size = 0.05
 
-// `facing` points from the rail to where a ball rolls. A tube has a rail on each side.
+// `facing` points from the rail to where a ball rolls. A tube has a rail on each `side`.
 data Rail {
   from: Vector,
   to: Vector,
   facing: Vector,
+  side: F64,
   edge: Int,
   starts_at_tip: Bool,
   ends_at_tip: Bool,
@@ -29,7 +30,7 @@ data Rail {
 pub type Rails { all: List<Rail>, near: Map<Int, List<Int>> }
 
 // `outward` points from the rail to the ball. `landing` is none at a rail's back or its tip.
-pub data Touch { outward: Vector, depth: F64, landing: Spot? }
+pub data Touch { outward: Vector, depth: F64, side: F64, landing: Spot? }
 
 // A side is 1 or -1, as an edge's face is.
 pub fn rail_point(sample: Sample, side: F64) -> Vector {
@@ -47,6 +48,7 @@ pub fn Rails.new(course: Course) -> Rails {
         from: rail_point(edge.from, side),
         to: rail_point(edge.to, side),
         facing: edge.at(0.5).tangent.left() * side,
+        side,
         edge: index,
         starts_at_tip: edge.starts_piece or not has_rail(course.edges[index - 1], side),
         ends_at_tip: edge.ends_piece or not has_rail(course.edges[index + 1], side),
@@ -114,5 +116,5 @@ fn Rail.touch_at(self, point: Vector) -> Touch {
   is_tip = (fraction == 0.0 and @starts_at_tip) or (fraction == 1.0 and @ends_at_tip)
   is_face = not is_tip and outward.dot(@facing) > 0.97
   landing = if is_face { some(Spot { edge: @edge, fraction }) } else { none }
-  Touch { outward, depth: @depth_at(point), landing }
+  Touch { outward, depth: @depth_at(point), side: @side, landing }
 }

@@ -57,6 +57,16 @@ pub proof fn push_is_newtons(edge: Edge, here: Sample, speed: F64) {
   claim (push_at(edge, here, speed) - force.dot(away)).abs() <= 1e-6
 }
 
+// Which side of the track a ball rolls on, given as an edge's face is. In a tube, that's whichever
+// wall is pushing it.
+fn side_ridden(edge: Edge, ball: Ball, roll: Roll) -> F64 {
+  if edge.is_tube and push_at(edge, edge.at(roll.spot.fraction), ball.speed()) < 0.0 {
+    -edge.face
+  } else {
+    edge.face
+  }
+}
+
 fn is_at_end(course: Course, roll: Roll) -> Bool {
   edge = course.edges[roll.spot.edge]
   if roll.is_forward {
@@ -101,7 +111,7 @@ fn take_off(course: Course, ball: Ball, roll: Roll) -> Ball {
   proof rounding.is_at_spot(course, roll.spot)
   flight = Flight {
     heading: course.at(roll.spot).tangent * roll.way(),
-    spin_sense: -course.edges[roll.spot.edge].face * roll.way(),
+    spin_sense: -side_ridden(course.edges[roll.spot.edge], ball, roll) * roll.way(),
     began: ball.time,
     is_from_end: is_at_end(course, roll),
   }
@@ -192,7 +202,7 @@ fn moved(edge: Edge, ball: Ball, roll: Roll, part: F64, drag: F64, next: Roll) -
   Ball {
     ..after,
     time: ball.time + distance / mean_speed,
-    angle: ball.angle - edge.face * part * edge.length / radius,
+    angle: ball.angle - side_ridden(edge, ball, roll) * part * edge.length / radius,
   }
 }
 
