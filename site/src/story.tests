@@ -93,3 +93,8 @@ test "on any track, a ball gets no further than where it stalls, and moves after
     }
   }
 }
+
+// The tip of the first piece is 3.4 cm from the rail of the second, and the ball is 4 cm across.
+test "a ball lodges between two pieces that are too close for it" {
+  expect story_of("A47 G42> E41 K41 Q37 T27", 0.015).last() == "Lodges behind the track at G42"
+}
