@@ -1,4 +1,5 @@
 // These judge a run from outside, on random tracks, by where the ball is and when.
+import random
 import ./ball { Ball }
 import ./course { Course, Spot }
 import ./energy { Kind, gravity, in_meters }
@@ -8,7 +9,7 @@ import ./pegboard { Hole }
 import ./rails { has_rail, rail_point }
 import ./release
 import ./run { Scene }
-import ./track { Bracket }
+import ./track { Bracket, Span }
 import ./vector { Vector }
 
 // Whether a step through the air is just what gravity would make of it.
@@ -22,12 +23,12 @@ fn is_free_fall(before: Ball, after: Ball) -> Bool {
 }
 
 // This tries every rail, so that it doesn't depend on how the code finds a touch.
-fn is_against_rail(course: Course, point: Vector) -> Bool {
+fn is_near_rail(course: Course, point: Vector, reach: F64) -> Bool {
   course.edges.any(edge => {
     [1.0, -1.0].any(side => {
       (from, to) = (rail_point(edge.from, side), rail_point(edge.to, side))
       part = (point - from).dot(to - from) / max((to - from).dot(to - from), 1e-18)
-      has_rail(edge, side) and point.distance_to(from.toward(to, part.clamp(0.0, 1.0))) < 0.0205
+      has_rail(edge, side) and point.distance_to(from.toward(to, part.clamp(0.0, 1.0))) < reach
     })
   })
 }
@@ -45,7 +46,7 @@ fn expect_fair_motion(trial: Trial) {
     // surface, from up to a step inside it.
     is_touch =
       before.motion is :flying(_) and after.time > before.time and not is_free_fall(before, after)
-    expect not is_touch or is_against_rail(trial.scene.course, after.position())
+    expect not is_touch or is_near_rail(trial.scene.course, after.position(), 0.0205)
     expect after.position().y <= top and after.time >= before.time and moved < 0.012
     expect moved <= fastest * (after.time - before.time) + (if is_touch { 0.004 } else { 1e-6 })
   }
@@ -262,4 +263,44 @@ test "a ball that's thrown at a lone piece of track never passes through it" (
 
 test "a ball that slides to a stop on top of a tube doesn't sink into it" {
   expect_no_passing_through(Hole { column: 1, row: 12 }, Hole { column: 44, row: 9 }, true)
+}
+
+// A ball that takes off clear of every rail isn't passing beside any, so they're all solid to it.
+fn expect_solid_rails(trial: Trial) {
+  (course, moments) = (trial.scene.course, trial.outcome.moments)
+  var is_clear = false
+  for i in 1..moments.size {
+    if moments[i].motion is not :flying(_) { continue }
+    if moments[i - 1].motion is :rolling(_) {
+      is_clear = not is_near_rail(course, moments[i].position(), 0.0198)
+    }
+
+    // A ball that's on its way through is deep in the rail for ten steps or more.
+    if is_clear and i % 5 == 0 {
+      expect not is_near_rail(course, moments[i].position(), 0.016)
+    }
+  }
+}
+
+// A short ramp, and a second piece that runs past its end in any direction.
+fn crowded_track(seed: u64) -> List<Bracket>? {
+  var rng = random.new(seed)
+  (right, down) = (rng.below(7) - 3, rng.below(7) - 3)
+  end = Hole { column: 20, row: 18 }
+  near = try end.shifted(rng.below(3), rng.below(3) - 1)
+  onward: Span = if rng.below(2) == 0 { :tube } else { :open }
+  track: List<Bracket> = [
+    Bracket { hole: try end.shifted(-1 - rng.below(5), -1 - rng.below(5)) },
+    Bracket { hole: end, onward: :gap },
+    Bracket { hole: try near.shifted(-right, -down), onward },
+    Bracket { hole: try near.shifted(right, down + 1) },
+  ]
+  if Set.of(track.map(bracket => bracket.hole)).size == 4 { track } else { none }
+}
+
+test "however crowded its pieces are, a ball that takes off clear of them goes through none" (
+  seed: u64,
+  kind: Kind,
+) {
+  expect_solid_rails(Trial(crowded_track(seed) else return, kind, :plastic, 0))
 }
