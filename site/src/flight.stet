@@ -57,19 +57,18 @@ pub fn step(course: Course, rails: Rails, ball: Ball, flight: Flight) -> Ball {
 
   proof rounding.moves_add_up(ball.x, after.x)
   touch = rails.touch(ball.position(), after.position()) else return after
-  if onward.heading.dot(touch.outward) >= 0.0 { return after }
-  spot = touch.landing else return knock(after, onward, touch)
+  if onward.heading.dot(touch.outward) >= 0.0 and not touch.is_deep() { return after }
+  spot = touch.landing else return bounce(rails, ball, after, onward, touch)
   place = course.at(spot).position
-  if not (place.distance_to(after.position()) <= landing_reach) {
-    return knock(after, onward, touch)
-  }
+
+  // To land, a ball has to be next to the path, and have the energy to rise to it.
+  can_land = place.distance_to(after.position()) <= landing_reach
+    and head_of(place.y) <= after.energy.total()
+  if not can_land { return bounce(rails, ball, after, onward, touch) }
 
   proof rounding.is_at_spot(course, spot)
   proof vector.has_short_parts(after.position() - place)
   prove if is_under_way(course, ball) { after.x - 0.0201 <= place.x <= after.x + 0.0201 }
-
-  // A ball that can't rise to a rail's face didn't come down on it, and is passing beside it.
-  if head_of(place.y) > after.energy.total() { return after }
   land(course, after, onward, spot, touch.side)
 }
 
@@ -140,6 +139,30 @@ fn land(course: Course, ball: Ball, flight: Flight, spot: Spot, side: F64) -> Ba
   }
 }
 
+// Between two rails that are too close for it, a ball that's lifted clear of one is pushed into the
+// other. Then it bounces from where it was before the step.
+fn bounce(rails: Rails, before: Ball, after: Ball, flight: Flight, touch: Touch) -> Ball {
+  proved require follows(before.energy, after.energy)
+  claim follows(before.energy, result.energy) and identical(result.time, after.time)
+  claim result.motion is :flying(now)
+    and now.is_from_end == flight.is_from_end
+    and (now.has_clipped or not flight.has_clipped)
+  claim if is_heading(flight.heading)
+      and is_heading(touch.outward)
+      and 0.0 < touch.depth <= 0.02
+      and before.x.abs() <= 1e4
+      and before.x - 0.005 <= after.x <= before.x + 0.005 {
+    result.motion is :flying(now)
+      and is_heading(now.heading)
+      and after.x - 0.0201 <= result.x <= after.x + 0.0201
+  }
+
+  lifted = knock(after, flight, touch)
+  other = rails.touch(before.position(), lifted.position()) else return lifted
+  if not other.is_deep() { return lifted }
+  knock(Ball { ..before, time: after.time }, flight, Touch { ..touch, depth: 0.0 })
+}
+
 // The ball is lifted clear before it's slowed. Otherwise a slow one couldn't pay for the lift, and
 // would sink through the rail.
 fn knock(ball: Ball, flight: Flight, touch: Touch) -> Ball {
@@ -153,11 +176,12 @@ fn knock(ball: Ball, flight: Flight, touch: Touch) -> Ball {
   claim follows(ball.energy, result.energy) and identical(result.time, ball.time)
   claim if is_heading(flight.heading)
       and is_heading(touch.outward)
-      and 0.0 < touch.depth <= 0.02
+      and 0.0 <= touch.depth <= 0.02
       and ball.x.abs() <= 2e4 {
     result.motion is :flying(after)
       and is_heading(after.heading)
       and ball.x - 0.0201 <= result.x <= ball.x + 0.0201
+      and (touch.depth > 0.0 or result.x == ball.x)
   }
 
   velocity = flight.heading * ball.speed()

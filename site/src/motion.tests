@@ -304,3 +304,8 @@ test "however crowded its pieces are, a ball that takes off clear of them goes t
 ) {
   expect_solid_rails(Trial(crowded_track(seed) else return, kind, :plastic, 0))
 }
+
+test "a slow ball doesn't creep into a tight wedge, or sink through a face that it can't rise to" {
+  track = brackets(each("P15 R20> R23= U17", "P15 R20> P24= S20"))
+  expect_solid_rails(Trial(track, :hollow, :plastic, 0))
+}

@@ -93,6 +93,9 @@ pub fn Rails.touch(self, from: Vector, to: Vector) -> Touch? {
   @all[try solid.max_by(index => @all[index].depth_at(to))].touch_at(to)
 }
 
+// A ball that was left this deep in a rail would be taken to be passing beside it.
+pub fn Touch.is_deep(self) -> Bool { @depth > passing_depth }
+
 fn Rail.nearest_fraction(self, point: Vector) -> F64 {
   along = @to - @from
   ((point - @from).dot(along) / max(along.dot(along), 1e-18)).clamp(0.0, 1.0)
