@@ -107,3 +107,9 @@ test "on any track, a release works if no trouble is shown, and then leaves only
     }
   }
 }
+
+// At the tube's mouth, the open track would have to pull with over a quarter of the ball's weight.
+test "a release doesn't work if the ball lifts off in the last millimeters before a tube" {
+  (text, kind) = each(("A2 C5 G8 G9= K16", Kind.hollow), ("A46= C45 I38 I37= J32", Kind.solid))
+  expect not works_from(scene_of(text, 0.005), kind, Spot {})
+}
