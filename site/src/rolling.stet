@@ -9,7 +9,7 @@ import ./pace {
 import ./rails { rail_point }
 import ./rounding
 import ./spline { Sample }
-import ./support { has_run_out, is_at_finish, is_truly_told, needs_pull }
+import ./support { has_run_out, is_at_finish, is_pulled_into_tube, is_truly_told, needs_pull }
 import ./vector { Vector }
 
 // A ball that has turned back this often has tried both ways out of a dip, and is staying there.
@@ -81,6 +81,7 @@ pub fn step(course: Course, resistance: F64, ball: Ball, roll: Roll) -> Ball {
   proved require identical(ball.motion, :rolling(roll))
   claim follows(ball.energy, result.energy)
   claim if needs_pull(course, ball) { result.motion is :flying(_) }
+  claim not is_pulled_into_tube(course, ball, result)
   claim if result.motion is :flying(_) { needs_pull(course, ball) or has_run_out(course, ball) }
   claim is_truly_told(course, ball, result)
   claim if is_at_finish(course, ball) and not needs_pull(course, ball) {
@@ -132,6 +133,7 @@ fn run_out(course: Course, ball: Ball, roll: Roll) -> Ball {
 fn advance(course: Course, ball: Ball, roll: Roll, drag: F64) -> Ball {
   proved require identical(ball.motion, :rolling(roll))
   claim follows(ball.energy, result.energy) and result.motion is :rolling(_)
+  claim not is_pulled_into_tube(course, ball, result)
   claim if is_under_way(course, ball) and 0.0 <= drag <= 1e20 {
     rolls_in_time(course.edges[roll.spot.edge], roll.is_forward, ball, result)
   }

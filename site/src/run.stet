@@ -7,7 +7,7 @@ import ./pace { is_on_path, is_placed, is_under_way, keeps_rolling_pace }
 import ./rails { Rails }
 import ./rolling
 import ./rounding { is_within_reach }
-import ./support { has_run_out, is_truly_told, needs_pull }
+import ./support { has_run_out, is_pulled_into_tube, is_truly_told, needs_pull }
 
 // A run is followed for this many seconds at most, and this many steps.
 pub const time_limit = 30.0
@@ -46,6 +46,10 @@ pub fn release(scene: Scene, kind: Kind, spot: Spot) -> Run {
   // The ball leaves an open track wherever it would have to be pulled to stay on.
   claim every i in 1..result.moments.size {
     if needs_pull(scene.course, result.moments[i - 1]) { result.moments[i].motion is :flying(_) }
+  }
+
+  claim every i in 1..result.moments.size {
+    not is_pulled_into_tube(scene.course, result.moments[i - 1], result.moments[i])
   }
 
   // It leaves nowhere else, but for the end of a piece.

@@ -25,6 +25,18 @@ pub spec fn needs_pull(course: Course, ball: Ball) -> Bool {
     and push_from_rail(edge, roll.spot.fraction, ball.energy.travel) < 0.0
 }
 
+// Whether a step ends in a tube, though the open track would have had to pull the ball at its
+// mouth.
+pub spec fn is_pulled_into_tube(course: Course, before: Ball, after: Ball) -> Bool {
+  before.motion is :rolling(was)
+    and after.motion is :rolling(now)
+    and course.edges.get(was.spot.edge) is some(edge)
+    and course.edges.get(now.spot.edge) is some(next)
+    and not edge.is_tube
+    and next.is_tube
+    and push_from_rail(edge, if was.is_forward { 1.0 } else { 0.0 }, after.energy.travel) < 0.0
+}
+
 // Whether the ball is rolling off either end of a piece.
 pub spec fn has_run_out(course: Course, ball: Ball) -> Bool {
   ball.motion is :rolling(roll)
