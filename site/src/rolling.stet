@@ -141,13 +141,23 @@ fn advance(course: Course, ball: Ball, roll: Roll, drag: F64) -> Ball {
   claim if is_under_way(course, ball) and 0.0 <= drag <= 1e20 { is_on_path(course, result) }
 
   edge = course.edges[roll.spot.edge]
-  ahead = (if roll.is_forward { 1.0 } else { 0.0 }) - roll.spot.fraction
+  end = if roll.is_forward { 1.0 } else { 0.0 }
+  ahead = end - roll.spot.fraction
   cost = ahead * (edge.to.position.y - edge.from.position.y) + ahead.abs() * edge.length * drag
   in_hand = in_meters(ball.energy.motion())
   is_held = in_hand < resting_head and cost > -starting_grade * ahead.abs() * edge.length
   if cost <= in_hand and not is_held {
-    proof rounding.crosses_over(course, roll.spot, roll.is_forward, crossed(edge, roll).spot)
-    return moved(edge, ball, roll, ahead, drag, crossed(edge, roll))
+    next = crossed(edge, roll)
+    proof rounding.crosses_over(course, roll.spot, roll.is_forward, next.spot)
+    across = moved(edge, ball, roll, ahead, drag, next)
+
+    // A tube hides the push at the end of the open track before it. If that's a pull, the ball is
+    // kept on the open side, to take off from there.
+    is_mouth = not edge.is_tube and course.edges[next.spot.edge].is_tube
+    if not (is_mouth and push_at(edge, edge.at(end), across.speed()) < 0.0) { return across }
+    outside = Roll { ..roll, spot: Spot { ..roll.spot, fraction: end } }
+    proof rounding.crosses_over(course, roll.spot, roll.is_forward, outside.spot)
+    return Ball { ..across, motion: :rolling(outside) }
   }
 
   share = if is_held { 0.0 } else { in_hand / cost }
