@@ -127,14 +127,15 @@ test "a ball that hits a corner of the rail isn't moved along it" {
   for trial in random_trials(each(65467, 88945), :hollow, :plastic) { expect_fair_motion(trial) }
 }
 
-fn velocity(from: Ball, to: Ball) -> Vector {
-  (to.position() - from.position()) / (to.time - from.time)
-}
-
-// The force on the ball besides its weight, for each kilogram, by Newton's second law.
+// The force on the ball besides its weight, for each kilogram, by Newton's second law. This leaves
+// out the part along its path. The bend and the speed are found apart, since a plain difference of
+// velocities misses up to two fifths of the turning force on a ball that's a step from rest.
 fn force(before: Ball, now: Ball, after: Ball) -> Vector {
-  (velocity(now, after) - velocity(before, now)) * (2.0 / (after.time - before.time))
-    + Vector { y: gravity }
+  (behind, ahead) = (now.position() - before.position(), after.position() - now.position())
+  (earlier, later) = (now.time - before.time, after.time - now.time)
+  speed = (behind.length() / earlier * later + ahead.length() / later * earlier) / (earlier + later)
+  turn = (ahead.direction() - behind.direction()) * (2.0 / (behind.length() + ahead.length()))
+  turn * (speed * speed) + Vector { y: gravity }
 }
 
 fn expect_no_pull(trial: Trial) {
@@ -167,6 +168,10 @@ test "on any open track, a rolling ball moves as if it's pushed and never pulled
 
 test "a ball that rolls into a fold isn't pulled on the way" {
   expect_no_pull(Trial(brackets("A37 Q5 G25"), :solid, :felt, 15))
+}
+
+test "a ball that's a step from rest in a tight bend isn't pulled" {
+  for trial in random_trials(61917, :hollow, :polished) { expect_no_pull(trial) }
 }
 
 // Each of these crests is sharpest at a bracket, and the marks go from too fast for it to too slow.
