@@ -92,3 +92,15 @@ test "the answers are for the track whose tab is open" {
   wait(1s)
   expect answers(tab) == ["2 cm along, 128.8 cm high", "None works"]
 }
+
+// This switchback is 442 cm long and downhill all the way to W2, which is 20 cm above the floor.
+test "the lowest release is found however far along the first slope it is" {
+  set_time_limit(120s)
+
+  tab = open_wall("plastic.solid-0-A2-D24t-H40t-L43t-P40-U24-W2")
+  wait(2s)
+  expect answers(tab) == ["441 cm along, 20.0 cm high", "441 cm along, 20.0 cm high"]
+  tab.click("Use the lowest release for the solid ball")
+  tab.reload()
+  expect tab.texts(css("output")) == ["441 cm along, 20.0 cm high"]
+}
