@@ -1,6 +1,7 @@
 import random
 import ./helpers { Trial, brackets, random_tracks }
 import ./layout { Surface }
+import ./pegboard
 import ./story
 
 fn scene_of(text: Str, resistance: F64 = 0.0) -> Scene { Scene(Course(brackets(text)), resistance) }
@@ -29,33 +30,39 @@ test "marks stop at the foot of the first slope, and a rising track has only its
   expect marks(scene_of("K1 A20 Z48").course).size == 1
 }
 
+fn expect_marks_to_the_foot(course: Course) {
+  spots = marks(course)
+  var along = 0.0, passed = 0
+  for mark in 1..spots.size {
+    spot = spots[mark]
+    along += course.edges[passed..spot.edge].sum(edge => edge.length)
+    passed = spot.edge
+    expect (along + spot.fraction * course.edges[spot.edge].length).is_near(F64(mark) / 100.0, 1e-8)
+    expect course.at(spot).position.y < course.at(spots[mark - 1]).position.y
+  }
+
+  // The slope ends where the track stops falling, meets the floor or breaks off.
+  foot = course.edges.find_where(edge => {
+    not (0.02 <= edge.to.position.y < edge.from.position.y)
+      or (edge.starts_piece and edge.bracket > 0)
+  }) else course.edges.size
+
+  length = course.edges[..foot].sum(edge => edge.length)
+  expect spots.size == max(((length - 1e-9) * 100.0).ceil().to_int_clamped(), 1)
+}
+
 test "on any track, there's a mark at each centimeter of the first slope, each lower than the last" (
   seed: u64,
 ) {
-  for track in random_tracks(seed) {
-    course = Course(track)
-    spots = marks(course)
-    for mark in 1..spots.size {
-      spot = spots[mark]
-      along = course.edges[..spot.edge].sum(edge => edge.length)
-        + spot.fraction * course.edges[spot.edge].length
-      expect along.is_near(F64(mark) / 100.0, 1e-8)
-      expect course.at(spot).position.y < course.at(spots[mark - 1]).position.y
-    }
-
-    // The slope ends where the track stops falling, meets the floor or breaks off.
-    foot = course.edges.find_where(edge => {
-      not (0.02 <= edge.to.position.y < edge.from.position.y)
-        or (edge.starts_piece and edge.bracket > 0)
-    }) else course.edges.size
-
-    length = course.edges[..foot].sum(edge => edge.length)
-    expect spots.size == ((length - 1e-9) * 100.0).ceil().to_int_clamped(1, 301)
-  }
+  for track in random_tracks(seed) { expect_marks_to_the_foot(Course(track)) }
 }
 
-test "marks stop 3 m along a longer slope" {
-  expect marks(scene_of("A1 M44 Y1").course).size == 301
+// Each stretch of a slope drops a row, so none is longer than one that crosses the board in each.
+test "the marks reach the foot of the longest slope that the board can hold" {
+  zigzag = List.filled_by(26, row => "{pegboard.row_letter(row + 1)}{1 + 47 * (row % 2)}")
+  course = scene_of(each("A1 M44 Y1", zigzag.join(" "))).course
+  expect course.edges.all(edge => edge.to.position.y < edge.from.position.y)
+  expect_marks_to_the_foot(course)
 }
 
 test "with no losses, the lowest release is just above the finish of a dip" {
