@@ -48,7 +48,7 @@ test "text that breaks a rule of the wall isn't read" {
     "felt.",
     "wool.solid-0-A1-B2",
     "felt.square-0-A1-B2",
-    "felt.solid-301-A1-B2",
+    "felt.solid-99999999999999999999-A1-B2",
     "felt.solid-0-A1",
     "felt.solid-0-A1-A49",
     "felt.solid-0-A1-B2.5",

@@ -4,7 +4,6 @@ import ./course { Course, Spot, is_in_range, is_sound }
 import ./energy { Kind }
 import ./run { Run, Scene }
 import ./support { has_run_out, is_at_finish, is_truly_told, needs_pull }
-import ./track { last_mark }
 
 spec fn height_at(course: Course, spot: Spot) -> F64 {
   edge = course.edges[spot.edge]
@@ -52,19 +51,19 @@ proof fn lies_between(course: Course, spot: Spot) {
 // The release points are a centimeter apart, from the first bracket to the foot of the first slope.
 // So each is lower than the one before.
 pub fn marks(course: Course) -> List<Spot> {
-  claim 1 <= result.size <= last_mark + 1 and identical(result[0], Spot { edge: 0, fraction: 0.0 })
+  claim result.size >= 1 and identical(result[0], Spot { edge: 0, fraction: 0.0 })
   claim if is_sound(course) { go_downhill(course, result) }
 
   var spots: List<Spot> = [Spot {}], along = 0.0
   for index, edge in course.edges {
-    invariant 1 <= spots.size <= last_mark and identical(spots[0], Spot { edge: 0, fraction: 0.0 })
+    invariant 1 <= spots.size <= index + 1 and identical(spots[0], Spot { edge: 0, fraction: 0.0 })
     invariant if index == 0 {
       along == 0.0 and spots.size == 1
     } else {
       every spot in spots { 0 <= spot.edge < index }
     }
 
-    invariant if is_sound(course) { 0.0 <= along <= F64(index) * 0.03 }
+    invariant if is_sound(course) { along >= 0.0 }
     invariant if is_sound(course) { go_downhill(course, spots) }
     invariant if is_sound(course) and index > 0 {
       is_first_slope(course, index - 1) and not course.edges[index - 1].ends_piece
@@ -85,8 +84,8 @@ pub fn marks(course: Course) -> List<Spot> {
 
     next = F64(spots.size) / 100.0
     if next < along + edge.length - 1e-9 {
-      spot = Spot { edge: index, fraction: max(next - along, 0.0) / edge.length }
-      prove 0.01 <= next <= 3.0
+      spot = Spot { edge: index, fraction: ((next - along) / edge.length).clamp(0.0, 1.0) }
+      prove 0.01 <= next <= 1e15
       prove if is_sound(course) {
         0.0 <= spot.fraction <= 1.0 and (index > 0 or spot.fraction > 0.0)
       }
@@ -101,7 +100,7 @@ pub fn marks(course: Course) -> List<Spot> {
       spots.push(spot)
     }
 
-    if edge.ends_piece or spots.size > last_mark { break }
+    if edge.ends_piece { break }
     prove if is_sound(course) { 0.0 <= edge.length <= 0.02 }
     along += edge.length
   }

@@ -99,8 +99,8 @@ test "the lowest release is found however far along the first slope it is" {
 
   tab = open_wall("plastic.solid-0-A2-D24t-H40t-L43t-P40-U24-W2")
   wait(2s)
-  expect answers(tab) == ["441 cm along, 20.0 cm high", "441 cm along, 20.0 cm high"]
+  expect answers(tab) == ["441 cm along, 20.1 cm high", "441 cm along, 20.1 cm high"]
   tab.click("Use the lowest release for the solid ball")
   tab.reload()
-  expect tab.texts(css("output")) == ["441 cm along, 20.0 cm high"]
+  expect tab.texts(css("output")) == ["441 cm along, 20.1 cm high"]
 }

@@ -2,7 +2,6 @@
 import ./pegboard { Hole }
 
 pub const max_brackets = 40
-pub const last_mark = 300
 
 // What runs from a bracket to the next one. A tube holds the ball in on both sides.
 pub table Span | label: Str {
@@ -20,7 +19,7 @@ pub table Balls | label: Str {
 pub data Bracket { hole: Hole, onward: Span = :open }
 
 // How far along the track the ball is let go, in centimeters from the first bracket.
-pub type Mark = Int where 0 <= it <= last_mark
+pub type Mark = Int where it >= 0
 
 pub data Track { brackets: List<Bracket>, balls: Balls = :solid, release: Mark = 0 }
 
