@@ -104,3 +104,10 @@ test "the lowest release is found however far along the first slope it is" {
   tab.reload()
   expect tab.texts(css("output")) == ["441 cm along, 20.1 cm high"]
 }
+
+// The hole that's two to the right of the start is also the one that's two above the finish.
+test "a track is added beside one that finishes just under its start" {
+  tab = open_wall("felt.solid-0-A1-K30-C3")
+  tab.click("Add a track")
+  expect tab.is_visible("Blue") and tab.count(css(".bracket")) == 5
+}
