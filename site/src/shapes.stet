@@ -86,6 +86,8 @@ pub fn extend(edit layout: Layout, lane: Int) {
 
 // A new track is a straight ramp from beside the first one's start to beside its finish.
 pub fn add_rival(edit layout: Layout) {
+  claim succeeds == (old layout.tracks.size < 3)
+
   brackets = layout.tracks[0].brackets
   from = nearest_free(layout, brackets[0].hole.position() + Vector { x: 2.0 * pegboard.pitch })
   to = nearest_free(
