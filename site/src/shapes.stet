@@ -93,15 +93,19 @@ pub fn add_rival(edit layout: Layout) {
   to = nearest_free(
     layout,
     brackets[brackets.size - 1].hole.position() + Vector { y: 2.0 * pegboard.pitch },
+    other_than: from,
   )
   layout.add_track(from, to)
 }
 
-fn nearest_free(layout: Layout, point: Vector) -> Hole {
+fn nearest_free(layout: Layout, point: Vector, other_than: Hole? = none) -> Hole {
+  claim layout.is_free(result) and result != other_than
+
   var free = List<Hole>()
   for column in 1..=pegboard.columns {
     for row in 1..=pegboard.rows {
-      if layout.is_free(Hole { column, row }) { free.push(Hole { column, row }) }
+      hole = Hole { column, row }
+      if layout.is_free(hole) and hole != other_than { free.push(hole) }
     }
   }
 
