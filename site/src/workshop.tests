@@ -57,3 +57,12 @@ test "a damaged link leaves the saved wall alone" {
   expect tab.is_visible("That link is damaged, so here's your own wall.")
   expect saved_wall(tab) == "felt.solid-0-A1-G9"
 }
+
+test "a wall that a link replaced can be had back, after the link's tab is closed" {
+  own = open_wall("felt.hollow-7-A1-G9t-K30")
+  open_tab("/?wall=polished.solid-0-C3-T45").close()
+  expect saved_wall(own) == "polished.solid-0-C3-T45"
+  own.click("Earlier walls")
+  own.click("Wall 1: 3 brackets, A1 to K30")
+  expect saved_wall(own) == "felt.hollow-7-A1-G9t-K30"
+}
