@@ -1,4 +1,5 @@
-import test_tabs { BrowserTab, css, open_tab }
+import random
+import test_tabs { BrowserTab, css, open_tab, role }
 import ./page_helpers { open_wall, saved_wall }
 
 with test_tabs
@@ -65,4 +66,52 @@ test "a wall that a link replaced can be had back, after the link's tab is close
   own.click("Earlier walls")
   own.click("Wall 1: 3 brackets, A1 to K30")
   expect saved_wall(own) == "felt.hollow-7-A1-G9t-K30"
+}
+
+type Step = nudge | link | example | go_back | undo | reload
+
+fn earlier_walls(tab: BrowserTab) -> List<Text> {
+  if not tab.is_visible("Earlier walls") { return [] }
+  tab.click("Earlier walls")
+  names = tab.texts(role(:menuitem))
+  tab.press("escape")
+  names
+}
+
+fn go_back(tab: BrowserTab, name: Str) {
+  tab.click("Earlier walls")
+  tab.click(name)
+}
+
+test "whatever is opened, and however often the page reloads, no wall that was made is lost" (
+  seed: u64,
+) {
+  set_time_limit(120s)
+
+  var rng = random.new(seed), replaced = Set<Text>()
+  tab = open_wall("felt.solid-0-A1-K9")
+  for count in 0..8 {
+    before = saved_wall(tab)
+    step = Step.all[rng.below(Step.all.size)]
+    match step {
+      :nudge => tab.press_in(css("#bracket-0-0"), "down")
+      :link => tab.visit("/?wall=felt.solid-{count}-A1-K9")
+      :example => choose(tab, Example.all[rng.below(Example.all.size)].title)
+      :go_back => if earlier_walls(tab).last() is some(name) { go_back(tab, name) }
+      :undo => tab.press("ctrl+z")
+      :reload => tab.reload()
+    }
+
+    is_made = Example.all.all(example => example.text != before)
+    if step is :link | :example | :go_back and is_made { _ = replaced.add(before) }
+  }
+
+  tab.reload()
+  var found = Set.of([saved_wall(tab)])
+  for name in earlier_walls(tab) {
+    go_back(tab, name)
+    _ = found.add(saved_wall(tab))
+  }
+
+  for wall in replaced { expect found.has(wall) }
 }
