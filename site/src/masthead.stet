@@ -5,6 +5,7 @@ import router
 import widgets/menus
 import widgets/toasts
 import ./examples { Example }
+import ./layout { Layout }
 import ./notation
 import ./selection
 import ./workshop
@@ -18,13 +19,19 @@ task open_link {
     return
   }
 
-  workshop.replace_with(shared)
+  workshop.open(shared)
   toasts.show("This wall came from a link. Undo brings back the one that you had.")
 }
 
-fn open_example(example: Example) {
-  workshop.replace_with(example.layout())
+fn open_wall(wall: Layout) {
+  workshop.open(wall)
   selection.pick(0, none)
+}
+
+fn summary(wall: Layout) -> Text {
+  first = wall.tracks[0].brackets
+  count = wall.tracks.sum(track => track.brackets.size)
+  "{count} brackets, {first[0].hole.name()} to {first[first.size - 1].hole.name()}"
 }
 
 action copy_link() {
@@ -66,10 +73,20 @@ pub view Masthead() {
       <menus.Menu>
         view label() { "Examples" <Icon name={icons.chevron_down}/> }
         for example in Example.all {
-          <menus.MenuItem on.click={open_example(example)}>{example.title}</menus.MenuItem>
+          <menus.MenuItem on.click={open_wall(example.layout())}>{example.title}</menus.MenuItem>
         }
       </menus.Menu>
+      if not workshop.earlier_walls.is_empty() { <EarlierWalls/> }
       <button on.click={copy_link()}><Icon name={icons.link}/>"Copy link"</button>
     </div>
   </header>
+}
+
+view EarlierWalls() {
+  <menus.Menu>
+    view label() { "Earlier walls" <Icon name={icons.chevron_down}/> }
+    for index, wall in reverse workshop.earlier_walls key index {
+      <menus.MenuItem on.click={open_wall(wall)}>"Wall {index + 1}: {summary(wall)}"</menus.MenuItem>
+    }
+  </menus.Menu>
 }

@@ -1,4 +1,5 @@
 // The layout that's being worked on, its saved copy and its history.
+import json { Json }
 import storage
 import extra/undo
 import widgets/toasts
@@ -7,9 +8,17 @@ import ./layout { Layout, Refusal }
 import ./notation
 import ./race { Race }
 
+// Walls in their notation, the oldest first.
+data SetAside { walls: List<Text> = [] }
+SetAside is Json
+
 // Another tab's work replaces this one's, and Undo mustn't then erase it.
 live saved = storage.slot("marble-track", "", on.outside_change: start_afresh())
 live kept = notation.read(@saved.value) else Example.leap.layout()
+
+// Undo doesn't outlast the tab, so every wall that another has replaced is saved too.
+live set_aside = storage.slot("marble-track-earlier", SetAside {})
+pub live earlier_walls = @set_aside.value.walls.filter_map(text => notation.read(text))
 
 var history = undo.History<Layout>.new(max_steps: 200)
 
@@ -35,7 +44,17 @@ pub fn change(make: fn(edit Layout) fails Refusal) -> ignorable Bool {
   true
 }
 
-pub fn replace_with(changed: Layout) {
+// Puts up another wall in place of this one, which is set aside unless it's an example.
+pub fn open(other: Layout) {
+  text = notation.write(@kept)
+  if other != @kept and Example.all.all(example => example.text != text) {
+    @set_aside.change(it => if not it.walls.has(text) { it.walls.push(text) })
+  }
+
+  replace_with(other)
+}
+
+fn replace_with(changed: Layout) {
   discard_draft()
   if changed == @kept { return }
   @history.record(@kept)

@@ -70,7 +70,7 @@ test "a wall that a link replaced can be had back, after the link's tab is close
 
 type Step = nudge | link | example | go_back | undo | reload
 
-fn earlier_walls(tab: BrowserTab) -> List<Text> {
+fn listed_walls(tab: BrowserTab) -> List<Text> {
   if not tab.is_visible("Earlier walls") { return [] }
   tab.click("Earlier walls")
   names = tab.texts(role(:menuitem))
@@ -83,12 +83,11 @@ fn go_back(tab: BrowserTab, name: Str) {
   tab.click(name)
 }
 
-test "whatever is opened, and however often the page reloads, no wall that was made is lost" (
-  seed: u64,
-) {
+test "whatever is opened, and however often the page reloads, no wall that was made is lost" {
   set_time_limit(120s)
 
-  var rng = random.new(seed), replaced = Set<Text>()
+  // A session takes seconds in a browser, so only a few are drawn.
+  var rng = random.new(u64(each(0..8))), replaced = Set<Text>()
   tab = open_wall("felt.solid-0-A1-K9")
   for count in 0..8 {
     before = saved_wall(tab)
@@ -97,21 +96,34 @@ test "whatever is opened, and however often the page reloads, no wall that was m
       :nudge => tab.press_in(css("#bracket-0-0"), "down")
       :link => tab.visit("/?wall=felt.solid-{count}-A1-K9")
       :example => choose(tab, Example.all[rng.below(Example.all.size)].title)
-      :go_back => if earlier_walls(tab).last() is some(name) { go_back(tab, name) }
+      :go_back => if listed_walls(tab).last() is some(name) { go_back(tab, name) }
       :undo => tab.press("ctrl+z")
       :reload => tab.reload()
     }
 
-    is_made = Example.all.all(example => example.text != before)
-    if step is :link | :example | :go_back and is_made { _ = replaced.add(before) }
+    is_gone = saved_wall(tab) != before and Example.all.all(example => example.text != before)
+    if step is :link | :example | :go_back and is_gone { _ = replaced.add(before) }
   }
 
   tab.reload()
   var found = Set.of([saved_wall(tab)])
-  for name in earlier_walls(tab) {
+  for name in listed_walls(tab) {
     go_back(tab, name)
     _ = found.add(saved_wall(tab))
   }
 
   for wall in replaced { expect found.has(wall) }
+}
+
+test "earlier walls are listed once each, the latest first, and examples aren't among them" {
+  tab = open_wall("felt.solid-0-A1-K9")
+  expect listed_walls(tab) == []
+  tab.visit("/?wall=felt.solid-0-B2-C9-M20.both-0-A5-Z9")
+  choose(tab, "A plain ramp")
+  choose(tab, "Switchbacks")
+  go_back(tab, "Wall 1: 2 brackets, A1 to K9")
+  choose(tab, "A plain ramp")
+  expect listed_walls(tab) == ["Wall 2: 5 brackets, B2 to M20", "Wall 1: 2 brackets, A1 to K9"]
+  tab.resize(320, 800)
+  expect not tab.overflows_horizontally(css("html"))
 }
