@@ -1,4 +1,4 @@
-import test_tabs { css }
+import test_tabs { BrowserTab, css }
 import ./page_helpers { open_wall, saved_wall }
 
 with test_tabs
@@ -55,4 +55,27 @@ test "undoing a new bracket leaves nothing picked" {
   expect tab.is_visible("Remove bracket")
   tab.click("Undo")
   expect not tab.is_visible("Remove bracket")
+}
+
+fn tab_on_to(tab: BrowserTab, target: Str) {
+  for _ in 0..40 {
+    if tab.is_visible(target) and tab.is_focused(target) { return }
+    tab.press("tab")
+  }
+
+  panic("Tab never reaches it")
+}
+
+// Presses a bracket and then a button, with nothing but Tab and Enter.
+fn use_by_keys(tab: BrowserTab, bracket: Str, button: Str) {
+  for target in [bracket, button] {
+    tab_on_to(tab, target)
+    tab.press("enter")
+  }
+}
+
+test "a stretch is made a tube with only the keyboard" {
+  tab = open_wall("felt.solid-0-A1-E9-I17-Q41")
+  use_by_keys(tab, "Red bracket 2 at E9", "Tube")
+  expect saved_wall(tab) == "felt.solid-0-A1-E9t-I17-Q41"
 }
