@@ -79,3 +79,20 @@ test "a stretch is made a tube with only the keyboard" {
   use_by_keys(tab, "Red bracket 2 at E9", "Tube")
   expect saved_wall(tab) == "felt.solid-0-A1-E9t-I17-Q41"
 }
+
+test "every tool does the same by keyboard as by mouse, for a bracket of either track" {
+  set_time_limit(120s)
+
+  bracket = each("Red bracket 2 at E9", "Blue bracket 2 at M9")
+  wall = "felt.solid-0-A1-E9t-I21-K30-Q47.solid-0-J1-M9t-Q21-S30-W47"
+  tab = open_wall(wall)
+  for tool in ["Hill", "Loop", "Jump", "Bracket", "More track", "Open", "Gap", "Remove bracket"] {
+    tab.click(bracket)
+    tab.click(tool)
+    by_mouse = saved_wall(tab)
+    tab.click("Undo")
+    use_by_keys(tab, bracket, tool)
+    expect saved_wall(tab) == by_mouse and by_mouse != wall
+    tab.click("Undo")
+  }
+}
