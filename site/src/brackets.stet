@@ -28,7 +28,7 @@ view Handle(lane: Int, index: Int, hole: Hole) {
     on.focus={selection.pick(lane, index)}
     on.pointerdown={dragging.grab(event, :bracket, lane, index)}
     on.pointermove={}
-    on.keydown={nudge(event, lane, index)}
+    on.keydown={press(event, lane, index)}
   >
     <circle class="reach" r="3.4"/>
     <rect class="plate" x="-1.7" y="-1.7" width="3.4" height="3.4" rx="0.8"/>
@@ -36,17 +36,28 @@ view Handle(lane: Int, index: Int, hole: Hole) {
   </g>
 }
 
-fn nudge(event: KeyEvent, lane: Int, index: Int) {
+fn press(event: KeyEvent, lane: Int, index: Int) {
   if event.alt or event.ctrl or event.meta { return }
-  (right, down) = match event.key {
-    "ArrowLeft" => (-1, 0)
-    "ArrowRight" => (1, 0)
-    "ArrowUp" => (0, -1)
-    "ArrowDown" => (0, 1)
+  match event.key {
+    "ArrowLeft" => nudge(lane, index, -1, 0)
+    "ArrowRight" => nudge(lane, index, 1, 0)
+    "ArrowUp" => nudge(lane, index, 0, -1)
+    "ArrowDown" => nudge(lane, index, 0, 1)
+    "Enter" | " " => go_to_tools(lane, index)
     else => return
   }
 
   event.prevent_default()
+}
+
+// Tab picks each bracket that it passes, so the way to the tools has to skip the rest.
+fn go_to_tools(lane: Int, index: Int) {
+  if dragging.is_dragging { return }
+  selection.pick(lane, index)
+  Window.focus("tools")
+}
+
+fn nudge(lane: Int, index: Int, right: Int, down: Int) {
   if dragging.is_dragging { return }
   from = workshop.layout.tracks[lane].brackets[index].hole
   to = workshop.layout.next_free(from, right, down) else return

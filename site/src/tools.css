@@ -4,3 +4,4 @@ h2 { margin-inline-end: 0.25rem }
 .picked { min-height: 2.6rem }
 .picked p { margin: 0; font-size: 0.9rem }
 .picked strong { color: var(--lane) }
+section:focus-visible { outline: 2px solid var(--lane) }

@@ -53,7 +53,12 @@ table glyph(shape: Shape) -> Literal {
 }
 
 pub view Tools() {
-  <section class="card stack screen-only lane-{selection.lane}" aria-label="Build">
+  <section
+    id="tools"
+    tabindex="-1"
+    class="card stack screen-only lane-{selection.lane}"
+    aria-label="Build"
+  >
     <div class="row">
       <h2>"Add"</h2>
       for shape in Shape.all {
