@@ -1,4 +1,4 @@
-import test_tabs { BrowserTab, css, open_tab }
+import test_tabs { BrowserTab, css, open_tab, wait }
 import ./page_helpers { open_wall }
 
 with test_tabs
@@ -38,6 +38,14 @@ test "a printout has the wall and every bracket, and no controls" {
   tab.set_printing(true)
   expect rows(tab).size == 80 and tab.is_visible(css(".board"))
   expect not tab.is_visible("Let go") and not tab.is_visible("Print")
+}
+
+test "the first bracket is on the printout of a wall that's zoomed in" {
+  tab = open_tab("/")
+  tab.click("Zoom in")
+  wait(1s)
+  tab.set_printing(true)
+  expect tab.bounding_box("Red bracket 1 at B2").overlaps(tab.bounding_box(css(".zoomable-frame")))
 }
 
 // Nothing in these cells is cut off, and they're all inside the list's card with no scrolling.
