@@ -48,6 +48,28 @@ test "the first bracket is on the printout of a wall that's zoomed in" {
   expect tab.bounding_box("Red bracket 1 at B2").overlaps(tab.bounding_box(css(".zoomable-frame")))
 }
 
+fn printed_brackets(tab: BrowserTab) -> List<(Int, Int)> {
+  tab.set_printing(true)
+  frame = tab.bounding_box(css(".zoomable-frame"))
+  places = tab.bounding_boxes(css(".plate")).map(box => {
+    ((box.x - frame.x).round().to_int_clamped(), (box.y - frame.y).round().to_int_clamped())
+  })
+
+  tab.set_printing(false)
+  places
+}
+
+test "the printed wall is the same, however the screen is zoomed and panned" {
+  tab = open_tab("/")
+  whole = printed_brackets(tab)
+  for key in each("+", "+ + right right down", "+ left up", "+ + -").words() {
+    tab.press_in("The wall", key)
+    wait(1s)
+  }
+
+  expect tab.count(css(".zoomed")) == 1 and printed_brackets(tab) == whole
+}
+
 // Nothing in these cells is cut off, and they're all inside the list's card with no scrolling.
 fn expect_in_sight(tab: BrowserTab, cells: Str) {
   expect not tab.overflows_horizontally(cells)
