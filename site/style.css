@@ -28,4 +28,5 @@ h2 { margin: 0; font-size: 1.1rem }
 
 @media print {
   :root .screen-only, .wall .zoomable-buttons { display: none !important }
+  .wall .zoomable-picture { translate: none !important; scale: none !important; transition: none !important }
 }
