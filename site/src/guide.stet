@@ -22,7 +22,9 @@ pub view Guide() {
     </p>
     <details>
       <summary>"Keys"</summary>
-      <p>"Tab to a bracket, and move it with the arrow keys. Enter goes from a bracket to its tools."</p>
+      <p>
+        "Tab to a bracket, and move it with the arrow keys. Enter goes from a bracket to its tools."
+      </p>
       <shortcuts.Sheet commands={keys.commands}/>
     </details>
   </section>

@@ -99,6 +99,7 @@ pub fn Layout.move_bracket(edit self, lane: Int, index: Int, hole: Hole) {
 // The new bracket carries on the track that it follows, so one in a gap lengthens the piece before.
 pub fn Layout.add_bracket(edit self, lane: Int, after: Int, hole: Hole) {
   require @has_bracket(lane, after)
+  claim succeeds == (old @is_free(hole) and old @tracks[lane].brackets.size < 40)
   claim if fails { identical(self, old self) }
   claim if succeeds {
     @has_bracket(lane, after + 1) and @tracks[lane].brackets[after + 1].hole == hole
@@ -110,6 +111,13 @@ pub fn Layout.add_bracket(edit self, lane: Int, after: Int, hole: Hole) {
       and every at, was in old @tracks[lane].brackets {
         @tracks[lane].brackets[if at <= after { at } else { at + 1 }].hole == was.hole
       }
+  }
+
+  // Every stretch but the one that's split stays open, a tube or a gap.
+  claim if succeeds {
+    every at, was in old @tracks[lane].brackets {
+      @tracks[lane].brackets[if at < after { at } else { at + 1 }].onward == was.onward
+    }
   }
 
   var brackets = @tracks[lane].brackets
@@ -134,6 +142,14 @@ pub fn Layout.remove_bracket(edit self, lane: Int, index: Int) {
       }
   }
 
+  // Every stretch but the two that are joined stays open, a tube or a gap.
+  claim if succeeds {
+    every at, now in @tracks[lane].brackets {
+      at == index - 1
+        or now.onward == (old @tracks[lane].brackets)[if at < index { at } else { at + 1 }].onward
+    }
+  }
+
   var brackets = @tracks[lane].brackets
   removed = brackets.remove(index)
   if removed.onward == :gap and index > 0 { brackets[index - 1].onward = :gap }
@@ -142,6 +158,7 @@ pub fn Layout.remove_bracket(edit self, lane: Int, index: Int) {
 
 pub fn Layout.set_span(edit self, lane: Int, index: Int, span: Span) {
   require @has_bracket(lane, index)
+  claim succeeds or span == :gap
   claim if fails { identical(self, old self) } else { @tracks[lane].brackets[index].onward == span }
   claim differs_only_in_brackets(old self, self, lane)
   claim @tracks[lane].brackets.size == old @tracks[lane].brackets.size

@@ -86,7 +86,9 @@ view EarlierWalls() {
   <menus.Menu>
     view label() { "Earlier walls" <Icon name={icons.chevron_down}/> }
     for index, wall in reverse workshop.earlier_walls key index {
-      <menus.MenuItem on.click={open_wall(wall)}>"Wall {index + 1}: {summary(wall)}"</menus.MenuItem>
+      <menus.MenuItem on.click={open_wall(wall)}>
+        "Wall {index + 1}: {summary(wall)}"
+      </menus.MenuItem>
     }
   </menus.Menu>
 }
