@@ -12,14 +12,38 @@ only been tried in Chromium.
     stet test --thorough --scripts     # runs the tests
     stet release                       # writes the site to site/dist
 
+## Questions for the owner
+
+The brief doesn't settle these, and each can make the page differ from a real wall. To see one, add
+`?wall=` and its text to the page's address.
+
+1. **Where may a ball be let go?** Releases are tried only from bracket 1 to where the track first
+   stops falling, even if that's a rise of a millimeter. The holes of
+   `plastic.solid-0-A1-B10-T20-V40` all go down, but the track bows up at its start, so the page says
+   "None works", though a ball let go past the bow would finish. Staff could instead mark where the
+   release zone begins and ends.
+2. **Should changing walls in a tube slow a ball?** Here its spin turns round for nothing. A real
+   ball skids. If it did so as it does at a landing, the Switchbacks example would take 4.85 s and
+   not 4.00, and the green would shrink on tracks with a climb after a tube.
+3. **Should staff choose which side the rail is on?** The page guesses, by the rule below, and can
+   guess wrong. In `plastic.solid-0-B2-J6-P12-Q16t-N19-K16g-N13-Q18-P21` the rail after the tube is
+   on the inside of the loop. A button to flip a length would end the guessing.
+4. **Does a ball that cheats still count?** One that flies off and happens to finish gets a time, and
+   can win. A release also works if its jump skips part of the track.
+5. **How far from the wall is each part?** The page doesn't keep track. A ball that takes off at a
+   crossing passes beside the other part, and may land on that same part just after, as in
+   `plastic.solid-0-A9-K27g-K2-L19t-I42`, which is said to work.
+
 ## Using it
 
 - **Drag a bracket** to another hole, or **pull on the track** to bend it with a new one. The arrow
-  keys move a bracket too.
+  keys move a bracket too, and Enter goes from it to its tools.
 - **Add** a hill, a loop or a jump. Click a stretch first to say where, or to make it a tube or a gap.
 - **Let go** plays the race. Flights and trouble are drawn as soon as you change anything.
 - **Slide the release** down the first slope. Green marks the places that work.
 - **Add a track** to race up to three. The wall is saved in the browser, and **Copy link** shares it.
+- **Earlier walls** has every wall that a link or an example has replaced. Undo lasts only as long as
+  the tab, and a browser that crashes can lose its last minute of saves.
 
 ## The rules, and how they're checked
 
@@ -40,16 +64,19 @@ numbers are of a sane size. That every course is sound is only tested, on random
   parabola from its heading and its speed, unless it's found to touch a rail, which moves the ball
   sideways by at most its radius.
 - Only tested: that it loses the right amounts, that a rolling ball is at the track's height, that a
-  flight's heading turns as gravity turns it, and all else about a touch. The tests compare ramps,
-  loops, a dome, parabolas and landings with textbook answers. They also follow runs on random
-  tracks, with both balls, on every surface, from the first bracket and from a random mark.
+  flight's heading turns as gravity turns it, which way a ball spins, that it stalls or jams only
+  where it should, and all else about a touch, including that it goes through no rail that it took
+  off clear of. The tests compare ramps, loops, a dome, parabolas and landings with textbook answers.
+  They also follow runs on random tracks, with both balls, on every surface, from the first bracket
+  and from a random mark.
 
 **The ball leaves an open track wherever staying on would take a pull.** This is looked at every few
-millimeters of track, and not between.
+millimeters of track and at the mouth of each tube, and not between.
 
 - Proved: whenever the push that a rolling ball needs comes out negative on an open track, it's
-  flying at the next moment. It starts to fly only then, or at the end of a piece. The claims work
-  that push out for themselves, and call none of the code's functions for it.
+  flying at the next moment. It starts to fly only then, or at the end of a piece. It never rolls on
+  into a tube if the push at the end of the open track is negative. The claims work that push out
+  for themselves, and call none of the code's functions for it.
 - Proved: given a slope and a bend with a radius of 1 cm or more, the push is Newton's force on the
   ball, taken in the direction from the rail to the ball. It's never negative in a dip, and always is
   for a still ball under an overhang.
@@ -66,7 +93,10 @@ millimeters of track, and not between.
   read from a link. A move is refused exactly when another bracket has the hole, and changes nothing
   but that bracket's hole.
 - Proved: adding or removing a bracket, or making a stretch open, a tube or a gap, leaves every other
-  bracket in its hole and in its order. No change to one track alters another.
+  bracket in its hole and in its order, and every other stretch open, a tube or a gap as it was. No
+  change to one track alters another.
+- Proved: a new bracket is refused exactly when its hole is taken or its track has 40, and Add a
+  track exactly when there are three.
 - Only tested: that a drag, a key or a button asks for the right change, and that the picture and
   the bracket list show that layout.
 
@@ -88,6 +118,11 @@ millimeters of track, and not between.
   once, fastest first, with those that don't finish last. A time is its run's clock, to the nearest
   hundredth.
 - Only tested: that each ball is run on its own track from its own mark.
+
+**A stall is shown where the ball gets no further.** Turning round on a switchback isn't one. This is
+only tested, on random tracks and random switchbacks.
+
+**No wall is lost to a link or an example.** This is only tested, on a few random sessions.
 
 **Tubes don't move a loop's rail to the inside,** within the limit that's given below. This is only
 tested: with every choice of tubes on the examples' loops and the Loop button's, and with random
@@ -121,7 +156,8 @@ round, isn't seen as one, so after a tube its top has the rail underneath.
 Open track is measured along its rail, which is 2 cm to one side of the holes. Each stretch of tube,
 from one bracket to the next, is measured along the longer of its two walls. A gap is the straight
 line between its holes. A row of the list is rounded to the nearest centimeter. A piece is the sum of
-its stretches before they're rounded, and is then rounded up.
+its stretches before they're rounded, and is then rounded up. A release is measured along the path of
+the ball's center.
 
 ## What was decided
 
@@ -132,20 +168,23 @@ The brief leaves these open.
 - A track bends as a natural cubic spline. A ball jams in a bend with a radius under 3 cm.
 - Rolling resistance is 0.005, 0.015 or 0.05 of the track's push, by surface. Those are plausible
   figures, and weren't measured.
-- A ball never slips while it rolls, however steep the track, and keeps its spin if it changes walls
-  in a tube. There's no air. So leave a margin on a real wall.
+- A ball never slips while it rolls, however steep the track, and in a tube it spins to suit whichever
+  wall it's on, at no cost. There's no air. So leave a margin on a real wall.
 - A ball at rest starts only on a slope that beats its rolling loss by 1 in 10,000. So on felt it
   won't start on a slope of 1 in 20.
 - A ball that lands doesn't bounce, and skids at once to a roll. One that hits a rail's back, its tip
-  or a corner bounces off. A run ends at the floor, at a ball's third turn in a dip, when it has been
-  off the track for 3 seconds, or with the step that takes it past 30 seconds.
+  or a corner bounces off, and one that comes between two rails too close for it can lodge there. A
+  run ends at the floor, at a ball's third turn in a dip, when it has been off the track for 3
+  seconds, or with the step that takes it past 30 seconds.
+- A piece is straight at its very end, so a ball leaves an open one that ends overhanging, and can't
+  finish on it.
 - Each track stands at its own distance from the wall, as do the two sides of a loop's crossing. A
   rolling ball passes them all, and a flying one can hit any part of its own track, unless it's
   already passing beside that part.
 - A release **works** if the ball finishes, flies only from the ends of pieces, and clips nothing.
   A ball that finishes after a mishap still gets a time and a place.
-- Releases are tried at every centimeter of the first slope, up to 3 m along it. A higher one isn't
-  always safer, so the green can have holes in it.
+- Releases are tried at every centimeter of the first slope. A higher one isn't always safer, so the
+  green can have holes in it.
 - Times are to a hundredth of a second, and equal times share a place.
 
 ## The code
