@@ -1,4 +1,5 @@
-import test_tabs { BrowserTab, open_blank_tab }
+import test_tabs { BrowserTab, css, open_blank_tab }
+import ./energy { Kind }
 
 // Opens the page with this wall already saved.
 pub fn open_wall(text: Str) -> BrowserTab {
@@ -11,4 +12,17 @@ pub fn open_wall(text: Str) -> BrowserTab {
 
 pub fn saved_wall(tab: BrowserTab) -> Text {
   (tab.stored(:local, "marble-track") else "").replace("\"", "")
+}
+
+// The first and last mark of each green range under the slider, such as "0-51 130-278".
+pub fn green(tab: BrowserTab, kind: Kind) -> Text {
+  bars = ".answer.{kind.name} + .ranges rect"
+  ranges = List.filled_by(tab.count(css(bars)), index => {
+    bar = css("{bars}:nth-of-type({index + 1})")
+    first = tab.attribute(bar, "x")?.to_int() else panic("it has no start")
+    width = tab.attribute(bar, "width")?.to_int() else panic("it has no width")
+    "{first}-{first + width - 1}"
+  })
+
+  ranges.join(" ")
 }

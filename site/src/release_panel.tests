@@ -1,5 +1,5 @@
 import test_tabs { BrowserTab, css, open_tab, wait }
-import ./page_helpers { open_wall, saved_wall }
+import ./page_helpers { green, open_wall, saved_wall }
 
 with test_tabs
 
@@ -110,4 +110,21 @@ test "a track is added beside one that finishes just under its start" {
   tab = open_wall("felt.solid-0-A1-K30-C3")
   tab.click("Add a track")
   expect tab.is_visible("Blue") and tab.count(css(".bracket")) == 5
+}
+
+test "releases are tried past a bow at the start of a track" {
+  tab = open_wall("plastic.both-0-A1-B10-T20-V40")
+  wait(1s)
+  expect tab.texts(css(".story")) == ["Won't start from A1.", "Won't start from A1."]
+  expect tab.attribute("Release point", "max") == "254"
+  expect green(tab, :solid) == "19-164" and green(tab, :hollow) == "19-164"
+  expect answers(tab).all(answer => answer.starts_with("164 cm along, 27."))
+  tab.type("Release point", "60")
+  expect tab.texts(css(".time"))[0] == "0.85 s"
+}
+
+test "releases are tried past a level run-in" {
+  tab = open_wall("plastic.both-0-A1-A8-A15-P24-V34-R46")
+  wait(1s)
+  expect green(tab, :solid) == "59-170" and green(tab, :hollow) == "59-170"
 }
