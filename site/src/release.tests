@@ -1,8 +1,9 @@
 import random
 import ./helpers { Trial, brackets, random_tracks }
 import ./layout { Surface }
-import ./pegboard
+import ./pegboard { Hole }
 import ./story
+import ./track { Bracket, Span }
 
 fn scene_of(text: Str, resistance: F64 = 0.0) -> Scene { Scene(Course(brackets(text)), resistance) }
 
@@ -30,7 +31,27 @@ test "marks stop at the foot of the first slope, and a rising track has only its
   expect marks(scene_of("K1 A20 Z48").course).size == 1
 }
 
-fn expect_marks_to_the_foot(course: Course) {
+// How many edges the release zone has, worked out a stretch at a time from the holes.
+fn zone_size(track: [Bracket], course: Course) -> Int {
+  var last = 0
+  while last + 1 < track.size
+      and track[last].onward != :gap
+      and track[last + 1].hole.row >= track[last].hole.row {
+    last += 1
+  }
+
+  var size = course.edges.count(edge => edge.bracket < last)
+  while track[last].onward != :gap
+      and course.edges.get(size) is some(edge)
+      and edge.to.position.y < edge.from.position.y {
+    size += 1
+  }
+
+  course.edges[..size].find_where(edge => edge.to.position.y < 0.02) else size
+}
+
+fn expect_marks_to_the_foot(track: [Bracket]) {
+  course = Course(track)
   spots = marks(course)
   var along = 0.0, passed = 0
   for mark in 1..spots.size {
@@ -38,31 +59,61 @@ fn expect_marks_to_the_foot(course: Course) {
     along += course.edges[passed..spot.edge].sum(edge => edge.length)
     passed = spot.edge
     expect (along + spot.fraction * course.edges[spot.edge].length).is_near(F64(mark) / 100.0, 1e-8)
-    expect course.at(spot).position.y < course.at(spots[mark - 1]).position.y
   }
 
-  // The slope ends where the track stops falling, meets the floor or breaks off.
-  foot = course.edges.find_where(edge => {
-    not (0.02 <= edge.to.position.y < edge.from.position.y)
-      or (edge.starts_piece and edge.bracket > 0)
-  }) else course.edges.size
-
-  length = course.edges[..foot].sum(edge => edge.length)
+  length = course.edges[..zone_size(track, course)].sum(edge => edge.length)
   expect spots.size == max(((length - 1e-9) * 100.0).ceil().to_int_clamped(), 1)
 }
 
-test "on any track, there's a mark at each centimeter of the first slope, each lower than the last" (
+// Its holes never go up, but their spacing is so uneven that the track bows and sags between them.
+fn falling_track(seed: u64) -> List<Bracket> {
+  var rng = random.new(seed), made = List<Bracket>()
+  var column = 1, row = 1 + rng.below(16)
+  for _ in 0..3 + rng.below(3) {
+    made.push(Bracket { hole: Hole { column, row }, onward: Span.all[rng.below(4) / 3] })
+    column += 1 + rng.below(8)
+    row = min(row + [0, 1, 2, 9][rng.below(4)], 26)
+  }
+
+  made
+}
+
+test "on any track, there's a mark at each centimeter of the release zone, and nowhere else" (
   seed: u64,
 ) {
-  for track in random_tracks(seed) { expect_marks_to_the_foot(Course(track)) }
+  for track in random_tracks(seed) + [falling_track(seed)] { expect_marks_to_the_foot(track) }
+}
+
+// This lets the ball go at each centimeter of the track, without asking where the marks are.
+test "where the holes never go up, no release that works is lower than the one reported" (
+  seed: u64,
+  kind: Kind,
+  surface: Surface,
+) {
+  set_time_limit(120s)
+
+  scene = Scene(Course(falling_track(seed)), surface.resistance)
+  var heights = List<F64>(), along = 0.0, mark = 0
+  for index, edge in scene.course.edges {
+    if edge.to.position.y < 0.02 { break }
+    while F64(mark) / 100.0 < along + edge.length - 1e-9 {
+      spot = Spot { edge: index, fraction: max(F64(mark) / 100.0 - along, 0.0) / edge.length }
+      if works_from(scene, kind, spot) { heights.push(scene.course.at(spot).position.y) }
+      mark += 1
+    }
+
+    along += edge.length
+  }
+
+  expect lowest_height(scene, kind) == heights.min()
 }
 
 // Each stretch of a slope drops a row, so none is longer than one that crosses the board in each.
 test "the marks reach the foot of the longest slope that the board can hold" {
   zigzag = List.filled_by(26, row => "{pegboard.row_letter(row + 1)}{1 + 47 * (row % 2)}")
-  course = scene_of(each("A1 M44 Y1", zigzag.join(" "))).course
-  expect course.edges.all(edge => edge.to.position.y < edge.from.position.y)
-  expect_marks_to_the_foot(course)
+  track = brackets(each("A1 M44 Y1", zigzag.join(" ")))
+  expect Course(track).edges.all(edge => edge.to.position.y < edge.from.position.y)
+  expect_marks_to_the_foot(track)
 }
 
 test "with no losses, the lowest release is just above the finish of a dip" {
