@@ -40,7 +40,7 @@ The brief doesn't settle these, and each can make the page differ from a real wa
   keys move a bracket too, and Enter goes from it to its tools.
 - **Add** a hill, a loop or a jump. Click a stretch first to say where, or to make it a tube or a gap.
 - **Let go** plays the race. Flights and trouble are drawn as soon as you change anything.
-- **Slide the release** down the first slope. Green marks the places that work.
+- **Slide the release** along the release zone. Green marks the places that work.
 - **Add a track** to race up to three. The wall is saved in the browser, and **Copy link** shares it.
 - **Earlier walls** has every wall that a link or an example has replaced. Undo lasts only as long as
   the tab, and a browser that crashes can lose its last minute of saves.
@@ -102,13 +102,14 @@ millimeters of track and at the mouth of each tube, and not between.
 
 **The lowest release is the lowest that works.**
 
-- Proved, on a sound course: each mark is further along than the one before, and the track is one
-  piece and downhill all the way to it. So it's lower, but for picometers of rounding.
+- Proved: the zone is just the part of the track that's one piece from bracket 1, is clear of the
+  floor, and is all either falling or in a stretch whose holes don't go up. On a sound course, each
+  mark after the first is in the zone, and further along than the one before.
 - Proved: a release works exactly when its ball rolls off the finish, leaves the track only at the
   ends of pieces, and clips nothing. A bounce is a clip exactly when it closes at over 0.3 m/s.
-- Proved: given which marks work, the one reported is the furthest down the slope, none is reported
+- Proved: given which marks work, the one reported works, none that works is lower, none is reported
   only if none works, and the green ranges cover just those that do.
-- Only tested: that the marks are a centimeter apart and reach the foot of the slope, and that the
+- Only tested: that the marks are a centimeter apart and reach the end of the zone, and that the
   page tries each one with the right ball and surface.
 
 **The faster ball is placed higher.**
@@ -183,8 +184,12 @@ The brief leaves these open.
   already passing beside that part.
 - A release **works** if the ball finishes, flies only from the ends of pieces, and clips nothing.
   A ball that finishes after a mishap still gets a time and a place.
-- Releases are tried at every centimeter of the first slope. A higher one isn't always safer, so the
-  green can have holes in it.
+- The **release zone** starts at bracket 1, and takes in each stretch, open or tube, until one ends at
+  a higher hole than it began at. From there it goes on for as long as the track keeps falling. It
+  never crosses a gap, and stops short of the floor.
+- Releases are tried at every centimeter of the zone, counted from bracket 1, bows and sags included.
+  The lowest is the working one of least height. A higher one isn't always safer, so the green can
+  have holes in it.
 - Times are to a hundredth of a second, and equal times share a place.
 
 ## The code

@@ -16,6 +16,8 @@ pub data Edge {
   // The index of the bracket that this edge comes after.
   bracket: Int,
   is_tube: Bool,
+  // Whether its stretch ends at a higher hole than it began at, whichever way the edge itself goes.
+  is_climb: Bool = false,
   // 1 if the ball rides on the left of the rail, looking toward the finish, and -1 on its right.
   // In a tube it can ride either way, whatever this says.
   face: F64 = 1.0,
@@ -28,12 +30,14 @@ pub data Course { edges: List<Edge> }
 // A point on a course, some fraction of the way along one of its edges.
 pub data Spot { edge: Int = 0, fraction: F64 = 0.0 }
 
-// An edge is open or a tube as its stretch was chosen to be, and has its rail on one side or the
-// other. A piece starts and ends only at a gap, or at an end of the track.
+// An edge is open or a tube as its stretch was chosen to be, is a climb as its holes say, and has
+// its rail on one side or the other. A piece starts and ends only at a gap, or at an end of the
+// track.
 spec fn is_as_chosen(edge: Edge, brackets: [Bracket]) -> Bool {
   at = edge.bracket
   0 <= at < brackets.size - 1
     and brackets[at].onward == (if edge.is_tube { Span.tube } else { Span.open })
+    and edge.is_climb == (brackets[at + 1].hole.row < brackets[at].hole.row)
     and (edge.face == 1.0 or edge.face == -1.0)
     and (not edge.starts_piece or at == 0 or brackets[at - 1].onward == :gap)
     and (not edge.ends_piece or at + 2 == brackets.size or brackets[at + 1].onward == :gap)
@@ -115,6 +119,7 @@ fn piece(brackets: [Bracket], first: Int, last: Int) -> List<Edge> {
 
     bracket = first + offset
     is_tube = brackets[bracket].onward == :tube
+    is_climb = brackets[bracket + 1].hole.row < brackets[bracket].hole.row
     if offset == 0 or brackets[bracket - 1].onward != brackets[bracket].onward {
       face = if way_from(held, offset, first == 0) < 0 { -1.0 } else { 1.0 }
     }
@@ -127,7 +132,7 @@ fn piece(brackets: [Bracket], first: Int, last: Int) -> List<Edge> {
 
       (from, to) = (samples[i - 1], samples[i])
       length = from.position.distance_to(to.position)
-      edges.push(Edge { from, to, length, bracket, is_tube, face })
+      edges.push(Edge { from, to, length, bracket, is_tube, is_climb, face })
     }
   }
 

@@ -9,7 +9,7 @@ import ./story { Event }
 import ./track { Balls, Track }
 import ./vector { Vector }
 
-// A track, worked out. `mark` is its release, moved up if the first slope no longer reaches it.
+// A track, worked out. `mark` is its release, moved back if the zone no longer reaches it.
 pub data Lane { scene: Scene, marks: List<Spot>, mark: Int }
 
 pub data Racer { lane: Int, kind: Kind, outcome: Run, events: List<Event> }

@@ -22,6 +22,6 @@ test "halfway through its time, a ball is a quarter of the way down a ramp" {
   expect racer.at(0.0).x == 0.05 and racer.at(99.0).x == 0.8
 }
 
-test "a release mark past the foot of the slope moves up to it" {
+test "a release mark past the end of the zone moves back to it" {
   expect race_of("felt.solid-300-A1-G9").lanes[0].mark == 49
 }

@@ -5,57 +5,53 @@ import ./energy { Kind }
 import ./run { Run, Scene }
 import ./support { has_run_out, is_at_finish, is_truly_told, needs_pull }
 
-spec fn height_at(course: Course, spot: Spot) -> F64 {
-  edge = course.edges[spot.edge]
-  edge.from.position.y + (edge.to.position.y - edge.from.position.y) * spot.fraction
+// Whether this edge and all those before it are one piece, clear of the floor, and either falling
+// or in a stretch whose holes don't go up. A stretch that climbs has an edge that doesn't fall, so
+// the zone never gets past one.
+spec fn is_in_zone(course: Course, last: Int) -> Bool {
+  0 <= last < course.edges.size
+    and (every edge in course.edges[..last] { not edge.ends_piece })
+    and every edge in course.edges[..=last] {
+      not (edge.to.position.y < 0.02)
+        and (not edge.is_climb or edge.to.position.y < edge.from.position.y)
+    }
 }
 
-// One height is no greater than another, give or take a picometer of rounding in each.
-spec fn is_no_higher(height: F64, than: F64) -> Bool { height - 1e-12 <= than + 1e-12 }
+// How many edges the release zone has. They're the course's first.
+fn zone_size(course: Course) -> Int {
+  claim 0 <= result <= course.edges.size
+  claim every index in 0..course.edges.size { is_in_zone(course, index) == (index < result) }
 
-// Whether the track is one piece, and all downhill, from its start to the end of this edge.
-spec fn is_first_slope(course: Course, last: Int) -> Bool {
-  0 <= last < course.edges.size
-    and (every edge in course.edges[..=last] { edge.to.position.y < edge.from.position.y })
-    and (every edge in course.edges[..last] { not edge.ends_piece })
+  for index, edge in course.edges {
+    is_falling = edge.to.position.y < edge.from.position.y
+    if (edge.is_climb and not is_falling) or edge.to.position.y < radius { return index }
+    if edge.ends_piece { return index + 1 }
+  }
+
+  course.edges.size
 }
 
 spec fn is_further(spot: Spot, than: Spot) -> Bool {
   spot.edge > than.edge or (spot.edge == than.edge and spot.fraction > than.fraction)
 }
 
-// Each mark is further down the first slope than all those before it.
-spec fn go_downhill(course: Course, spots: [Spot]) -> Bool {
+// Each mark is in the zone, and further along it than all those before it.
+spec fn go_along_zone(course: Course, spots: [Spot]) -> Bool {
   every later in 1..spots.size {
-    is_first_slope(course, spots[later].edge)
+    is_in_zone(course, spots[later].edge)
       and 0.0 <= spots[later].fraction <= 1.0
-      and every earlier in 0..later {
-        is_further(spots[later], spots[earlier])
-          and is_no_higher(height_at(course, spots[later]), height_at(course, spots[earlier]))
-      }
+      and every earlier in 0..later { is_further(spots[later], spots[earlier]) }
   }
 }
 
-proof fn lies_between(course: Course, spot: Spot) {
-  require 0 <= spot.edge < course.edges.size
-
-  spec edge = course.edges[spot.edge]
-  claim if is_in_range(edge)
-      and edge.to.position.y < edge.from.position.y
-      and 0.0 <= spot.fraction <= 1.0 {
-    height_at(course, spot) - 1e-12 <= edge.from.position.y
-      and edge.to.position.y <= height_at(course, spot) + 1e-12
-  }
-}
-
-// The release points are a centimeter apart, from the first bracket to the foot of the first slope.
-// So each is lower than the one before.
+// The release points are a centimeter apart, from the first bracket to the end of the zone. The
+// track can bow and sag on the way, so a later one isn't always lower.
 pub fn marks(course: Course) -> List<Spot> {
   claim result.size >= 1 and identical(result[0], Spot { edge: 0, fraction: 0.0 })
-  claim if is_sound(course) { go_downhill(course, result) }
+  claim if is_sound(course) { go_along_zone(course, result) }
 
   var spots: List<Spot> = [Spot {}], along = 0.0
-  for index, edge in course.edges {
+  for index, edge in course.edges[..zone_size(course)] {
     invariant 1 <= spots.size <= index + 1 and identical(spots[0], Spot { edge: 0, fraction: 0.0 })
     invariant if index == 0 {
       along == 0.0 and spots.size == 1
@@ -64,24 +60,9 @@ pub fn marks(course: Course) -> List<Spot> {
     }
 
     invariant if is_sound(course) { along >= 0.0 }
-    invariant if is_sound(course) { go_downhill(course, spots) }
-    invariant if is_sound(course) and index > 0 {
-      is_first_slope(course, index - 1) and not course.edges[index - 1].ends_piece
-    }
+    invariant if is_sound(course) { go_along_zone(course, spots) }
 
-    invariant if is_sound(course) and index > 0 {
-      every spot in spots {
-        course.edges[index - 1].to.position.y <= height_at(course, spot) + 1e-12
-      }
-    }
-
-    if edge.to.position.y >= edge.from.position.y or edge.to.position.y < radius { break }
-    proof lies_between(course, Spot {})
-    prove if is_sound(course) { is_in_range(edge) and is_first_slope(course, index) }
-    prove if is_sound(course) {
-      every spot in spots { edge.from.position.y <= height_at(course, spot) + 1e-12 }
-    }
-
+    prove if is_sound(course) { is_in_range(edge) and is_in_zone(course, index) }
     next = F64(spots.size) / 100.0
     if next < along + edge.length - 1e-9 {
       spot = Spot { edge: index, fraction: ((next - along) / edge.length).clamp(0.0, 1.0) }
@@ -90,17 +71,9 @@ pub fn marks(course: Course) -> List<Spot> {
         0.0 <= spot.fraction <= 1.0 and (index > 0 or spot.fraction > 0.0)
       }
 
-      proof lies_between(course, spot)
-      prove if is_sound(course) {
-        every earlier in spots {
-          is_no_higher(height_at(course, spot), height_at(course, earlier))
-        }
-      }
-
       spots.push(spot)
     }
 
-    if edge.ends_piece { break }
     prove if is_sound(course) { 0.0 <= edge.length <= 0.02 }
     along += edge.length
   }
@@ -145,31 +118,28 @@ pub fn works_from(scene: Scene, kind: Kind, spot: Spot) -> Bool {
   works(outcome)
 }
 
-// The lowest mark that works, given whether each one does. Every mark has to be tried, since a
-// higher release isn't always a safer one: it can clear a loop and then overshoot a jump.
-pub fn lowest_working(verdicts: [Bool]) -> Int? {
-  claim (result is none) == (every verdict in verdicts { not verdict })
-  claim if result is some(mark) {
-    0 <= mark < verdicts.size
-      and verdicts[mark]
-      and every lower in mark + 1..verdicts.size { not verdicts[lower] }
-  }
-
-  verdicts.find_last_where(verdict => verdict)
+spec fn height_at(course: Course, spot: Spot) -> F64 {
+  edge = course.edges[spot.edge]
+  edge.from.position.y + (edge.to.position.y - edge.from.position.y) * spot.fraction
 }
 
-// No mark that works is lower on the wall than the one that's reported.
-pub proof fn lowest_is_lowest(course: Course, verdicts: [Bool]) {
-  require is_sound(course)
-  claim if marks(course) returns spots {
-    if verdicts.size == spots.size and lowest_working(verdicts) is some(lowest) {
-      every mark in 0..spots.size {
-        mark == lowest
-          or not verdicts[mark]
-          or is_no_higher(height_at(course, spots[lowest]), height_at(course, spots[mark]))
-      }
+// The lowest mark that works, given whether each one does. Every mark has to be tried, since a
+// higher release isn't always a safer one: it can clear a loop and then overshoot a jump.
+pub fn lowest_working(course: Course, spots: [Spot], verdicts: [Bool]) -> Int? {
+  require verdicts.size == spots.size
+  claim (result is none) == (every verdict in verdicts { not verdict })
+
+  // No mark that works is lower on the wall than the one that's reported.
+  claim if result is some(lowest) {
+    0 <= lowest < verdicts.size and verdicts[lowest] and every mark in 0..spots.size {
+      not (verdicts[mark] and height_at(course, spots[mark]) < height_at(course, spots[lowest]))
     }
   }
+
+  List
+    .filled_by(spots.size, mark => mark)
+    .filter(mark => verdicts[mark])
+    .min_by(mark => course.at(spots[mark]).position.y)
 }
 
 // The first and last mark of each unbroken run of marks that work.

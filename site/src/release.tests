@@ -4,12 +4,13 @@ import ./layout { Surface }
 import ./pegboard { Hole }
 import ./story
 import ./track { Bracket, Span }
+import ./vector { Vector }
 
 fn scene_of(text: Str, resistance: F64 = 0.0) -> Scene { Scene(Course(brackets(text)), resistance) }
 
 fn lowest_height(scene: Scene, kind: Kind) -> F64? {
   spots = marks(scene.course)
-  mark = try lowest_working(spots.map(spot => works_from(scene, kind, spot)))
+  mark = try lowest_working(scene.course, spots, spots.map(spot => works_from(scene, kind, spot)))
   scene.course.at(spots[mark]).position.y
 }
 
@@ -24,15 +25,30 @@ test "marks are a centimeter apart, and stop short of the first piece's end" {
   }
 }
 
-test "marks stop at the foot of the first slope, and a rising track has only its start" {
-  course = scene_of("K1 U20 K39 Z48").course
-  heights = marks(course).map(spot => course.at(spot).position.y)
-  expect heights.size > 50 and every i in 1..heights.size { heights[i] < heights[i - 1] }
-  expect marks(scene_of("K1 A20 Z48").course).size == 1
+fn mark_positions(text: Str) -> List<Vector> {
+  course = scene_of(text).course
+  marks(course).map(spot => course.at(spot).position)
+}
+
+test "marks go through a sag to the bracket before a climb, and a rising track has only its start" {
+  [.., before, last] = mark_positions("K1 U20 K39 Z48") else panic("there are too few")
+  expect last.y > before.y and last.distance_to(helpers.hole("U20").position()) < 0.01
+  expect mark_positions("K1 A20 Z48").size == 1
+}
+
+test "marks go on into a climb for as long as it falls, and not past its crest" {
+  points = mark_positions("K1 U15 T30 Z48").filter(point => point.x > 0.75)
+  expect points.size > 10 and every i in 1..points.size { points[i].y < points[i - 1].y }
+}
+
+test "marks cover a level stretch, and stop where a sag meets the floor" {
+  expect mark_positions("M1 M11").size == 50
+  [.., last] = mark_positions("A1 Z10 Z40") else panic("there are none")
+  expect 0.02 <= last.y < 0.03 and last.x < 0.6
 }
 
 // How many edges the release zone has, worked out a stretch at a time from the holes.
-fn zone_size(track: [Bracket], course: Course) -> Int {
+fn edges_in_zone(track: [Bracket], course: Course) -> Int {
   var last = 0
   while last + 1 < track.size
       and track[last].onward != :gap
@@ -61,7 +77,7 @@ fn expect_marks_to_the_foot(track: [Bracket]) {
     expect (along + spot.fraction * course.edges[spot.edge].length).is_near(F64(mark) / 100.0, 1e-8)
   }
 
-  length = course.edges[..zone_size(track, course)].sum(edge => edge.length)
+  length = course.edges[..edges_in_zone(track, course)].sum(edge => edge.length)
   expect spots.size == max(((length - 1e-9) * 100.0).ceil().to_int_clamped(), 1)
 }
 
@@ -114,6 +130,13 @@ test "the marks reach the foot of the longest slope that the board can hold" {
   track = brackets(each("A1 M44 Y1", zigzag.join(" ")))
   expect Course(track).edges.all(edge => edge.to.position.y < edge.from.position.y)
   expect_marks_to_the_foot(track)
+}
+
+test "of the marks that work, the one reported is the lowest and not just the last" {
+  course = scene_of("K1 U20 K39 Z48").course
+  spots = marks(course)
+  verdicts = List.filled_by(spots.size, mark => mark == 0 or mark >= spots.size - 2)
+  expect lowest_working(course, spots, verdicts) == spots.size - 2
 }
 
 test "with no losses, the lowest release is just above the finish of a dip" {

@@ -59,7 +59,7 @@ pub view Release() {
 
 view Lowest(kind: Kind) {
   live verdicts = survey.verdicts(kind)
-  live lowest = lowest_working(@verdicts else [])
+  live lowest = lowest_working(@lane.scene.course, @lane.marks, try @verdicts)
 
   <div class="answer {kind.name}" aria-busy={@verdicts is none}>
     <svg viewBox="-2.3 -2.3 4.6 4.6" aria-hidden="true">
@@ -96,7 +96,7 @@ view Lowest(kind: Kind) {
   </svg>
 }
 
-// The working releases, painted beside the first slope for each ball that's on it.
+// The working releases, painted beside the release zone for each ball that's on it.
 pub view WorkingStripes() {
   for order, kind in kinds(selection.track.balls) key order {
     for (first, last) in working_ranges(survey.verdicts(kind) else []) key first {

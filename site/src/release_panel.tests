@@ -94,7 +94,7 @@ test "the answers are for the track whose tab is open" {
 }
 
 // This switchback is 442 cm long and downhill all the way to W2, which is 20 cm above the floor.
-test "the lowest release is found however far along the first slope it is" {
+test "the lowest release is found however far along the zone it is" {
   set_time_limit(120s)
 
   tab = open_wall("plastic.solid-0-A2-D24t-H40t-L43t-P40-U24-W2")
@@ -118,7 +118,7 @@ test "releases are tried past a bow at the start of a track" {
   expect tab.texts(css(".story")) == ["Won't start from A1.", "Won't start from A1."]
   expect tab.attribute("Release point", "max") == "254"
   expect green(tab, :solid) == "19-164" and green(tab, :hollow) == "19-164"
-  expect answers(tab).all(answer => answer.starts_with("164 cm along, 27."))
+  expect answers(tab) == ["164 cm along, 26.8 cm high", "164 cm along, 26.8 cm high"]
   tab.type("Release point", "60")
   expect tab.texts(css(".time"))[0] == "0.85 s"
 }

@@ -44,7 +44,7 @@ test "a loop that runs leftward holds both balls between two tubes" {
 test "a tube turns both balls back on a switchback" {
   tab = open_wall(Example.switchbacks.text)
   expect tab.texts(css(".time")) == ["4.00 s", "4.38 s"]
-  expect lowest_releases(tab) == ["51 cm along", "51 cm along"]
+  expect lowest_releases(tab) == ["278 cm along", "281 cm along"]
 }
 
 fn pieces(tab: BrowserTab) -> Text {
