@@ -187,6 +187,7 @@ The brief leaves these open.
 - The **release zone** starts at bracket 1, and takes in each stretch, open or tube, until one ends at
   a higher hole than it began at. From there it goes on for as long as the track keeps falling. It
   never crosses a gap, and stops short of the floor.
+- A ball that's let go on an uphill mark is said to roll back, and one that never moves won't start.
 - Releases are tried at every centimeter of the zone, counted from bracket 1, bows and sags included.
   The lowest is the working one of least height. A higher one isn't always safer, so the green can
   have holes in it.

@@ -166,26 +166,32 @@ test "a slow ball that tips over an open end and drops onto the next piece works
 }
 
 // This goes by the holes, where the claims go by the marks on a course's edges.
+fn expect_works_as_told(track: [Bracket], trial: Trial) {
+  (course, moments) = (trial.scene.course, trial.outcome.moments)
+  expect works(trial.outcome)
+    == story.events(course, trial.outcome).all(event => not event.is_trouble())
+  if not works(trial.outcome) { return }
+  expect trial.outcome.last().position().distance_to(track[track.size - 1].hole.position()) < 1e-8
+  for i in 1..moments.size {
+    (:rolling(_), :flying(_)) = (moments[i - 1].motion, moments[i].motion) else continue
+    at = track.find_where(
+      bracket => bracket.hole.position().distance_to(moments[i].position()) < 1e-8
+    ) else panic("it left between brackets")
+    expect track[at].onward == :gap or (at > 0 and track[at - 1].onward == :gap)
+  }
+}
+
 test "on any track, a release works if no trouble is shown, and then leaves only from a piece's end" (
   seed: u64,
   kind: Kind,
   surface: Surface,
 ) {
   var rng = random.new(seed)
-  for track in random_tracks(seed) {
-    trial = Trial(track, kind, surface, rng.below(marks(Course(track)).size))
-    (course, moments) = (trial.scene.course, trial.outcome.moments)
-    expect works(trial.outcome)
-      == story.events(course, trial.outcome).all(event => not event.is_trouble())
-    if not works(trial.outcome) { continue }
-    expect trial.outcome.last().position().distance_to(track[track.size - 1].hole.position()) < 1e-8
-    for i in 1..moments.size {
-      (:rolling(_), :flying(_)) = (moments[i - 1].motion, moments[i].motion) else continue
-      at = track.find_where(
-        bracket => bracket.hole.position().distance_to(moments[i].position()) < 1e-8
-      ) else panic("it left between brackets")
-      expect track[at].onward == :gap or (at > 0 and track[at - 1].onward == :gap)
-    }
+
+  // Few random tracks have a jump that works, so one that does is tried each time.
+  for track in random_tracks(seed) + [brackets("A1 G9> Q12 Q40")] {
+    mark = rng.below(marks(Course(track)).size)
+    expect_works_as_told(track, Trial(track, kind, surface, mark))
   }
 }
 

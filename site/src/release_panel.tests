@@ -128,3 +128,13 @@ test "releases are tried past a level run-in" {
   wait(1s)
   expect green(tab, :solid) == "59-170" and green(tab, :hollow) == "59-170"
 }
+
+// The track bows up for its first 17 cm, and sags between T20 and V40.
+test "a ball that's let go on an uphill mark is shown rolling back" {
+  tab = open_wall("plastic.solid-5-A1-B10-T20-V40")
+  expect tab.texts(css(".story")) == ["Rolls back from A2. Stalls at A1."]
+  expect tab.texts(css(".time")) == ["No finish"]
+  expect tab.texts(css(".callout")) == ["Solid: Rolls back from A2"]
+  tab.type("Release point", "230")
+  expect tab.texts(css(".story")) == ["Rolls back from W35. Stalls at W33."]
+}

@@ -11,6 +11,7 @@ pub type Happening =
   | clips
   | lands
   | stalls
+  | rolls_back
   | turns_back
   | ends(Ending?)
 
@@ -34,9 +35,14 @@ pub fn events(course: Course, outcome: Run) -> List<Event> {
     found.push(Event { happening, ball, moment })
   }
 
-  // A ball that goes on to finish was only changing direction, to leave its piece backward.
   for edit event in found {
-    if event.happening == :stalls and outcome.ending() == :finished {
+    if event.happening != :stalls { continue }
+
+    // A ball that's let go on an uphill mark does start, but the wrong way. One that goes on to
+    // finish was only changing direction, to leave its piece backward.
+    if event.ball.time == 0.0 and outcome.last().time > 0.0 {
+      event.happening = :rolls_back
+    } else if outcome.ending() == :finished {
       event.happening = :turns_back
     }
   }
@@ -97,6 +103,7 @@ pub fn Event.words(self) -> Text {
     :clips => "Clips the track at {place}"
     :lands => "Lands at {place}"
     :turns_back => "Turns back at {place}"
+    :rolls_back => "Rolls back from {place}"
     :stalls if @ball.time == 0.0 => "Won't start from {place}"
     :stalls | :ends(some(:stalled)) => "Stalls at {place}"
     :ends(some(:finished)) => "Finishes at {place}"

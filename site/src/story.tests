@@ -1,4 +1,5 @@
 import random
+import ./ball { Roll }
 import ./course { Spot }
 import ./energy { Kind }
 import ./helpers { Trial, brackets, random_trials }
@@ -97,4 +98,21 @@ test "on any track, a ball gets no further than where it stalls, and moves after
 // The tip of the first piece is 3.4 cm from the rail of the second, and the ball is 4 cm across.
 test "a ball lodges between two pieces that are too close for it" {
   expect story_of("A47 G42> E41 K41 Q37 T27", 0.015).last() == "Lodges behind the track at G42"
+}
+
+test "on any track, a ball that can't set off forward is said to roll back if it moves at all" (
+  seed: u64,
+  kind: Kind,
+  surface: Surface,
+) {
+  for trial in random_trials(seed, kind, surface) {
+    words = events(trial.scene.course, trial.outcome)[0].words()
+    second = trial.outcome.moments[1]
+    sets_off_backward =
+      second.time == 0.0 and second.motion is :rolling(Roll { is_forward: false, .. })
+    expect words.starts_with("Won't start")
+      == (sets_off_backward and trial.outcome.last().time == 0.0)
+    expect words.starts_with("Rolls back")
+      == (sets_off_backward and trial.outcome.last().time > 0.0)
+  }
 }
