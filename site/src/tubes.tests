@@ -1,7 +1,7 @@
 // What the page says about walls that have tubes in them.
 import test_tabs { BrowserTab, css, wait }
 import ./examples { Example }
-import ./page_helpers { open_wall }
+import ./page_helpers { green, open_wall }
 
 with test_tabs
 
@@ -84,4 +84,29 @@ test "a lid on the way to a jump doesn't change how the balls land" {
 test "a ball that jumps from a tube climbs the slope that it lands on, as it does from open track" {
   tab = open_wall("plastic.solid-0-B3t-E20t-F36t-I40t-{each("L36", "L36t")}-N24g-R22-V10-R1")
   expect tab.texts(css(".story")) == ["Jumps from N24. Lands at V9. Finishes at R1."]
+}
+
+test "a ball that skids on a tube's roof can't make a climb that it otherwise would" {
+  tab = open_wall("plastic.both-0-B2-R10t-L18t-R26-R34-H46")
+  expect tab.texts(css(".time")) == ["1.66 s", "No finish"]
+  [_, solid] = tab.texts(css(".story")) else panic("there should be two stories")
+  expect solid.starts_with("Skids at ") and solid.ends_with("15. Stalls at I45.")
+  expect lowest_releases(tab) == ["None works", "7 cm along"]
+  expect green(tab, :solid) == "" and green(tab, :hollow) == "0-7"
+}
+
+test "a ball that only brushes a lid is slowed a little, and its release still works" {
+  tab = open_wall("plastic.both-0-C2-O7-T13t-Q22t-V32-W40-V47")
+  expect tab.texts(css(".time")) == ["1.17 s", "1.25 s"]
+  expect tab.texts(css(".story"))[0] == "Skids at R19. Finishes at V47."
+  expect tab.count(css(".trouble")) == 0 and tab.count(css(".callout")) == 0
+  wait(1s)
+  expect green(tab, :solid) == "0-75" and green(tab, :hollow) == "0-75"
+}
+
+test "in a loop of tube, only a ball that's slow enough to change walls skids" {
+  tab = open_wall("plastic.both-0-B3-O9-V18-V25t-R29t-N25t-R21t-V26-V35-V46")
+  expect tab.texts(css(".time")) == ["1.43 s", "1.55 s"]
+  expect tab.texts(css(".story")) == ["Finishes at V46.", "Finishes at V46."]
+  expect lowest_releases(tab) == ["54 cm along", "51 cm along"]
 }
