@@ -44,6 +44,20 @@ fn downhill_track(seed: u64) -> List<Bracket> {
   with_spans(made, edit rng)
 }
 
+// A tube all the way, with hills and turns enough to throw a ball from wall to wall.
+fn tube_track(seed: u64) -> List<Bracket> {
+  var rng = random.new(seed), made = List<Bracket>()
+  var column = 1 + rng.below(5), row = 1
+  for index in 0..4 + rng.below(6) {
+    hole = hole_at(column, row) else break
+    if made.all(bracket => bracket.hole != hole) { made.push(Bracket { hole, onward: :tube }) }
+    column += rng.below(11) - 1
+    row = (row + if index == 0 { 4 + rng.below(12) } else { rng.below(13) - 6 }).clamp(1, 24)
+  }
+
+  made
+}
+
 fn with_spans(take made: List<Bracket>, edit rng: random.Rng) -> List<Bracket> {
   for index in 0..made.size - 1 {
     made[index].onward = Span.all[max(rng.below(5) - 2, 0)]
@@ -54,7 +68,7 @@ fn with_spans(take made: List<Bracket>, edit rng: random.Rng) -> List<Bracket> {
 }
 
 pub fn random_tracks(seed: u64) -> List<List<Bracket>> {
-  [wild_track(seed), downhill_track(seed)].filter(track => can_hang(track))
+  [wild_track(seed), downhill_track(seed), tube_track(seed)].filter(track => can_hang(track))
 }
 
 // A run, and the scene that it's in.

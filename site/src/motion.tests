@@ -1,6 +1,6 @@
 // These judge a run from outside, on random tracks, by where the ball is and when.
 import random
-import ./ball { Ball }
+import ./ball { Ball, Flight, Roll }
 import ./course { Course, Spot }
 import ./energy { Kind, gravity, in_meters }
 import ./helpers { Trial, brackets, random_trials, wild_track }
@@ -182,21 +182,48 @@ test "a ball isn't pulled over a crest at a bracket, whatever its release" {
   }
 }
 
-// A ball that doesn't slip turns counterclockwise if the wall that it's on is to its left.
-fn expect_rolls_on_its_wall(course: Course, before: Ball, after: Ball) {
+// Here `rim` is the speed of a ball's surface round its center, counterclockwise. This follows it
+// through a step along the track. The ledger says how fast it ends up, and the ball's picture has
+// to have turned as it would if the spin went there steadily from where it was.
+fn rim_after(before: Ball, after: Ball, rim: F64) -> F64 {
+  (time, turned) = (after.time - before.time, (after.angle - before.angle) * 0.02)
+  end = [after.rim_speed(), -after.rim_speed()].min_by(
+    end => (((rim + end) / 2.0 * time - turned).abs(), (end - rim).abs())
+  ) else 0.0
+  expect ((rim + end) / 2.0 * time).is_near(turned, 1e-8 + 3e-4 * time)
+  end
+}
+
+// A ball that doesn't slip turns counterclockwise if the wall that it's on is to its left. It goes
+// on so, and pays the rolling resistance. One that slips is rubbed with 0.3 of the wall's push.
+fn expect_rubs_on_its_wall(scene: Scene, before: Ball, after: Ball, rims: (F64, F64)) {
   :rolling(roll) = before.motion else return
-  (edge, here) = (course.edges[roll.spot.edge], course.at(roll.spot))
+  (edge, here) = (scene.course.edges[roll.spot.edge], scene.course.at(roll.spot))
   pressing = 9.81 * here.tangent.x + here.curvature * before.speed() * before.speed()
-  side = if edge.is_tube { pressing } else { edge.face }
-  if side.abs() < 1e-9 { return }
-  if after.motion is :flying(flight) { expect flight.spin_sense * side * roll.way() < 0.0 }
-  expect (after.angle - before.angle) * side * roll.way() <= 0.0
+  if pressing.abs() < 1e-9 { return }
+  side = if edge.is_tube { pressing / pressing.abs() } else { edge.face }
+  slip = before.speed() + side * roll.way() * rims.0
+  slip_after = after.speed() + side * roll.way() * rims.1
+  (time, moved) = (after.time - before.time, before.position().distance_to(after.position()))
+  if slip.abs() < 3e-4 {
+    expect slip_after.abs() < 3e-4
+    expect in_meters(after.energy.lost - before.energy.lost)
+      .is_near(scene.resistance * pressing.abs() / 9.81 * moved, 1e-8)
+    return
+  }
+
+  rub = 0.3 * pressing.abs() * (slip / slip.abs())
+  rise = roll.way() * (edge.to.position.y - edge.from.position.y) / edge.length
+  expect (after.speed() - before.speed()).is_near((-9.81 * rise - rub) * time, 5e-4)
+  expect (rims.1 - rims.0).is_near(-side * roll.way() * rub / before.kind.inertia * time, 5e-4)
+  expect slip_after * (slip / slip.abs()) > -5e-4
+  expect in_meters(after.energy.lost - before.energy.lost)
+    .is_near(rub * (slip + slip_after) / 2.0 * time / 9.81, 1e-7)
 }
 
 // A landing keeps the ball's angular momentum about the point that it touches. Being set back on
-// the rail's surface can cost it a few millimeters of head.
-fn expect_skids_on_its_wall(course: Course, before: Ball, after: Ball) {
-  (:flying(flight), :rolling(roll)) = (before.motion, after.motion) else return
+// the rail's surface can cost it a few millimeters of head. This gives the rim's speed afterward.
+fn rim_after_landing(course: Course, before: Ball, flight: Flight, after: Ball, roll: Roll) -> F64 {
   (here, time, inertia) = (course.at(roll.spot), after.time - before.time, before.kind.inertia)
   arriving = flight.heading * before.speed() - Vector { y: gravity * time }
   sunk_to = before.position() + (arriving + flight.heading * before.speed()) * (time / 2.0)
@@ -211,17 +238,29 @@ fn expect_skids_on_its_wall(course: Course, before: Ball, after: Ball) {
   momentum = arriving.dot(here.tangent) + inertia * rim
   head = momentum * momentum / (1.0 + inertia) / (2.0 * gravity)
   expect head - 0.0035 <= in_meters(after.energy.motion()) <= head + 1e-4
+  after.rim_speed() * roll.way() * (if is_wall_on_left { 1.0 } else { -1.0 })
 }
 
 fn expect_true_spin(trial: Trial) {
   (course, moments) = (trial.scene.course, trial.outcome.moments)
+  var rim = 0.0
   for i in 1..moments.size {
-    expect_rolls_on_its_wall(course, moments[i - 1], moments[i])
-    expect_skids_on_its_wall(course, moments[i - 1], moments[i])
+    (before, after) = (moments[i - 1], moments[i])
+    match (before.motion, after.motion) {
+      (_, :flying(flight)) => expect (flight.spin_sense * after.rim_speed()).is_near(rim, 1e-9)
+      (:flying(flight), :rolling(roll)) =>
+        rim = rim_after_landing(course, before, flight, after, roll)
+      (:rolling(_), :rolling(_)) => {
+        end = rim_after(before, after, rim)
+        expect_rubs_on_its_wall(trial.scene, before, after, (rim, end))
+        rim = end
+      }
+      else => {}
+    }
   }
 }
 
-test "on any track, a ball's spin goes with the wall that it rolls on, leaves or lands on" (
+test "on any track, a ball's spin changes only as the wall that it's on rolls it or rubs it" (
   seed: u64,
   kind: Kind,
   surface: Surface,
