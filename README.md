@@ -169,14 +169,21 @@ The brief leaves these open.
 - A track bends as a natural cubic spline. A ball jams in a bend with a radius under 3 cm.
 - Rolling resistance is 0.005, 0.015 or 0.05 of the track's push, by surface. Those are plausible
   figures, and weren't measured.
-- A ball never slips while it rolls, however steep the track, and in a tube it spins to suit whichever
-  wall it's on, at no cost. There's no air. So leave a margin on a real wall.
+- A ball never slips while it rolls on one wall, however steep the track. There's no air. So leave a
+  margin on a real wall.
+- A rolling ball that changes walls in a tube keeps its speed and its spin, and **skids**. The wall
+  that it's on then rubs it with 0.3 of its push, in place of the rolling resistance, until its speed
+  and spin match. That's the same for every surface, and 0.3 wasn't measured.
+- A skid carries on through another change of walls, a turn back and the tube's end, and a ball that
+  takes off in one keeps its spin. Nothing else starts such a skid. The story tells only a run's
+  first, which is no mishap and doesn't stop a release from working.
 - A ball at rest starts only on a slope that beats its rolling loss by 1 in 10,000. So on felt it
   won't start on a slope of 1 in 20.
 - A ball that lands doesn't bounce, and skids at once to a roll. One that hits a rail's back, its tip
   or a corner bounces off, and one that comes between two rails too close for it can lodge there. A
   run ends at the floor, at a ball's third turn in a dip, when it has been off the track for 3
-  seconds, or with the step that takes it past 30 seconds.
+  seconds, or with the step that takes it past 30 seconds. A turn in a skid isn't counted, since the
+  ball's spin may yet carry it further.
 - A piece is straight at its very end, so a ball leaves an open one that ends overhanging, and can't
   finish on it.
 - Each track stands at its own distance from the wall, as do the two sides of a loop's crossing. A

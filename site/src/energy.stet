@@ -69,6 +69,20 @@ pub fn Energy.rolled(self, to: Head, toll: Head, kind: Kind) -> Energy {
   Energy { height, travel: motion - spin, spin, lost: @lost + paid }
 }
 
+// Skids to a height, with as much of this spin and travel as the ball can pay for. The rub has
+// taken the rest.
+pub fn Energy.skidded(self, to: Head, travel: Head, spin: Head) -> Energy {
+  claim follows(self, result)
+  claim if to + travel + spin <= @total() {
+    result.height == to and result.travel == travel and result.spin == spin
+  }
+
+  height = min(to, @total())
+  spun = min(spin, @total() - height)
+  kept = min(travel, @total() - height - spun)
+  Energy { height, travel: kept, spin: spun, lost: @lost + @total() - height - spun - kept }
+}
+
 // In the air a ball keeps its spin, so only its travel can be traded for height.
 pub fn Energy.flown(self, to: Head) -> Energy {
   claim follows(self, result) and result.spin == @spin and result.lost == @lost

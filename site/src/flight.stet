@@ -135,7 +135,12 @@ fn land(course: Course, ball: Ball, flight: Flight, spot: Spot, side: F64) -> Ba
     ..ball,
     x: here.position.x,
     energy: ball.energy.rolled(height, toll, ball.kind),
-    motion: :rolling(Roll { spot, is_forward: speed >= 0.0 }),
+    motion: :rolling(Roll {
+      spot,
+      is_forward: speed >= 0.0,
+      side,
+      has_skidded: flight.has_skidded,
+    }),
   }
 }
 

@@ -68,16 +68,19 @@ test "a slow ball that grazes a tip is lifted clear, though that loses it nothin
   for trial in random_trials(2052565893306646848, :solid, :plastic) { expect_fair_motion(trial) }
 }
 
-// A rolling ball covers what its speed says, no more and no less, and spins to match.
+// A rolling ball covers what its speed says, no more and no less, and spins to match unless it
+// skids.
 fn expect_true_pace(trial: Trial) {
   (course, moments) = (trial.scene.course, trial.outcome.moments)
   for i in 1..moments.size {
     (before, after) = (moments[i - 1], moments[i])
-    (:rolling(_), :rolling(roll)) = (before.motion, after.motion) else continue
+    (:rolling(was), :rolling(roll)) = (before.motion, after.motion) else continue
     moved = before.position().distance_to(after.position())
     expect after.position().distance_to(course.at(roll.spot).position) < 1e-8
-    expect after.rim_speed().is_near(after.speed(), 3e-4)
-    expect ((after.angle - before.angle).abs() * 0.02).is_near(moved, 1e-8)
+    if roll.skid is none { expect after.rim_speed().is_near(after.speed(), 3e-4) }
+    if was.skid is none and was.side == roll.side {
+      expect ((after.angle - before.angle).abs() * 0.02).is_near(moved, 1e-8)
+    }
 
     // A few micrometers from rest gain a ball only a nanometer or two, too little to give a speed.
     speed = (before.speed() + after.speed()) / 2.0
@@ -205,8 +208,11 @@ fn expect_rubs_on_its_wall(scene: Scene, before: Ball, after: Ball, rims: (F64, 
   slip = before.speed() + side * roll.way() * rims.0
   slip_after = after.speed() + side * roll.way() * rims.1
   (time, moved) = (after.time - before.time, before.position().distance_to(after.position()))
-  if slip.abs() < 3e-4 {
-    expect slip_after.abs() < 3e-4
+
+  // In a skid's last microseconds, its slip is too small to tell from rounding. And a ball with
+  // under 10 nm of motion is at rest, whichever way that goes.
+  if (slip.abs() < 3e-4 or before.energy.motion() < 10) and roll.skid is none {
+    expect slip_after.abs() < 3e-4 or after.energy.motion() < 10
     expect in_meters(after.energy.lost - before.energy.lost)
       .is_near(scene.resistance * pressing.abs() / 9.81 * moved, 1e-8)
     return
@@ -217,8 +223,11 @@ fn expect_rubs_on_its_wall(scene: Scene, before: Ball, after: Ball, rims: (F64, 
   expect (after.speed() - before.speed()).is_near((-9.81 * rise - rub) * time, 5e-4)
   expect (rims.1 - rims.0).is_near(-side * roll.way() * rub / before.kind.inertia * time, 5e-4)
   expect slip_after * (slip / slip.abs()) > -5e-4
+
+  // The ledger rounds to a nanometer of head, so a speed or a spin near zero is up to 0.2 mm/s out.
+  heat = rub * (slip + slip_after) / 2.0 * time / 9.81
   expect in_meters(after.energy.lost - before.energy.lost)
-    .is_near(rub * (slip + slip_after) / 2.0 * time / 9.81, 1e-7)
+    .is_near(heat, 1e-8 + rub.abs() * 3e-4 * time / 9.81)
 }
 
 // A landing keeps the ball's angular momentum about the point that it touches. Being set back on
@@ -247,6 +256,12 @@ fn expect_true_spin(trial: Trial) {
   for i in 1..moments.size {
     (before, after) = (moments[i - 1], moments[i])
     match (before.motion, after.motion) {
+      (:rolling(roll), :flying(flight))
+          if not roll.has_skidded and not course.edges[roll.spot.edge].is_tube => {
+        // Until a ball has changed walls, it leaves open track with the spin that suits the rail.
+        rim = -course.edges[roll.spot.edge].face * roll.way() * rim.abs()
+        expect (flight.spin_sense * after.rim_speed()).is_near(rim, 1e-9)
+      }
       (_, :flying(flight)) => expect (flight.spin_sense * after.rim_speed()).is_near(rim, 1e-9)
       (:flying(flight), :rolling(roll)) =>
         rim = rim_after_landing(course, before, flight, after, roll)
@@ -266,6 +281,10 @@ test "on any track, a ball's spin changes only as the wall that it's on rolls it
   surface: Surface,
 ) {
   for trial in random_trials(seed, kind, surface) { expect_true_spin(trial) }
+}
+
+test "a ball that has all but gripped is still rubbed as a skidding one" {
+  for trial in random_trials(16148000852711519142, :solid, :plastic) { expect_true_spin(trial) }
 }
 
 test "a ball that lands at the tip of a fold skids on the one wall that's there" {

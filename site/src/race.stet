@@ -69,7 +69,8 @@ pub fn Racer.flights(self) -> List<List<Vector>> {
   var paths = List<List<Vector>>()
   for index, event in @events {
     if event.happening is not :jumps | :flies_off | :drops_off { continue }
-    end = @events[index + 1..].first_where(later => later.happening != :clips) else continue
+    end = @events[index + 1..].first_where(later => later.happening is not :clips | :skids)
+      else continue
     paths.push(@outcome.moments[event.moment..=end.moment].map(ball => ball.position()))
   }
 

@@ -93,6 +93,10 @@ proof fn is_at_an_end(x: F64, edge: Edge) {
   claim if (x - edge.to.position.x).abs() <= 1e-13 { is_across_from(x, edge, 1.0) }
 }
 
+pub proof fn is_a_share(part: F64, whole: F64) {
+  claim if 0.0 < part < whole <= 1.0 { 0.0 <= part / whole <= 1.0 + 1e-15 }
+}
+
 pub proof fn stops_short(edge: Edge, fraction: F64, is_forward: Bool, share: F64) {
   spec part = ((if is_forward { 1.0 } else { 0.0 }) - fraction) * share
   spec x = edge.from.position.x + (edge.to.position.x - edge.from.position.x) * (fraction + part)

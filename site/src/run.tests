@@ -69,10 +69,17 @@ test "a ball dropped from the height of a loop's top leaves it at 27/17 of its r
   expect ball.position().y.is_near(0.1 + 0.2 * 27.0 / 17.0, 0.003)
 }
 
-test "in a tube, a ball only has to reach the top of a loop" {
-  expect run_along(loop_after(0.401, is_tube: true), 0.0, :solid).ending() == :finished
-  stalled = run_along(loop_after(0.399, is_tube: true), 0.0, :solid)
+// The least drop is between 45.2 and 45.4 cm, by integrating the skid in steps of 2 microseconds.
+test "in a tube, a ball has to reach the top of a loop, and pay for its skid on the inner wall" {
+  expect run_along(loop_after(0.455, is_tube: true), 0.0, :solid).ending() == :finished
+  stalled = run_along(loop_after(0.451, is_tube: true), 0.0, :solid)
   expect stalled.ending() == :stalled and take_off(stalled) is none
+}
+
+test "a ball that's fast enough to keep to a tube's outer wall loses nothing to a skid" {
+  expect run_along(loop_after(2.7 * 0.2 + 0.001, is_tube: true), 0.0, :solid).last().energy.lost
+    == 0
+  expect run_along(loop_after(2.7 * 0.2 - 0.005, is_tube: true), 0.0, :solid).last().energy.lost > 0
 }
 
 test "a ball that rolls off a dome leaves it where the slope's cosine is 10/17" {

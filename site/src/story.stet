@@ -10,6 +10,7 @@ pub type Happening =
   | drops_off
   | clips
   | lands
+  | skids
   | stalls
   | rolls_back
   | turns_back
@@ -31,6 +32,7 @@ pub fn events(course: Course, outcome: Run) -> List<Event> {
       continue
     }
 
+    if is_rocking(found, happening, outcome.moments[moment..]) { continue }
     if is_dead_stop(found, happening, ball) { _ = found.pop() }
     found.push(Event { happening, ball, moment })
   }
@@ -53,6 +55,12 @@ pub fn events(course: Course, outcome: Run) -> List<Event> {
     found.push(Event { happening: :ends(outcome.ending()), ball: outcome.last(), moment })
   }
 
+  // The first skid is put in afterward, since the rules above go by the event before.
+  if outcome.moments.find_where(ball => ball.has_skidded()) is some(after) {
+    skid = Event { happening: :skids, ball: outcome.moments[after - 1], moment: after - 1 }
+    found.insert(found.partition_point(event => event.moment < after), skid)
+  }
+
   found
 }
 
@@ -66,12 +74,10 @@ fn between(course: Course, before: Ball, after: Ball) -> Happening? {
     (:flying(was), :flying(now)) if now.has_clipped and not was.has_clipped => :clips
     (:flying(_), :rolling(_)) => :lands
 
-    // A ball that lands on a switchback rolls the wrong way at first. It only stalls when it stops
-    // on its way to the finish, and any turns after that are rocking.
-    (:rolling(was), :rolling(now)) if now.turns > was.turns => match now.is_forward {
-      true if now.turns == 1 => :turns_back
-      false if now.turns <= 2 => :stalls
-      else => none
+    (:rolling(was), :rolling(now)) if now.is_forward != was.is_forward => if now.is_forward {
+      :turns_back
+    } else {
+      :stalls
     }
     else => none
   }
@@ -84,6 +90,29 @@ fn is_skim(found: [Event], happening: Happening, ball: Ball) -> Bool {
     and ball.time - landed.ball.time < skim_time
 }
 
+// A ball that lands on a switchback rolls the wrong way at first, and turns back. It only stalls
+// when it stops on its way to the finish and gets no further, as a spinning one still can. Its
+// other turns are rocking.
+fn is_rocking(found: [Event], happening: Happening, onward: [Ball]) -> Bool {
+  match happening {
+    :turns_back => found.last()?.happening != :lands
+    :stalls => found.last()?.happening == :stalls or gets_further(onward)
+    else => false
+  }
+}
+
+// Whether a skidding ball gets past the place that it starts from, before it next leaves the track.
+fn gets_further(onward: [Ball]) -> Bool {
+  :rolling(start) = onward[0].motion else return false
+  if start.skid is none { return false }
+  for ball in onward {
+    :rolling(roll) = ball.motion else break
+    if (roll.spot.edge, roll.spot.fraction) > (start.spot.edge, start.spot.fraction) { return true }
+  }
+
+  false
+}
+
 // A ball that stalls at the instant that it turns has only come to rest.
 fn is_dead_stop(found: [Event], happening: Happening, ball: Ball) -> Bool {
   turn = found.last() else return false
@@ -91,7 +120,7 @@ fn is_dead_stop(found: [Event], happening: Happening, ball: Ball) -> Bool {
 }
 
 pub fn Event.is_trouble(self) -> Bool {
-  @happening is not :jumps | :lands | :turns_back | :ends(some(:finished))
+  @happening is not :jumps | :lands | :skids | :turns_back | :ends(some(:finished))
 }
 
 pub fn Event.words(self) -> Text {
@@ -102,6 +131,7 @@ pub fn Event.words(self) -> Text {
     :drops_off => "Falls off at {place}"
     :clips => "Clips the track at {place}"
     :lands => "Lands at {place}"
+    :skids => "Skids at {place}"
     :turns_back => "Turns back at {place}"
     :rolls_back => "Rolls back from {place}"
     :stalls if @ball.time == 0.0 => "Won't start from {place}"

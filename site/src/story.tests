@@ -49,7 +49,7 @@ test "a ball is followed for 30 seconds" {
 // This is the Switchbacks example, with its finish dragged up out of the ball's reach.
 test "a ball that turns round on a switchback is said to stall on the hill that stops it" {
   expect story_of("B3 E20 F36= I40= L36 N24 O14> Q3 U6 W20 N46", 0.015)
-    == ["Jumps from O14", "Lands at S4", "Turns back at R4", "Stalls at S35"]
+    == ["Skids at G39", "Jumps from O14", "Lands at T5", "Turns back at T5", "Stalls at T31"]
 }
 
 test "a ball that rolls to a stop the wrong way along a level piece stalls, and doesn't turn back" {
@@ -90,7 +90,8 @@ test "on any track, a ball gets no further than where it stalls, and moves after
     }
 
     if trial.outcome.ending() == :stalled {
-      expect told.last()?.happening is some(:stalls | :ends(some(:stalled)))
+      expect told.last_where(event => event.happening != :skids)?.happening
+        is some(:stalls | :ends(some(:stalled)))
     }
   }
 }

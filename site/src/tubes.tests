@@ -43,8 +43,9 @@ test "a loop that runs leftward holds both balls between two tubes" {
 
 test "a tube turns both balls back on a switchback" {
   tab = open_wall(Example.switchbacks.text)
-  expect tab.texts(css(".time")) == ["4.00 s", "4.38 s"]
+  expect tab.texts(css(".time")) == ["4.37 s", "5.17 s"]
   expect lowest_releases(tab) == ["278 cm along", "281 cm along"]
+  expect green(tab, :solid) == "0-51 130-278"
 }
 
 fn pieces(tab: BrowserTab) -> Text {
@@ -78,17 +79,17 @@ test "a switchback's tube is listed by its outer wall" {
 // The ball is on the floor of the last stretch either way, so it leaves with the same spin.
 test "a lid on the way to a jump doesn't change how the balls land" {
   tab = open_wall("plastic.both-0-B3t-E20t-F36t-I40t-L36t-N24t-O14g-Q3-U6-W20-Y46")
-  expect tab.texts(css(".time")) == ["4.00 s", "4.38 s"]
+  expect tab.texts(css(".time")) == ["4.37 s", "5.17 s"]
 }
 
 test "a ball that jumps from a tube climbs the slope that it lands on, as it does from open track" {
   tab = open_wall("plastic.solid-0-B3t-E20t-F36t-I40t-{each("L36", "L36t")}-N24g-R22-V10-R1")
-  expect tab.texts(css(".story")) == ["Jumps from N24. Lands at V9. Finishes at R1."]
+  expect tab.texts(css(".story")) == ["Skids at G39. Jumps from N24. Lands at V12. Finishes at R1."]
 }
 
 test "a ball that skids on a tube's roof can't make a climb that it otherwise would" {
   tab = open_wall("plastic.both-0-B2-R10t-L18t-R26-R34-H46")
-  expect tab.texts(css(".time")) == ["1.66 s", "No finish"]
+  expect tab.texts(css(".time")) == ["1.67 s", "No finish"]
   [_, solid] = tab.texts(css(".story")) else panic("there should be two stories")
   expect solid.starts_with("Skids at ") and solid.ends_with("15. Stalls at I45.")
   expect lowest_releases(tab) == ["None works", "7 cm along"]
