@@ -87,6 +87,15 @@ millimeters of track and at the mouth of each tube, and not between.
   the slope and the bend again from the path's positions. Another works out the force from the
   ball's positions alone, across brackets too, and fails on a pull of over 1% of its weight.
 
+**A ball skids when it changes walls, and only then.**
+
+- Proved: a moving ball that goes on from a change of walls is counted as having skidded, and no
+  other is. Nothing else starts a skid, not even a landing. A ball that takes off in a skid keeps
+  the sense of its spin through the flight. The ledger's rules above hold in a skid too.
+- Only tested: which wall a ball is recorded as being on, how hard it's rubbed, when it rolls again,
+  and what the story says. One test follows the spin through runs on random tracks, and checks each
+  step against Newton's laws.
+
 **Brackets sit only on whole holes, and no hole is used twice.**
 
 - Proved: this holds for every layout, across all of its tracks, whether it was made by dragging or

@@ -5,7 +5,7 @@ import ./energy { follows, gravity, head_for_speed, head_of }
 import ./pace { flies_in_time, is_on_path, is_placed, is_under_way, is_unmoved }
 import ./rails { Rails, Touch }
 import ./rounding
-import ./support { is_truly_told }
+import ./support { is_truly_told, skids_by_the_walls }
 import ./vector { Vector, is_heading }
 
 // A step is short enough that a ball can't pass through a rail unnoticed.
@@ -42,6 +42,7 @@ pub fn step(course: Course, rails: Rails, ball: Ball, flight: Flight) -> Ball {
   proved require identical(ball.motion, :flying(flight))
   claim follows(ball.energy, result.energy)
   claim is_truly_told(course, ball, result)
+  claim skids_by_the_walls(course, ball, result)
   claim if is_under_way(course, ball) { keeps_flying_pace(rails, ball, result) }
   claim if is_under_way(course, ball) { is_placed(course, result) and result.time >= ball.time }
   claim if is_under_way(course, ball) { ball.x - 0.03 <= result.x <= ball.x + 0.03 }
@@ -119,7 +120,10 @@ pub fn speed_after_skid(speed: F64, rim_speed: F64, inertia: F64) -> F64 {
 }
 
 fn land(course: Course, ball: Ball, flight: Flight, spot: Spot, side: F64) -> Ball {
-  claim follows(ball.energy, result.energy) and result.motion is :rolling(_)
+  claim follows(ball.energy, result.energy)
+  claim result.motion is :rolling(now)
+    and now.skid is none
+    and now.has_skidded == flight.has_skidded
   claim identical(result.time, ball.time) and identical(result.x, course.at(spot).position.x)
   claim if is_sound(course) and 0.0 <= spot.fraction <= 1.0 { is_on_path(course, result) }
 
@@ -152,6 +156,8 @@ fn bounce(rails: Rails, before: Ball, after: Ball, flight: Flight, touch: Touch)
   claim result.motion is :flying(now)
     and now.is_from_end == flight.is_from_end
     and (now.has_clipped or not flight.has_clipped)
+    and now.has_skidded == flight.has_skidded
+    and identical(now.spin_sense, flight.spin_sense)
   claim if is_heading(flight.heading)
       and is_heading(touch.outward)
       and 0.0 < touch.depth <= 0.02
@@ -177,7 +183,10 @@ fn knock(ball: Ball, flight: Flight, touch: Touch) -> Ball {
   )
   claim result.motion is :flying(after)
     and after.has_clipped == (flight.has_clipped or closing > 0.3)
-  claim result.motion is :flying(after) and after.is_from_end == flight.is_from_end
+  claim result.motion is :flying(after)
+    and after.is_from_end == flight.is_from_end
+    and after.has_skidded == flight.has_skidded
+    and identical(after.spin_sense, flight.spin_sense)
   claim follows(ball.energy, result.energy) and identical(result.time, ball.time)
   claim if is_heading(flight.heading)
       and is_heading(touch.outward)

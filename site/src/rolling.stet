@@ -10,7 +10,9 @@ import ./rails { rail_point }
 import ./rounding
 import ./skid { Skid, Slide }
 import ./spline { Sample }
-import ./support { has_run_out, is_at_finish, is_pulled_into_tube, is_truly_told, needs_pull }
+import ./support {
+  has_run_out, is_at_finish, is_pulled_into_tube, is_truly_told, needs_pull, skids_by_the_walls,
+}
 import ./vector { Vector }
 
 // A ball that has turned back this often has tried both ways out of a dip, and is staying there.
@@ -92,6 +94,7 @@ pub fn step(course: Course, resistance: F64, ball: Ball, roll: Roll) -> Ball {
   claim not is_pulled_into_tube(course, ball, result)
   claim if result.motion is :flying(_) { needs_pull(course, ball) or has_run_out(course, ball) }
   claim is_truly_told(course, ball, result)
+  claim skids_by_the_walls(course, ball, result)
   claim if is_at_finish(course, ball) and not needs_pull(course, ball) {
     result.motion is :ended(:finished)
   }
@@ -117,6 +120,9 @@ fn take_off(course: Course, ball: Ball, roll: Roll) -> Ball {
   claim result.motion is :flying(_)
     and is_unmoved(ball, result)
     and is_truly_told(course, ball, result)
+  claim result.motion is :flying(flight)
+    and flight.has_skidded == roll.has_skidded
+    and identical(flight.spin_sense, roll.spin_sense())
   claim if is_under_way(course, ball) { is_placed(course, result) }
 
   proof rounding.is_at_spot(course, roll.spot)
@@ -154,7 +160,8 @@ spec fn sets_out(ball: Ball, roll: Roll) -> Bool {
 spec fn is_fair_step(course: Course, roll: Roll, before: Ball, after: Ball) -> Bool {
   follows(before.energy, after.energy)
     and after.motion is :rolling(now)
-    and identical(now.side, roll.side)
+    and now.has_skidded == roll.has_skidded
+    and (now.skid is none or roll.skid is not none)
     and not is_pulled_into_tube(course, before, after)
 }
 
@@ -187,7 +194,7 @@ fn roll_on(course: Course, ball: Ball, roll: Roll, drag: F64) -> Ball {
 }
 
 fn skid_on(course: Course, ball: Ball, roll: Roll, push: F64) -> Ball {
-  proved require sets_out(ball, roll)
+  proved require sets_out(ball, roll) and roll.skid is not none
   claim is_fair_step(course, roll, ball, result)
   claim if is_under_way(course, ball) { is_in_step(course, roll, ball, result) }
 
@@ -233,7 +240,9 @@ fn go_across(course: Course, ball: Ball, roll: Roll, rub: Rub) -> Ball {
 
 // Goes this share of the way to the end of the edge, and is then as `next` says, but for its spot.
 fn go_partway(course: Course, ball: Ball, roll: Roll, rub: Rub, share: F64, next: Roll) -> Ball {
-  proved require sets_out(ball, roll) and identical(next.side, roll.side)
+  proved require sets_out(ball, roll)
+  proved require next.has_skidded == roll.has_skidded
+    and (next.skid is none or roll.skid is not none)
   claim is_fair_step(course, roll, ball, result)
   claim if is_under_way(course, ball) and 0.0 <= share <= 1.0 + 1e-15 {
     is_in_step(course, roll, ball, result)

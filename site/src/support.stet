@@ -66,3 +66,34 @@ pub spec fn is_truly_told(course: Course, before: Ball, after: Ball) -> Bool {
     else => true
   }
 }
+
+// Whether the ball is moving, and is held by the other wall from the one that it was last on. A
+// ball with under 10 nm of motion is at rest.
+pub spec fn changes_walls(course: Course, ball: Ball) -> Bool {
+  :rolling(roll) = ball.motion else return false
+  edge = course.edges.get(roll.spot.edge) else return false
+  push = push_from_rail(edge, roll.spot.fraction, ball.energy.travel)
+  is_on_other = if edge.is_tube {
+    push != 0.0 and roll.side != (if push < 0.0 { -edge.face } else { edge.face })
+  } else {
+    not (push < 0.0) and roll.side != edge.face
+  }
+
+  is_on_other and not (F64(ball.energy.travel + ball.energy.spin) / 1e9 < 1e-8)
+}
+
+// A change of walls is counted as a skid, and nothing else starts one. A ball that takes off in a
+// skid keeps the sense of its spin, all through its flight.
+pub spec fn skids_by_the_walls(course: Course, before: Ball, after: Ball) -> Bool {
+  has_changed = changes_walls(course, before)
+  match (before.motion, after.motion) {
+    (:rolling(was), :rolling(now)) => now.has_skidded == (was.has_skidded or has_changed)
+      and (now.skid is none or was.skid is not none or has_changed)
+    (:rolling(was), :flying(now)) => now.has_skidded == (was.has_skidded or has_changed)
+      and (was.skid is not some(sense) or identical(now.spin_sense, sense))
+    (:flying(was), :flying(now)) =>
+      now.has_skidded == was.has_skidded and identical(now.spin_sense, was.spin_sense)
+    (:flying(was), :rolling(now)) => now.has_skidded == was.has_skidded and now.skid is none
+    else => true
+  }
+}
