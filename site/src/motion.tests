@@ -372,3 +372,12 @@ test "a slow ball doesn't creep into a tight wedge, or sink through a face that 
   track = brackets(each("P15 R20> R23= U17", "P15 R20> P24= S20"))
   expect_solid_rails(Trial(track, :hollow, :plastic, 0))
 }
+
+// In turn, a skid goes through a turn back, out onto open track, and off a jump. The last ball
+// grips on a roof, and falls from it where the tube ends.
+test "a ball keeps its spin wherever a skid takes it" {
+  track = each("A34 X2= B10", "A4= I5 H7", "A2= G7 M6> R7 V14", "A16= G2= K10 C4")
+  trial = Trial(brackets(track), :hollow, :plastic, 0)
+  expect trial.outcome.moments.any(ball => ball.has_skidded())
+  expect_true_spin(trial)
+}

@@ -25,3 +25,11 @@ test "halfway through its time, a ball is a quarter of the way down a ramp" {
 test "a release mark past the end of the zone moves back to it" {
   expect race_of("felt.solid-300-A1-G9").lanes[0].mark == 49
 }
+
+// A ball can skid while it skims a tube's wall, which the story tells as part of one flight.
+test "a flight is drawn to its landing, though a skid is told on the way" {
+  racer = race_of("plastic.solid-0-A1-G9g-Q12-Q40").racers[0]
+  var told = copy racer.events
+  told.insert(1, Event { ..told[0], happening: :skids, moment: told[0].moment + 5 })
+  expect Racer { ..racer, events: told }.flights() == racer.flights()
+}

@@ -1,4 +1,5 @@
 import test_tabs { BrowserTab, css, open_tab, wait }
+import ./examples { Example }
 import ./page_helpers { green, open_wall, saved_wall }
 
 with test_tabs
@@ -137,4 +138,26 @@ test "a ball that's let go on an uphill mark is shown rolling back" {
   expect tab.texts(css(".callout")) == ["Solid: Rolls back from A2"]
   tab.type("Release point", "230")
   expect tab.texts(css(".story")) == ["Rolls back from W35. Stalls at W33."]
+}
+
+test "Loop and leap has no skid, and its lowest releases are on its first slope" {
+  tab = open_wall(Example.leap.text)
+  wait(1s)
+  expect tab.texts(css(".time")) == ["1.75 s", "1.85 s"]
+  expect tab.texts(css(".story")) == [
+    "Jumps from N23. Lands at X43. Finishes at X47.",
+    "Jumps from N23. Lands at W40. Finishes at X47.",
+  ]
+  expect answers(tab).map(answer => answer.cut(',').0) == ["36 cm along", "31 cm along"]
+}
+
+test "Too fast for the hill has no skid, and its lowest releases are before the hill" {
+  tab = open_wall(Example.hump.text)
+  wait(1s)
+  expect tab.texts(css(".time")) == ["1.17 s", "1.26 s"]
+  expect tab.texts(css(".story")) == [
+    "Flies off at R19. Lands at W42. Finishes at V47.",
+    "Flies off at R19. Lands at W39. Finishes at V47.",
+  ]
+  expect answers(tab).map(answer => answer.cut(',').0) == ["75 cm along", "75 cm along"]
 }

@@ -117,3 +117,50 @@ test "on any track, a ball that can't set off forward is said to roll back if it
       == (sets_off_backward and trial.outcome.last().time > 0.0)
   }
 }
+
+// These are all with the hollow ball, on plastic.
+fn skid_story(text: Str) -> Text {
+  trial = Trial(brackets(text), :hollow, :plastic, 0)
+  events(trial.scene.course, trial.outcome).map(event => event.words()).join(". ")
+}
+
+test "a ball that changes walls on its way back from a stall is said to stall just once" {
+  expect skid_story("A38 W15= C1= F48") == "Stalls at B1. Skids at B1"
+}
+
+test "a ball can stall while it's still skidding" {
+  expect skid_story("A34 X2= B10") == "Skids at R3. Stalls at I7"
+}
+
+test "a ball that stops in a skid, and is carried on by its spin, hasn't stalled" {
+  expect skid_story("A28 R5= E2= R26> Y46 I38= J6")
+    == "Skids at C3. Jumps from R26. Hits the floor at column 33"
+}
+
+test "a ball that changes walls as it leaves a tube skids before it jumps" {
+  expect skid_story("A37 X5= F3> O45 G17").starts_with("Skids at F3. Jumps from F3. ")
+}
+
+test "a ball that falls out of a tube without changing walls doesn't skid" {
+  trial = Trial(brackets("A4= G3 J2 P7"), :hollow, :plastic, 0)
+  expect skid_story("A4= G3 J2 P7") == "Falls off at G3. Lands at J2. Finishes at P7"
+  expect trial.outcome.last().time.is_near(0.552018847, 1e-9)
+}
+
+// This goes by the ledger, where the story goes by what the ball is marked with.
+test "on any track, one skid is told, in its turn, by the time that a ball's spin first slips" (
+  seed: u64,
+  kind: Kind,
+  surface: Surface,
+) {
+  for trial in random_trials(seed, kind, surface) {
+    told = events(trial.scene.course, trial.outcome)
+    skids = told.filter(event => event.happening == :skids)
+    expect skids.size <= 1 and every i in 1..told.size { told[i - 1].moment <= told[i].moment }
+    slip = trial.outcome.moments.find_where(ball => {
+      ball.motion is :rolling(_) and (ball.rim_speed() - ball.speed()).abs() > 1e-3
+    }) else continue
+
+    expect skids.size == 1 and skids[0].moment < slip and not skids[0].is_trouble()
+  }
+}
