@@ -12,27 +12,14 @@ only been tried in Chromium.
     stet test --thorough --scripts     # runs the tests
     stet release                       # writes the site to site/dist
 
-## Questions for the owner
+## A question for the owner
 
-The brief doesn't settle these, and each can make the page differ from a real wall. To see one, add
-`?wall=` and its text to the page's address.
-
-1. **Where may a ball be let go?** Releases are tried only from bracket 1 to where the track first
-   stops falling, even if that's a rise of a millimeter. The holes of
-   `plastic.solid-0-A1-B10-T20-V40` all go down, but the track bows up at its start, so the page says
-   "None works", though a ball let go past the bow would finish. Staff could instead mark where the
-   release zone begins and ends.
-2. **Should changing walls in a tube slow a ball?** Here its spin turns round for nothing. A real
-   ball skids. If it did so as it does at a landing, the Switchbacks example would take 4.85 s and
-   not 4.00, and the green would shrink on tracks with a climb after a tube.
-3. **Should staff choose which side the rail is on?** The page guesses, by the rule below, and can
-   guess wrong. In `plastic.solid-0-B2-J6-P12-Q16t-N19-K16g-N13-Q18-P21` the rail after the tube is
-   on the inside of the loop. A button to flip a length would end the guessing.
-4. **Does a ball that cheats still count?** One that flies off and happens to finish gets a time, and
-   can win. A release also works if its jump skips part of the track.
-5. **How far from the wall is each part?** The page doesn't keep track. A ball that takes off at a
-   crossing passes beside the other part, and may land on that same part just after, as in
-   `plastic.solid-0-A9-K27g-K2-L19t-I42`, which is said to work.
+**Should a ball that falls out of a tube keep its spin, if it has never changed walls?** In
+`?wall=plastic.hollow-0-A4t-G3-J2-P7` it leaves the tube from the wall that's opposite the open rail,
+and is given that rail's spin for nothing. That's kept because a run with no change of walls has to
+stay exactly as it was. With its own spin, this ball would take 0.68 s and not 0.55. Such a ball has
+left the track partway along a piece, so its release isn't green either way. To change it, remove
+`off_rail` from rolling.stet, and its case from the test of spin.
 
 ## Using it
 
@@ -197,9 +184,12 @@ The brief leaves these open.
   finish on it.
 - Each track stands at its own distance from the wall, as do the two sides of a loop's crossing. A
   rolling ball passes them all, and a flying one can hit any part of its own track, unless it's
-  already passing beside that part.
+  already passing beside that part. Distances from the wall aren't tracked, so a ball can pass beside
+  a part at a crossing, and land on it just after.
+- The rail's side is a guess, by the rule above and within its limit. Staff can't flip it.
 - A release **works** if the ball finishes, flies only from the ends of pieces, and clips nothing.
-  A ball that finishes after a mishap still gets a time and a place.
+  A clean jump that skips track still works. A ball that finishes after a mishap, such as flying off,
+  keeps its time and its place.
 - The **release zone** starts at bracket 1, and takes in each stretch, open or tube, until one ends at
   a higher hole than it began at. From there it goes on for as long as the track keeps falling. It
   never crosses a gap, and stops short of the floor.
@@ -208,6 +198,7 @@ The brief leaves these open.
   The lowest is the working one of least height. A higher one isn't always safer, so the green can
   have holes in it.
 - Times are to a hundredth of a second, and equal times share a place.
+- The risk to the last minute of saves, if the browser crashes, is accepted.
 
 ## The code
 
@@ -217,7 +208,7 @@ It's all in site/src.
 |-|-|
 | The wall | pegboard, track, layout, shapes, notation, examples |
 | Geometry | vector, spline, loops, course, rails |
-| Physics | energy, ball, rolling, flight, run |
+| Physics | energy, ball, rolling, skid, flight, run |
 | The claims' terms and lemmas | support, pace, rounding |
 | Answers | release, story, race, parts, names, labels, drawing |
 | State | workshop, selection, dragging, playback, survey, keys |

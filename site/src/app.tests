@@ -7,6 +7,11 @@ test "the page opens on a track with a loop and a jump" {
   expect tab.count(css(".bracket")) == 13 and tab.count(css(".channel")) == 11
 }
 
+test "How it works tells of skids, and of where a ball may be let go" {
+  topics = open_tab("/").texts(css("[aria-label='How it works'] strong"))
+  expect topics.has("Changing walls costs speed.") and topics.has("The holes say where to let go.")
+}
+
 test "the page fits a phone, and the zoom buttons cover nothing" {
   tab = open_tab("/")
   tab.resize(each(360, 800, 1280), 800)

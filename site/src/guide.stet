@@ -14,8 +14,16 @@ pub view Guide() {
       "A ball leaves wherever it would have to be pulled to stay on: too fast over a crest, or too slow at the top of a loop. A tube holds it in."
     </p>
     <p>
+      <strong>"Changing walls costs speed. "</strong>
+      "A ball that goes from a tube's floor to its roof is spinning the wrong way for it. It skids until its spin matches its speed, and the rubbing takes energy. A release can still work with a skid."
+    </p>
+    <p>
+      <strong>"The holes say where to let go. "</strong>
+      "Every centimeter is tried, from bracket 1 until a stretch ends at a higher hole, and on for as long as the track falls, but never across a gap. Where the track bows uphill, a ball rolls back."
+    </p>
+    <p>
       <strong>"Leave a margin. "</strong>
-      "These balls are 4 cm across. They roll without slipping, meet no air, and don't bounce when they land. Real ones do, so release from well inside the green, and try it before the last screw goes in."
+      "These balls are 4 cm across. They roll without slipping while they keep to one wall, meet no air, and don't bounce when they land. Real ones do, so release from well inside the green, and try it before the last screw goes in."
     </p>
     <p>
       "The holes are 5 cm apart. Where tracks cross, one stands further out from the wall, so the balls never meet."
