@@ -112,7 +112,13 @@ pub fn step(course: Course, resistance: F64, ball: Ball, roll: Roll) -> Ball {
   if roll.turns >= most_turns { return ball.ended(:stalled) }
   proof push_is_finite(edge, roll.spot.fraction, ball.speed())
   if held.skid is not none { return skid_on(course, ball, held, push) }
-  roll_on(course, ball, held, resistance * push.abs() / gravity)
+  drag = resistance * push.abs() / gravity
+  prove if is_under_way(course, ball) and 0.0 <= resistance <= 1.0 {
+    is_in_range(edge) and 0.0 <= ball.speed() <= 50.0 and push.abs() <= 1e20
+  }
+
+  prove if is_under_way(course, ball) and 0.0 <= resistance <= 1.0 { 0.0 <= drag <= 1e20 }
+  roll_on(course, ball, held, drag)
 }
 
 fn take_off(course: Course, ball: Ball, roll: Roll) -> Ball {
