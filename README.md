@@ -12,15 +12,6 @@ only been tried in Chromium.
     stet test --thorough --scripts     # runs the tests
     stet release                       # writes the site to site/dist
 
-## A question for the owner
-
-**Should a ball that falls out of a tube keep its spin, if it has never changed walls?** In
-`?wall=plastic.hollow-0-A4t-G3-J2-P7` it leaves the tube from the wall that's opposite the open rail,
-and is given that rail's spin for nothing. That's kept because a run with no change of walls has to
-stay exactly as it was. With its own spin, this ball would take 0.68 s and not 0.55. Such a ball has
-left the track partway along a piece, so its release isn't green either way. To change it, remove
-`off_rail` from rolling.stet, and its case from the test of spin.
-
 ## Using it
 
 - **Drag a bracket** to another hole, or **pull on the track** to bend it with a new one. The arrow
@@ -132,6 +123,35 @@ on bends whose lengths are worked out another way.
 columns are in sight, with one line for each bracket. On a phone the list scrolls sideways, and the
 track, the number and the hole show without scrolling. This is only tested, on the fullest wall.
 
+## Measuring a track
+
+Staff hang a straight, open ramp between two holes, and time a ball from rest at the top one to the
+bottom one. They enter the holes, and up to five times for each ball, from 0.5 to 20 s, with two
+decimals at most. The ramp is at least 100 cm long, falls by no more than 1 in 5, and takes no holes
+on the wall.
+
+- A ball's **likely** rolling resistance gives its mean time on that ramp. Its **least** gives its
+  quickest time less 0.1 s, but is never below zero. Its **most** gives its slowest plus 0.1 s.
+  They're shown to four decimals, and used unrounded. A ball with no times borrows the other's.
+- A bad entry is refused, and so are no times at all, and a mean that beats a ball with no loss.
+- Accepting chooses the surface **Measured**, where each ball races and gets its green at its own
+  likely resistance. So the hollow ball can win.
+- The measurement is part of the wall, and stays while another surface is chosen. Opening a wall
+  that has none keeps ours, and takes that wall's surface. One with its own replaces ours, and the
+  wall that had ours goes to Earlier walls, even if it's an example.
+
+## Safe releases
+
+On Polished, Plastic and Felt, the least resistance is half the likely one, and the most is double.
+A mark is **safe** for a ball when it, and the three marks on each side, work at all three, and it
+isn't in a tube. Places before bracket 1 are ignored, places past the zone's end fail, and mark 0
+can always be reached.
+
+**Only those three resistances are tried.** A safe release could still fail at one between them.
+
+The bracket list names the surface, and gives each racing ball's time, or how its run ends, and its
+safe ranges. Print is disabled until those are worked out.
+
 ## Which side the rail is on
 
 The rail can change sides only at a tube or a gap. Each length of open track between those is hung
@@ -173,6 +193,7 @@ The brief leaves these open.
 - A skid carries on through another change of walls, a turn back and the tube's end, and a ball that
   takes off in one keeps its spin. Nothing else starts such a skid. The story tells only a run's
   first, which is no mishap and doesn't stop a release from working.
+- A ball that falls out of a tube keeps its own spin, whichever wall it was on.
 - A ball at rest starts only on a slope that beats its rolling loss by 1 in 10,000. So on felt it
   won't start on a slope of 1 in 20.
 - A ball that lands doesn't bounce, and skids at once to a roll. One that hits a rail's back, its tip
