@@ -256,12 +256,6 @@ fn expect_true_spin(trial: Trial) {
   for i in 1..moments.size {
     (before, after) = (moments[i - 1], moments[i])
     match (before.motion, after.motion) {
-      (:rolling(roll), :flying(flight))
-          if not roll.has_skidded and not course.edges[roll.spot.edge].is_tube => {
-        // Until a ball has changed walls, it leaves open track with the spin that suits the rail.
-        rim = -course.edges[roll.spot.edge].face * roll.way() * rim.abs()
-        expect (flight.spin_sense * after.rim_speed()).is_near(rim, 1e-9)
-      }
       (_, :flying(flight)) => expect (flight.spin_sense * after.rim_speed()).is_near(rim, 1e-9)
       (:flying(flight), :rolling(roll)) =>
         rim = rim_after_landing(course, before, flight, after, roll)
@@ -379,5 +373,11 @@ test "a ball keeps its spin wherever a skid takes it" {
   track = each("A34 X2= B10", "A4= I5 H7", "A2= G7 M6> R7 V14", "A16= G2= K10 C4")
   trial = Trial(brackets(track), :hollow, :plastic, 0)
   expect trial.outcome.moments.any(ball => ball.has_skidded())
+  expect_true_spin(trial)
+}
+
+test "a ball that falls out of a tube keeps its own spin, though it has never changed walls" {
+  trial = Trial(brackets("A4= G3 J2 P7"), :hollow, :plastic, 0)
+  expect not trial.outcome.moments.any(ball => ball.has_skidded())
   expect_true_spin(trial)
 }

@@ -70,12 +70,6 @@ fn on_wall(edge: Edge, ball: Ball, roll: Roll, push: F64) -> Roll {
   Roll { ..roll, side, skid: roll.spin_sense(), has_skidded: true }
 }
 
-// A ball can fall out of a tube from the wall that's opposite the open rail. If it has never
-// changed walls, it's given that rail's spin. README.md has the question of whether it should be.
-fn off_rail(edge: Edge, roll: Roll) -> Roll {
-  if roll.has_skidded { roll } else { Roll { ..roll, side: edge.face } }
-}
-
 fn is_at_end(course: Course, roll: Roll) -> Bool {
   edge = course.edges[roll.spot.edge]
   if roll.is_forward {
@@ -105,7 +99,7 @@ pub fn step(course: Course, resistance: F64, ball: Ball, roll: Roll) -> Ball {
 
   edge = course.edges[roll.spot.edge]
   push = push_at(edge, edge.at(roll.spot.fraction), ball.speed())
-  if push < 0.0 and not edge.is_tube { return take_off(course, ball, off_rail(edge, roll)) }
+  if push < 0.0 and not edge.is_tube { return take_off(course, ball, roll) }
   held = on_wall(edge, ball, roll, push)
   if is_at_end(course, roll) { return run_out(course, ball, held) }
   if edge.is_kinked() { return ball.ended(:jammed) }

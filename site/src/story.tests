@@ -144,7 +144,7 @@ test "a ball that changes walls as it leaves a tube skids before it jumps" {
 test "a ball that falls out of a tube without changing walls doesn't skid" {
   trial = Trial(brackets("A4= G3 J2 P7"), :hollow, :plastic, 0)
   expect skid_story("A4= G3 J2 P7") == "Falls off at G3. Lands at J2. Finishes at P7"
-  expect trial.outcome.last().time.is_near(0.552018847, 1e-9)
+  expect trial.outcome.last().time.is_near(0.675888562, 1e-9)
 }
 
 // This goes by the ledger, where the story goes by what the ball is marked with.

@@ -83,7 +83,8 @@ pub spec fn changes_walls(course: Course, ball: Ball) -> Bool {
 }
 
 // A change of walls is counted as a skid, and nothing else starts one. A ball that takes off in a
-// skid keeps the sense of its spin, all through its flight.
+// skid keeps the sense of its spin, all through its flight. So does one that the track can't hold,
+// whose spin suits the wall that it was last on.
 pub spec fn skids_by_the_walls(course: Course, before: Ball, after: Ball) -> Bool {
   has_changed = changes_walls(course, before)
   match (before.motion, after.motion) {
@@ -91,6 +92,9 @@ pub spec fn skids_by_the_walls(course: Course, before: Ball, after: Ball) -> Boo
       and (now.skid is none or was.skid is not none or has_changed)
     (:rolling(was), :flying(now)) => now.has_skidded == (was.has_skidded or has_changed)
       and (was.skid is not some(sense) or identical(now.spin_sense, sense))
+      and (was.skid is not none
+        or not needs_pull(course, before)
+        or identical(now.spin_sense, -was.side * (if was.is_forward { 1.0 } else { -1.0 })))
     (:flying(was), :flying(now)) =>
       now.has_skidded == was.has_skidded and identical(now.spin_sense, was.spin_sense)
     (:flying(was), :rolling(now)) => now.has_skidded == was.has_skidded and now.skid is none

@@ -111,3 +111,7 @@ test "in a loop of tube, only a ball that's slow enough to change walls skids" {
   expect tab.texts(css(".story")) == ["Finishes at V46.", "Finishes at V46."]
   expect lowest_releases(tab) == ["54 cm along", "51 cm along"]
 }
+
+test "a ball that falls out of a tube lands with its own spin, and not the open rail's" {
+  expect open_wall("plastic.hollow-0-A4t-G3-J2-P7").texts(css(".time")) == ["0.68 s"]
+}
