@@ -39,7 +39,7 @@ pub view Board() {
 }
 
 view TrackPicture(lane: Int) {
-  live spans = workshop.race.lanes.get(lane).map(it => drawing.span_paths(it.scene.course)) else []
+  live spans = workshop.race.lanes.get(lane).map(it => drawing.span_paths(it.course)) else []
 
   last = workshop.layout.tracks.get(lane)?.brackets.last() else return
 

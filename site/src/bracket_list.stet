@@ -18,7 +18,7 @@ const columns: List<data_table.Column> = [
 fn all_fittings() -> List<parts.Fitting> {
   var all = List<parts.Fitting>()
   for index, lane in workshop.race.lanes {
-    all.append(parts.fittings(index, workshop.layout.tracks[index].brackets, lane.scene.course))
+    all.append(parts.fittings(index, workshop.layout.tracks[index].brackets, lane.course))
   }
 
   all
@@ -36,7 +36,7 @@ pub view BracketList() {
       </button>
     </div>
     for index, lane in workshop.race.lanes key index {
-      lengths = parts.cut_lengths(lane.scene.course).map(length => "{length} cm")
+      lengths = parts.cut_lengths(lane.course).map(length => "{length} cm")
       count = workshop.layout.tracks[index].brackets.size
       <p class="cutting lane-{index}">
         <strong>"{names.track_name(index)}: "</strong>
@@ -50,7 +50,7 @@ pub view BracketList() {
 
 pub view Problems() {
   for index, lane in workshop.race.lanes key index {
-    for problem in parts.problems(lane.scene.course) {
+    for problem in parts.problems(lane.course) {
       <p class="alert warning">"The {names.track_name(index).lower_ascii()} track {problem}."</p>
     }
   }

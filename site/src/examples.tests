@@ -13,7 +13,8 @@ fn troubles(example: Example) -> List<Happening> {
 
 test "each example can be made to work by moving its release" (example: Example, kind: Kind) {
   for lane in Race(example.layout()).lanes {
-    expect lane.marks.any(spot => release.works_from(lane.scene, kind, spot))
+    scene = lane.scene(example.layout().resistances(kind).likely)
+    expect lane.marks.any(spot => release.works_from(scene, kind, spot))
   }
 }
 

@@ -71,11 +71,18 @@ pub fn random_tracks(seed: u64) -> List<List<Bracket>> {
   [wild_track(seed), downhill_track(seed), tube_track(seed)].filter(track => can_hang(track))
 }
 
+// A measured surface can have any resistance from 0 to 0.2. The track's holes pick one, so that a
+// failure can be run again.
+pub fn resistance_on(track: [Bracket], surface: Surface) -> F64 {
+  pick = track.sum(bracket => Int(bracket.hole.column))
+  surface.resistance else [0.0, 0.0017, 0.0287, 0.1, 0.1529, 0.2][pick % 6]
+}
+
 // A run, and the scene that it's in.
 pub data Trial { scene: Scene, outcome: Run }
 
 pub fn Trial.new(track: [Bracket], kind: Kind, surface: Surface, mark: Int) -> Trial {
-  scene = Scene(Course(track), surface.resistance)
+  scene = Scene(Course(track), resistance_on(track, surface))
   Trial { scene, outcome: run.release(scene, kind, release.marks(scene.course)[mark]) }
 }
 

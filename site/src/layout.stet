@@ -1,14 +1,18 @@
 // Everything that's on the wall. Every change to it is made here, where the brackets' rule is kept.
+import ./energy { Kind }
+import ./measurement { Measurement, Resistances }
 import ./pegboard { Hole }
 import ./track { Balls, Bracket, Mark, Span, Track, can_hang, max_brackets }
 
 pub const max_tracks = 3
 
-// A rolling ball is held back by this fraction of the force that presses it on the track.
-pub table Surface | label: Str | resistance: F64 {
+// A rolling ball is held back by this fraction of the force that presses it on the track. On a
+// measured surface, each ball has its own.
+pub table Surface | label: Str | resistance: F64? {
   polished        | "Polished" | 0.005
   plastic         | "Plastic"  | 0.015
   felt            | "Felt"     | 0.05
+  measured        | "Measured" | none
 }
 
 pub table Refusal   | message: Str {
@@ -18,9 +22,15 @@ pub table Refusal   | message: Str {
   too_many_tracks   | "The wall has room for three tracks."
   last_track        | "The wall needs at least one track."
   no_room           | "There's no room for that here. Move the brackets apart first."
+  not_measured      | "Measure the track first."
 }
 
-pub type Layout { pub readonly tracks: List<Track>, pub readonly surface: Surface }
+pub type Layout {
+  pub readonly tracks: List<Track>,
+  pub readonly surface: Surface,
+  pub readonly measurement: Measurement? = none,
+}
+  claim @surface != :measured or @measurement is not none
   claim 1 <= @tracks.size <= max_tracks
   claim every track in @tracks { 2 <= track.brackets.size <= max_brackets }
   claim every track in @tracks { can_hang(track.brackets) }
@@ -67,9 +77,13 @@ pub fn Layout.has_bracket(self, lane: Int, index: Int) -> Bool {
   0 <= lane < @tracks.size and 0 <= index < @tracks[lane].brackets.size
 }
 
+spec fn has_same_surface(before: Layout, after: Layout) -> Bool {
+  after.surface == before.surface and after.measurement == before.measurement
+}
+
 // The surface and the other tracks are as they were, and so are this track's ball and release.
 spec fn differs_only_in_brackets(before: Layout, after: Layout, lane: Int) -> Bool {
-  after.surface == before.surface
+  has_same_surface(before, after)
     and after.tracks.size == before.tracks.size
     and every other, track in before.tracks {
       after.tracks[other].balls == track.balls
@@ -181,7 +195,7 @@ pub fn Layout.add_track(edit self, from: Hole, to: Hole) {
   claim if fails { identical(self, old self) } else { @tracks == old @tracks + [ramp(from, to)] }
   claim succeeds
     == (old @tracks.size < 3 and from != to and old @is_free(from) and old @is_free(to))
-  claim @surface == old @surface
+  claim has_same_surface(old self, self)
 
   if @tracks.size == max_tracks { fail Refusal.too_many_tracks }
   if from == to or not @is_free(from) or not @is_free(to) { fail Refusal.hole_taken }
@@ -193,7 +207,7 @@ pub fn Layout.remove_track(edit self, lane: Int) {
   claim succeeds == (old @tracks.size > 1)
   claim if fails { identical(self, old self) }
   claim if succeeds { @tracks == (old @tracks)[..lane] + (old @tracks)[lane + 1..] }
-  claim @surface == old @surface
+  claim has_same_surface(old self, self)
 
   if @tracks.size == 1 { fail Refusal.last_track }
   _ = @tracks.remove(lane)
@@ -201,7 +215,7 @@ pub fn Layout.remove_track(edit self, lane: Int) {
 
 pub fn Layout.set_balls(edit self, lane: Int, balls: Balls) {
   require 0 <= lane < @tracks.size
-  claim @surface == old @surface and @tracks.size == old @tracks.size
+  claim has_same_surface(old self, self) and @tracks.size == old @tracks.size
   claim every at, was in old @tracks {
     @tracks[at] == if at == lane { Track { ..was, balls } } else { was }
   }
@@ -211,7 +225,7 @@ pub fn Layout.set_balls(edit self, lane: Int, balls: Balls) {
 
 pub fn Layout.set_release(edit self, lane: Int, release: Mark) {
   require 0 <= lane < @tracks.size
-  claim @surface == old @surface and @tracks.size == old @tracks.size
+  claim has_same_surface(old self, self) and @tracks.size == old @tracks.size
   claim every at, was in old @tracks {
     @tracks[at] == if at == lane { Track { ..was, release } } else { was }
   }
@@ -220,7 +234,26 @@ pub fn Layout.set_release(edit self, lane: Int, release: Mark) {
 }
 
 pub fn Layout.set_surface(edit self, surface: Surface) {
-  claim @surface == surface and @tracks == old @tracks
+  claim succeeds == (surface != :measured or @measurement is not none)
+  claim @surface == if succeeds { surface } else { old @surface }
+  claim @tracks == old @tracks and @measurement == old @measurement
 
+  if surface == :measured and @measurement is none { fail Refusal.not_measured }
   @surface = surface
+}
+
+// Takes a measurement in place of any that the wall had, and chooses it as the surface.
+pub fn Layout.measure(edit self, measurement: Measurement) {
+  claim @measurement == measurement and @surface == :measured and @tracks == old @tracks
+
+  @measurement = measurement
+  @surface = :measured
+}
+
+pub fn Layout.resistances(self, kind: Kind) -> Resistances {
+  if @surface.resistance is some(likely) {
+    return Resistances { least: likely / 2.0, likely, most: likely * 2.0 }
+  }
+
+  (@measurement else panic("the surface wasn't measured")).resistances(kind)
 }

@@ -1,7 +1,11 @@
 // A layout as a line of text that's safe in a link, such as "plastic.both-0-A1-C5t-D9g-F12-F20".
 // After the surface, each track has its balls, its release mark and its holes. A t after a hole
 // begins a tube, and a g begins a gap.
+//
+// A measurement is joined to the surface, as in "measured_U2_X47_350-360_440". That's the ramp's
+// top and bottom, and then the solid and the hollow ball's times in hundredths of a second.
 import ./layout { Layout, Surface }
+import ./measurement { Measurement, Ramp, Time }
 import ./pegboard { hole_named }
 import ./track { Balls, Bracket, Mark, Span, Track }
 
@@ -12,8 +16,16 @@ table suffix(span: Span) -> Str {
 }
 
 pub fn write(layout: Layout) -> Text {
-  "{layout.surface.name}.{layout.tracks.map(write_track).join(".")}"
+  measured = layout.measurement.map(it => "_{write_measurement(it)}") else ""
+  "{layout.surface.name}{measured}.{layout.tracks.map(write_track).join(".")}"
 }
+
+fn write_measurement(measured: Measurement) -> Text {
+  holes = "{measured.ramp.top.name()}_{measured.ramp.bottom.name()}"
+  "{holes}_{write_times(measured.solid)}_{write_times(measured.hollow)}"
+}
+
+fn write_times(times: [Time]) -> Text { times.map(time => "{time}").join("-") }
 
 fn write_track(track: Track) -> Text {
   holes = track.brackets.map(bracket => "{bracket.hole.name()}{suffix(bracket.onward)}")
@@ -22,15 +34,31 @@ fn write_track(track: Track) -> Text {
 
 // The text may come from anyone, so the layout is rebuilt by the same steps that a person takes.
 pub fn read(text: Str) -> Layout? {
-  (surface, tracks) = text.cut('.')
+  (head, tracks) = text.cut('.')
   var layout: Layout? = none
   for part in (try tracks).split('.') {
     layout = with_track(layout, try read_track(part)) catch _ { return none }
   }
 
   var whole = try layout
-  whole.set_surface(try Surface.from_name(surface))
+  (surface, measured) = head.cut('_')
+  if measured is some(written) { whole.measure(try read_measurement(written)) }
+  whole.set_surface(try Surface.from_name(surface)) catch _ { return none }
   whole
+}
+
+fn read_measurement(text: Str) -> Measurement? {
+  [top, bottom, solid, hollow] = text.split('_').list() else return none
+  ramp = Ramp { top: try hole_named(top), bottom: try hole_named(bottom) }
+  Measurement(ramp, try read_times(solid), try read_times(hollow)) catch _ { return none }
+}
+
+fn read_times(text: Str) -> List<Time>? {
+  var times = List<Time>()
+  if text.is_empty() { return times }
+  for word in text.split('-') { times.push(try Time.of(try word.parse_digits(10))) }
+
+  times
 }
 
 fn read_track(text: Str) -> Track? {

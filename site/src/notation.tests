@@ -10,6 +10,7 @@ type Change =
   | add_track(Hole, Hole)
   | remove_track(Lane)
   | choose(Lane, Balls, Mark, Surface)
+  | measure(List<Time>, List<Time>)
 
 fn apply(edit layout: Layout, change: Change) {
   tracks = layout.tracks.size
@@ -24,6 +25,10 @@ fn apply(edit layout: Layout, change: Change) {
       layout.set_balls(lane % tracks, balls)
       layout.set_release(lane % tracks, mark)
       layout.set_surface(surface)
+    }
+    :measure(solid, hollow) => {
+      ramp = Ramp { top: Hole { column: 42, row: 16 }, bottom: Hole { column: 2, row: 24 } }
+      layout.measure(Measurement(ramp, solid[..min(solid.size, 5)], hollow[..min(hollow.size, 5)]))
     }
   }
 }
@@ -59,3 +64,39 @@ test "text that breaks a rule of the wall isn't read" {
   )
   expect read(text) is none
 }
+
+test "a measurement is written after the surface, whichever is chosen" {
+  text = each(
+    "measured_U2_X47_350-360-355_440-460.solid-0-A1-B2",
+    "felt_U2_X47_355_.solid-0-U2-X47",
+    "measured_U47_X2__2000.solid-0-A1-B2",
+  )
+  expect read(text).map(write) == text
+}
+
+test "text with a measurement that would be refused isn't read, though another surface is chosen" {
+  surface = each("measured", "felt")
+  expect read("{surface}_U2_X47_355_.solid-0-A1-B2") is not none
+  measured = each(
+    "",
+    "U2_X47_355",
+    "U2_X47_355__",
+    "U2_X47__",
+    "U2_X47_300_",
+    "U2_X47_355_300",
+    "U2_X47_abc_",
+    "U2_X47_2500_",
+    "U2_X47_49-900_",
+    "U2_X47_-355_",
+    "U2_X47_99999999999999999999_",
+    "U2_X47_355-355-355-355-355-355_",
+    "U2_X49_355_",
+    "X2_U47_355_",
+    "U2_U47_355_",
+    "U2_V20_355_",
+    "P2_X41_355_",
+  )
+  expect read("{surface}_{measured}.solid-0-A1-B2") is none
+}
+
+expect read("measured.solid-0-A1-B2") is none

@@ -16,7 +16,7 @@ test "a fold and a bulge are problems, and no example has either" {
   expect problems(Course(brackets("A1 K11 F6"))) == ["bends too tightly for a ball at K11"]
   expect problems(Course(brackets("A1 Z10 Z40 A48"))) == ["bulges off the board at Z11"]
   for example in Example.all {
-    for lane in Race(example.layout()).lanes { expect problems(lane.scene.course) == [] }
+    for lane in Race(example.layout()).lanes { expect problems(lane.course) == [] }
   }
 }
 

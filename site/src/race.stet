@@ -3,6 +3,7 @@ import ./ball { Ball }
 import ./course { Course, Spot }
 import ./energy { Kind }
 import ./layout { Layout }
+import ./rails { Rails }
 import ./release
 import ./run { Run, Scene }
 import ./story { Event }
@@ -10,7 +11,7 @@ import ./track { Balls, Track }
 import ./vector { Vector }
 
 // A track, worked out. `mark` is its release, moved back if the zone no longer reaches it.
-pub data Lane { scene: Scene, marks: List<Spot>, mark: Int }
+pub data Lane { course: Course, rails: Rails, marks: List<Spot>, mark: Int }
 
 pub data Racer { lane: Int, kind: Kind, outcome: Run, events: List<Event> }
 
@@ -24,22 +25,27 @@ pub fn kinds(balls: Balls) -> List<Kind> {
   }
 }
 
-pub fn Lane.new(track: Track, resistance: F64) -> Lane {
-  scene = Scene(Course(track.brackets), resistance)
-  marks = release.marks(scene.course)
+pub fn Lane.new(track: Track) -> Lane {
+  course = Course(track.brackets)
+  marks = release.marks(course)
   mark = min(track.release, marks.size - 1)
-  Lane { scene, marks, mark }
+  Lane { course, rails: Rails(course), marks, mark }
 }
 
-pub fn Lane.height_of(self, mark: Int) -> F64 { @scene.course.at(@marks[mark]).position.y }
+pub fn Lane.scene(self, resistance: F64) -> Scene {
+  Scene { course: @course, rails: @rails, resistance }
+}
+
+pub fn Lane.height_of(self, mark: Int) -> F64 { @course.at(@marks[mark]).position.y }
 
 pub fn Race.new(layout: Layout) -> Race {
-  lanes = layout.tracks.map(track => Lane(track, layout.surface.resistance))
+  lanes = layout.tracks.map(track => Lane(track))
   var racers = List<Racer>()
   for index, lane in lanes {
     for kind in kinds(layout.tracks[index].balls) {
-      outcome = run.release(lane.scene, kind, lane.marks[lane.mark])
-      events = story.events(lane.scene.course, outcome)
+      scene = lane.scene(layout.resistances(kind).likely)
+      outcome = run.release(scene, kind, lane.marks[lane.mark])
+      events = story.events(lane.course, outcome)
       racers.push(Racer { lane: index, kind, outcome, events })
     }
   }

@@ -33,3 +33,20 @@ test "a flight is drawn to its landing, though a skid is told on the way" {
   told.insert(1, Event { ..told[0], happening: :skids, moment: told[0].moment + 5 })
   expect Racer { ..racer, events: told }.flights() == racer.flights()
 }
+
+fn ramp_times(head: Str) -> List<Int?> {
+  race_of("{head}.both-0-U2-X47").racers.map(racer => racer.hundredths())
+}
+
+test "on a measured surface, each ball takes its own mean time on the test ramp" {
+  expect ramp_times("measured_U2_X47_350-360-355_440-460") == [355, 450]
+  expect ramp_times("measured_U2_X47_450_360") == [450, 360]
+}
+
+test "a ball that borrows a resistance still has its own spin" {
+  expect ramp_times("measured_U2_X47_350-360-355_") == [355, 387]
+}
+
+test "a measurement changes nothing while another surface is chosen" {
+  expect ramp_times("plastic_U2_X47_450_360") == ramp_times("plastic")
+}

@@ -1,5 +1,5 @@
 import random
-import ./helpers { Trial, brackets, random_tracks }
+import ./helpers { Trial, brackets, random_tracks, resistance_on }
 import ./layout { Surface }
 import ./pegboard { Hole }
 import ./story
@@ -108,7 +108,8 @@ test "where the holes never go up, no release that works is lower than the one r
 ) {
   set_time_limit(120s)
 
-  scene = Scene(Course(falling_track(seed)), surface.resistance)
+  track = falling_track(seed)
+  scene = Scene(Course(track), resistance_on(track, surface))
   var heights = List<F64>(), along = 0.0, mark = 0
   for index, edge in scene.course.edges {
     if edge.to.position.y < 0.02 { break }

@@ -59,7 +59,7 @@ pub view Release() {
 
 view Lowest(kind: Kind) {
   live verdicts = survey.verdicts(kind)
-  live lowest = lowest_working(@lane.scene.course, @lane.marks, try @verdicts)
+  live lowest = lowest_working(@lane.course, @lane.marks, try @verdicts)
 
   <div class="answer {kind.name}" aria-busy={@verdicts is none}>
     <svg viewBox="-2.3 -2.3 4.6 4.6" aria-hidden="true">
@@ -103,7 +103,7 @@ pub view WorkingStripes() {
       <path
         class="stripe {kind.name}"
         d={drawing.beside(
-          @lane.scene.course,
+          @lane.course,
           @lane.marks[first..=last],
           0.034 + 0.014 * F64(order),
         )}

@@ -25,6 +25,11 @@ fn set_balls(balls: Balls) {
   workshop.change(layout => layout.set_balls(lane, balls))
 }
 
+fn tip_for(surface: Surface) -> Text {
+  resistance = surface.resistance else return "Each ball's own rolling resistance, on every track"
+  "Rolling resistance {resistance}, on every track"
+}
+
 pub view Settings() {
   live lanes = List.filled_by(workshop.layout.tracks.size, lane => lane)
 
@@ -76,9 +81,10 @@ pub view Settings() {
       "Surface"
       <div class="segmented" role="group" aria-label="Surface of every track">
         for surface in Surface.all {
+          if surface == :measured and workshop.layout.measurement is none { continue }
           <button
             aria-pressed={surface == workshop.layout.surface}
-            data-tip="Rolling resistance {surface.resistance}, on every track"
+            data-tip={tip_for(surface)}
             on.click={workshop.change(layout => layout.set_surface(surface))}
           >
             {surface.label}

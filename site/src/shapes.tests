@@ -8,7 +8,7 @@ test "a loop that's added to a ramp turns the ball upside down and back, whichev
   var layout = wall(each("plastic.solid-0-A4-V45", "plastic.solid-0-A45-V4"))
   add(edit layout, :looping, 0, 0)
   race = Race(layout)
-  edges = race.lanes[0].scene.course.edges
+  edges = race.lanes[0].course.edges
   expect edges.any(edge => edge.normal(edge.from).y < -0.99)
   expect edges.all(edge => not edge.is_kinked())
   expect release.works(race.racers[0].outcome)
