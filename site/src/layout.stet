@@ -250,6 +250,14 @@ pub fn Layout.measure(edit self, measurement: Measurement) {
   @surface = :measured
 }
 
+// This wall as it's opened in place of ours. If it has no measurement, it takes over the one we had.
+pub fn Layout.opened_over(self, ours: Layout) -> Layout {
+  claim result.tracks == @tracks and result.surface == @surface
+  claim result.measurement == if @measurement is none { ours.measurement } else { @measurement }
+
+  Layout { ..self, measurement: if @measurement is none { ours.measurement } else { @measurement } }
+}
+
 pub fn Layout.resistances(self, kind: Kind) -> Resistances {
   if @surface.resistance is some(likely) {
     return Resistances { least: likely / 2.0, likely, most: likely * 2.0 }

@@ -4,8 +4,10 @@ import icons { Icon }
 import router
 import widgets/menus
 import widgets/toasts
+import ./energy { Kind }
 import ./examples { Example }
 import ./layout { Layout }
+import ./names
 import ./notation
 import ./selection
 import ./workshop
@@ -28,10 +30,14 @@ fn open_wall(wall: Layout) {
   selection.pick(0, none)
 }
 
+// Two walls may differ only in their measurements, so those are told too.
 fn summary(wall: Layout) -> Text {
   first = wall.tracks[0].brackets
   count = wall.tracks.sum(track => track.brackets.size)
-  "{count} brackets, {first[0].hole.name()} to {first[first.size - 1].hole.name()}"
+  shape = "{count} brackets, {first[0].hole.name()} to {first[first.size - 1].hole.name()}"
+  measured = wall.measurement else return shape
+  likely = Kind.all.map(kind => names.resistance(measured.resistances(kind).likely))
+  "{shape}, measured at {likely.join(" and ")}"
 }
 
 action copy_link() {
@@ -87,7 +93,7 @@ view EarlierWalls() {
     view label() { "Earlier walls" <Icon name={icons.chevron_down}/> }
     for index, wall in reverse workshop.earlier_walls key index {
       <menus.MenuItem on.click={open_wall(wall)}>
-        "Wall {index + 1}: {summary(wall)}"
+        <span class="earlier">"Wall {index + 1}: {summary(wall)}"</span>
       </menus.MenuItem>
     }
   </menus.Menu>

@@ -11,4 +11,6 @@ pub fn centimeters(meters: F64) -> Text { "{(meters * 100.0).to_fixed(1)} cm" }
 
 pub fn seconds(hundredths: Int) -> Text { "{hundredths / 100}.{(hundredths % 100).zero_pad(2)} s" }
 
+pub fn resistance(figure: F64) -> Text { figure.to_fixed(4) }
+
 expect seconds(107) == "1.07 s" and centimeters(0.456) == "45.6 cm"

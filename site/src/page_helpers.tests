@@ -1,6 +1,9 @@
 import test_tabs { BrowserTab, css, open_blank_tab }
 import ./energy { Kind }
 
+// A measurement as it's written after a surface: U2 to X47, with three solid times and two hollow.
+pub const five_times = "_U2_X47_350-360-355_440-460"
+
 // Opens the page with this wall already saved.
 pub fn open_wall(text: Str) -> BrowserTab {
   tab = open_blank_tab()

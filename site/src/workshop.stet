@@ -44,14 +44,18 @@ pub fn change(make: fn(edit Layout) fails Refusal) -> ignorable Bool {
   true
 }
 
-// Puts up another wall in place of this one, which is set aside unless it's an example.
+// Puts up another wall in place of this one. That's set aside, unless it's an example and leaves
+// no measurement behind.
 pub fn open(other: Layout) {
-  text = notation.write(@kept)
-  if other != @kept and Example.all.all(example => example.text != text) {
+  opened = other.opened_over(@kept)
+  is_example = Example.all.any(example => example.layout().opened_over(@kept) == @kept)
+  loses_measurement = @kept.measurement is not none and opened.measurement != @kept.measurement
+  if opened != @kept and (loses_measurement or not is_example) {
+    text = notation.write(@kept)
     @set_aside.change(it => if not it.walls.has(text) { it.walls.push(text) })
   }
 
-  replace_with(other)
+  replace_with(opened)
 }
 
 fn replace_with(changed: Layout) {

@@ -1,6 +1,6 @@
 import random
 import test_tabs { BrowserTab, css, open_tab, role }
-import ./page_helpers { open_wall, saved_wall }
+import ./page_helpers { five_times, open_wall, saved_wall }
 
 with test_tabs
 
@@ -126,4 +126,48 @@ test "earlier walls are listed once each, the latest first, and examples aren't 
   expect listed_walls(tab) == ["Wall 2: 5 brackets, B2 to M20", "Wall 1: 2 brackets, A1 to K9"]
   tab.resize(320, 800)
   expect not tab.overflows_horizontally(css("html"))
+}
+
+fn with_measurement(wall: Str, measured: Str) -> Text {
+  (surface, tracks) = wall.cut('.')
+  "{surface}{measured}.{tracks else ""}"
+}
+
+test "a wall with no measurement keeps ours, and brings its own surface" {
+  tab = open_wall("measured{five_times}.solid-0-A1-K9")
+  tab.visit("/?wall=felt.solid-0-B2-C9")
+  expect saved_wall(tab) == "felt{five_times}.solid-0-B2-C9"
+  tab.click("Measured")
+  expect saved_wall(tab) == "measured{five_times}.solid-0-B2-C9"
+  expect listed_walls(tab) == ["Wall 1: 2 brackets, A1 to K9, measured at 0.0155 and 0.0287"]
+}
+
+test "going from one unchanged example to another keeps the measurement, and sets nothing aside" {
+  tab = open_wall(with_measurement(Example.ramp.text, five_times))
+  for example in [Example.leap, Example.leap, Example.fastest_way, Example.hump] {
+    choose(tab, example.title)
+    expect saved_wall(tab) == with_measurement(example.text, five_times)
+  }
+
+  expect listed_walls(tab) == []
+}
+
+test "a measurement that a link replaces can be had back, though it was on an example" {
+  ours = with_measurement(Example.ramp.text, five_times)
+  tab = open_wall(ours)
+  tab.visit("/?wall={with_measurement(Example.ramp.text, "_U2_X47_450_360")}")
+  expect saved_wall(tab) == "plastic_U2_X47_450_360.solid-0-D4-V45"
+  go_back(tab, "Wall 1: 2 brackets, D4 to V45, measured at 0.0155 and 0.0287")
+  expect saved_wall(tab) == ours
+  expect listed_walls(tab)[0] == "Wall 2: 2 brackets, D4 to V45, measured at 0.0348 and 0.0074"
+  tab.resize(320, 800)
+  tab.click("Earlier walls")
+  for box in tab.bounding_boxes(role(:menuitem)) { expect 0.0 <= box.x <= 320.0 - box.width }
+}
+
+test "a link whose measurement is refused is damaged, and leaves ours alone" {
+  tab = open_wall("measured{five_times}.solid-0-A1-G9")
+  tab.visit("/?wall=measured_U2_X47_300_.solid-0-A1-K9")
+  expect tab.is_visible("That link is damaged, so here's your own wall.")
+  expect saved_wall(tab) == "measured{five_times}.solid-0-A1-G9"
 }
