@@ -5,6 +5,7 @@ import ./bracket_list { BracketList, Problems }
 import ./guide { Guide }
 import ./keys
 import ./masthead { Masthead }
+import ./measuring { MeasuringDialog }
 import ./results { Results }
 import ./settings_panel { Settings }
 import ./tools { Tools }
@@ -31,6 +32,7 @@ view Page() {
         <div class="notes"><Guide/></div>
       </div>
     </main>
+    <MeasuringDialog/>
     <toasts.ToastList/>
     <tooltips.Tooltips/>
   </div>

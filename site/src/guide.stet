@@ -7,7 +7,7 @@ pub view Guide() {
     <h2>"How it works"</h2>
     <p>
       <strong>"Spin slows a ball. "</strong>
-      "A solid ball puts 2/7 of its motion into spinning, and a hollow one 2/5. So on the same slope the solid one wins, whatever they weigh."
+      "A solid ball puts 2/7 of its motion into spinning, and a hollow one 2/5. So on the same slope, with the same rolling resistance, the solid one wins, whatever they weigh. On a measured track each has its own resistance, and the hollow one can win."
     </p>
     <p>
       <strong>"A track can only push. "</strong>
@@ -20,6 +20,10 @@ pub view Guide() {
     <p>
       <strong>"The holes say where to let go. "</strong>
       "Every centimeter is tried, from bracket 1 until a stretch ends at a higher hole, and on for as long as the track falls, but never across a gap. Where the track bows uphill, a ball rolls back."
+    </p>
+    <p>
+      <strong>"Measure your own track. "</strong>
+      "Time the balls down a test ramp. A ball's likely rolling resistance gives its mean time, and it races at that. Its least gives its quickest time less 0.1 s, but is never below zero, and its most gives its slowest plus 0.1 s. On the other surfaces, the least is half the likely one, and the most is double."
     </p>
     <p>
       <strong>"Leave a margin. "</strong>

@@ -2,6 +2,7 @@
 import icons { Icon }
 import widgets/tabs
 import ./layout { Surface, max_tracks }
+import ./measuring { Measuring }
 import ./names
 import ./release_panel { Release }
 import ./selection
@@ -92,5 +93,6 @@ pub view Settings() {
         }
       </div>
     </div>
+    <Measuring/>
   </section>
 }
