@@ -1,0 +1,53 @@
+import ./examples { Example }
+import ./helpers { brackets }
+import ./layout { Layout }
+import ./notation
+import ./release { marks, working_ranges }
+
+// The safe ranges of a track on which every mark works, but for these.
+fn ranges_without(track: Str, failing: [Int]) -> List<(Int, Int)> {
+  course = Course(brackets(track))
+  spots = marks(course)
+  verdicts = List.filled_by(spots.size, mark => not failing.has(mark))
+  working_ranges(safe_marks(course, spots, verdicts))
+}
+
+// This ramp is 50 cm long, so its last mark is 49.
+test "three marks are left on each side of one that fails, and at the zone's end but not its start" {
+  expect ranges_without("A1 G9", []) == [(0, 46)]
+  expect ranges_without("A1 G9", [20]) == [(0, 16), (24, 46)]
+  expect ranges_without("A1 G9", [3]) == [(7, 46)]
+  expect ranges_without("A1 G9", [4, 12, 19]) == [(0, 0), (8, 8), (23, 46)]
+}
+
+test "a zone of one mark has none that's safe" { expect ranges_without("K1 A20", []) == [] }
+
+// Each stretch is 25 cm long.
+test "no mark in a tube is safe but mark 0, though those beside it can be" {
+  expect ranges_without("A1 D5= G9 J13", []) == [(0, 24), (50, 71)]
+  expect ranges_without("A1= D5 G9", []) == [(0, 0), (25, 46)]
+  expect ranges_without("A1= D5 G9", [3, 24]) == [(28, 46)]
+}
+
+fn safe_ranges(wall: Layout, kind: Kind) -> List<(Int, Int)> {
+  lane = Lane(wall.tracks[0])
+  scenes = scenes_to_try(lane, wall.resistances(kind))
+  verdicts = lane.marks.map(spot => works_in_all(scenes, kind, spot))
+  working_ranges(safe_marks(lane.course, lane.marks, verdicts))
+}
+
+test "the examples are safe where the owner found them to be" {
+  expect safe_ranges(Example.leap.layout(), :solid) == [(0, 25)]
+  expect safe_ranges(Example.leap.layout(), :hollow) == [(0, 21)]
+  expect safe_ranges(Example.hump.layout(), :solid) == [(60, 70)]
+  expect safe_ranges(Example.hump.layout(), :hollow) == [(57, 70)]
+  expect safe_ranges(Example.switchbacks.layout(), :solid) == [(0, 40), (135, 167), (220, 233)]
+}
+
+// The owner has 30 for the solid ball, and allows 2 cm. Mark 34 just works at its most resistance,
+// 0.0195, and fails at 0.0200.
+test "a measurement gives each ball its own safe marks" {
+  text = Example.leap.text.replace("plastic", "measured_U2_X47_350-360-355_440-460")
+  wall = notation.read(text) else panic("it can't be read")
+  expect safe_ranges(wall, :solid) == [(0, 31)] and safe_ranges(wall, :hollow) == [(0, 20)]
+}
