@@ -12,6 +12,7 @@
   --paper: light-dark(#fffdf8, #1c1814);
   --ink: light-dark(#26211c, #f5efe6);
   --works: light-dark(#14803c, #5ad687);
+  --safe: light-dark(#0a5427, #a6f2c1);
   --trouble: light-dark(#9a1258, #ff8fc2);
 }
 

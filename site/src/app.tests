@@ -12,6 +12,13 @@ test "How it works tells of skids, and of where a ball may be let go" {
   expect topics.has("Changing walls costs speed.") and topics.has("The holes say where to let go.")
 }
 
+test "How it works tells of measuring and of safe releases, and their limit" {
+  tab = open_tab("/")
+  guide = css("[aria-label='How it works']")
+  expect tab.has_text(guide, "Measure your own track.")
+  expect tab.has_text(guide, "Only those three resistances are tried")
+}
+
 test "the page fits a phone, and the zoom buttons cover nothing" {
   tab = open_tab("/")
   tab.resize(each(360, 800, 1280), 800)

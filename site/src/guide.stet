@@ -11,7 +11,7 @@ pub view Guide() {
     </p>
     <p>
       <strong>"A track can only push. "</strong>
-      "A ball leaves wherever it would have to be pulled to stay on: too fast over a crest, or too slow at the top of a loop. A tube holds it in."
+      "A ball leaves wherever it would have to be pulled to stay on: too fast over a crest, or too slow at the top of a loop. A tube holds it in, and a ball that falls out of one keeps its own spin."
     </p>
     <p>
       <strong>"Changing walls costs speed. "</strong>
@@ -27,7 +27,11 @@ pub view Guide() {
     </p>
     <p>
       <strong>"Leave a margin. "</strong>
-      "These balls are 4 cm across. They roll without slipping while they keep to one wall, meet no air, and don't bounce when they land. Real ones do, so release from well inside the green, and try it before the last screw goes in."
+      "A release is safe if it works at the least, the likely and the most resistance, and so does each centimeter for 3 cm on both sides. It can't be inside a tube, where no hand reaches, or in the last 3 cm that are tried. Only those three resistances are tried, so a safe release could still fail at one between them."
+    </p>
+    <p>
+      <strong>"Try it for real. "</strong>
+      "These balls are 4 cm across. They roll without slipping while they keep to one wall, meet no air, and don't bounce when they land. Real ones do, so release from a safe range, and try it before the last screw goes in."
     </p>
     <p>
       "The holes are 5 cm apart. Where tracks cross, one stands further out from the wall, so the balls never meet."

@@ -1,5 +1,5 @@
 import test_tabs { BrowserTab, css, open_tab, role, wait }
-import ./page_helpers { five_times, green, open_wall, saved_wall }
+import ./page_helpers { five_times, green, open_wall, safe, saved_wall }
 
 with test_tabs
 
@@ -93,6 +93,7 @@ test "a reload, and the copied link in a fresh browser, show the same times and 
     wait(1s)
     expect figures(shown) == five_times_figures
     expect green(shown, :solid) == "0-36" and green(shown, :hollow) == "0-24"
+    expect safe(shown, :solid) == "0-31" and safe(shown, :hollow) == "0-20"
   }
 }
 

@@ -19,12 +19,25 @@ pub fn saved_wall(tab: BrowserTab) -> Text {
 
 // The first and last mark of each green range under the slider, such as "0-51 130-278".
 pub fn green(tab: BrowserTab, kind: Kind) -> Text {
-  bars = ".answer.{kind.name} + .ranges rect"
+  bars = ".ranges.{kind.name} rect"
   ranges = List.filled_by(tab.count(css(bars)), index => {
     bar = css("{bars}:nth-of-type({index + 1})")
     first = tab.attribute(bar, "x")?.to_int() else panic("it has no start")
     width = tab.attribute(bar, "width")?.to_int() else panic("it has no width")
     "{first}-{first + width - 1}"
+  })
+
+  ranges.join(" ")
+}
+
+// The same, of the safe ranges.
+pub fn safe(tab: BrowserTab, kind: Kind) -> Text {
+  bars = ".ranges.{kind.name} line"
+  ranges = List.filled_by(tab.count(css(bars)), index => {
+    bar = css("{bars}:nth-of-type({index + 1})")
+    first = tab.attribute(bar, "x1")?.to_int() else panic("it has no start")
+    end = tab.attribute(bar, "x2")?.to_int() else panic("it has no end")
+    "{first}-{end - 1}"
   })
 
   ranges.join(" ")

@@ -1,4 +1,5 @@
-// The release point: where it is, where it could be, and the lowest that works.
+// The release point: where it is, where it could be, the lowest that works and the lowest that's
+// safe.
 import ./balls { BallPicture }
 import ./dragging
 import ./drawing
@@ -47,12 +48,13 @@ pub view Release() {
     />
   </label>
   <div class="lowest lane-{selection.lane}">
-    <h3>"Lowest release that works"</h3>
+    <h3>"Lowest release that works, and lowest that's safe"</h3>
     for kind in Kind.all {
       <Lowest kind={kind}/>
     }
     <small class="muted">
-      "In the green, the ball stays on the track, lands every jump and finishes."
+      "In the green, the ball stays on the track, lands every jump and finishes. "
+      "The thick parts are safe: they leave a margin, and a hand can reach them."
     </small>
   </div>
 }
@@ -60,6 +62,8 @@ pub view Release() {
 view Lowest(kind: Kind) {
   live verdicts = survey.verdicts(kind)
   live lowest = lowest_working(@lane.course, @lane.marks, try @verdicts)
+  live safe = survey.safe_marks(selection.lane, kind)
+  live lowest_safe = lowest_working(@lane.course, @lane.marks, try @safe)
 
   <div class="answer {kind.name}" aria-busy={@verdicts is none}>
     <svg viewBox="-2.3 -2.3 4.6 4.6" aria-hidden="true">
@@ -84,30 +88,54 @@ view Lowest(kind: Kind) {
       "Use"
     </button>
   </div>
+  <div class="safe {kind.name}" aria-busy={@safe is none}>
+    <small class="muted">"Safe"</small>
+    <span>
+      if @lowest_safe is some(mark) {
+        {place_of(mark)}
+      } else if @safe is none {
+        "Trying the margins…"
+      } else {
+        "None is safe"
+      }
+    </span>
+    <button
+      class="small"
+      aria-label="Use the lowest safe release for the {kind.name} ball"
+      disabled={@lowest_safe is none}
+      on.click={release_at(@lowest_safe else return)}
+    >
+      "Use"
+    </button>
+  </div>
   <svg
-    class="ranges"
+    class="ranges {kind.name}"
     viewBox="0 0 {@lane.marks.size} 1"
     preserveAspectRatio="none"
     aria-hidden="true"
   >
     for (first, last) in working_ranges(@verdicts else []) key first {
-      <rect x={first} width={last - first + 1} height="1"/>
+      <rect x={first} y="0.33" width={last - first + 1} height="0.34"/>
+    }
+    for (first, last) in working_ranges(@safe else []) key first {
+      <line x1={first} x2={last + 1} y1="0.5" y2="0.5"/>
     }
   </svg>
 }
 
-// The working releases, painted beside the release zone for each ball that's on it.
+// The working releases, painted beside the release zone for each ball that's on it. The safe ones
+// are painted over them, and thicker.
 pub view WorkingStripes() {
   for order, kind in kinds(selection.track.balls) key order {
     for (first, last) in working_ranges(survey.verdicts(kind) else []) key first {
-      <path
-        class="stripe {kind.name}"
-        d={drawing.beside(
-          @lane.course,
-          @lane.marks[first..=last],
-          0.034 + 0.014 * F64(order),
-        )}
-      />
+      <path class="stripe {kind.name}" d={stripe(first, last, order)}/>
+    }
+    for (first, last) in working_ranges(survey.safe_marks(selection.lane, kind) else []) key first {
+      <path class="safe-stripe {kind.name}" d={stripe(first, last, order)}/>
     }
   }
+}
+
+fn stripe(first: Int, last: Int, order: Int) -> Text {
+  drawing.beside(@lane.course, @lane.marks[first..=last], 0.034 + 0.02 * F64(order))
 }

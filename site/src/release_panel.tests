@@ -1,6 +1,6 @@
 import test_tabs { BrowserTab, css, open_tab, wait }
 import ./examples { Example }
-import ./page_helpers { green, open_wall, saved_wall }
+import ./page_helpers { green, open_wall, safe, saved_wall }
 
 with test_tabs
 
@@ -27,7 +27,7 @@ test "where the green has a hole in it, the lowest release is past the hole" {
   tab = open_wall("plastic.solid-0-A7t-F4-K28")
   wait(1s)
   expect answers(tab).all(answer => answer.starts_with("69 cm along"))
-  green = ".answer.solid + .ranges rect"
+  green = ".ranges.solid rect"
   expect tab.count(css(green)) == 2 and tab.attribute(css("{green}:first-of-type"), "width") == "24"
   expect tab.attribute(css("{green}:last-of-type"), "x") == "35"
   for (mark, works) in [(23, true), (24, false), (34, false), (35, true), (69, true), (70, false)] {
@@ -160,4 +160,51 @@ test "Too fast for the hill has no skid, and its lowest releases are before the 
     "Flies off at R19. Lands at W39. Finishes at V47.",
   ]
   expect answers(tab).map(answer => answer.cut(',').0) == ["75 cm along", "75 cm along"]
+}
+
+fn safe_answers(tab: BrowserTab) -> List<Text> { tab.texts(css(".safe span")) }
+
+test "Loop and leap is safe in the top of its green, and on felt nowhere" {
+  tab = open_tab("/")
+  wait(1s)
+  expect green(tab, :solid) == "0-36" and green(tab, :hollow) == "0-31"
+  expect safe(tab, :solid) == "0-25" and safe(tab, :hollow) == "0-21"
+  expect safe_answers(tab) == ["25 cm along, 102.2 cm high", "21 cm along, 105.8 cm high"]
+  tab.click("Use the lowest safe release for the hollow ball")
+  expect tab.texts(css("output")) == ["21 cm along, 105.8 cm high"]
+
+  tab.click("Felt")
+  expect safe_answers(tab) == ["Trying the margins…", "Trying the margins…"]
+  expect tab.count(css(".ranges line, .safe-stripe")) == 0
+  wait(1s)
+  expect green(tab, :solid) == "0-15" and green(tab, :hollow) == "0-12"
+  expect safe_answers(tab) == ["None is safe", "None is safe"]
+  expect tab.is_disabled("Use the lowest safe release for the solid ball")
+}
+
+test "on Switchbacks, the lowest safe release is past the tube" {
+  tab = open_wall(Example.switchbacks.text)
+  wait(2s)
+  expect safe(tab, :solid) == "0-40 135-167 220-233" and tab.count(css(".safe-stripe.solid")) == 3
+  tab.click("Use the lowest safe release for the solid ball")
+  expect tab.value("Release point") == "233"
+}
+
+// The ramp has a slope of 3 in 4, so the stripe goes 0.8 cm across and 0.6 down for each mark.
+test "the safe marks are painted within the green, on the bar and on the wall" {
+  tab = open_wall("plastic.solid-0-A1-G9")
+  wait(1s)
+  expect green(tab, :solid) == "0-49" and safe(tab, :solid) == "0-46"
+  stripe = tab.attribute(css(".safe-stripe"), "d") else ""
+  expect stripe.starts_with("M7.04 2.28") and stripe.ends_with("L43.84 29.88")
+}
+
+// Before there were safe marks, this wall's green took 180 ms by the test's clock.
+test "the green waits for no safe marks, even those of other tracks that are being tried" {
+  tab = open_wall(Example.fastest_way.text)
+  wait(200ms)
+  tab.click("Felt")
+  wait(180ms)
+  expect green(tab, :solid) != "" and green(tab, :hollow) != ""
+  expect safe_answers(tab) == ["Trying the margins…", "Trying the margins…"]
 }
