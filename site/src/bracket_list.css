@@ -1,5 +1,6 @@
 p { margin: 0 }
 .cutting strong { color: var(--lane) }
+.taping { padding-inline-start: 1rem }
 
 /* A long data table has fixed columns, and cuts off whatever doesn't fit them. Here each column
    takes at least the room that its entries need, and only the headings may wrap. */

@@ -1,5 +1,6 @@
 import test_tabs { BrowserTab, css, open_tab, wait }
-import ./page_helpers { open_wall }
+import ./examples { Example }
+import ./page_helpers { five_times, open_wall }
 
 with test_tabs
 
@@ -163,4 +164,75 @@ test "on a phone no entry is cut off, and the track, the number and the hole nee
   for box in tab.bounding_boxes(css("th *")) {
     expect heading.y <= box.y and box.y + box.height <= heading.y + heading.height
   }
+}
+
+fn taping(tab: BrowserTab) -> List<Text> { tab.texts(css(".taping")) }
+
+test "the printout has the surface, and every track's time and safe ranges, and Print waits" {
+  tab = open_wall("felt.solid-0-A1-G9")
+  tab.click("Examples")
+  tab.click("The fastest way down")
+  expect taping(tab)[2] == "Solid ball: 1.00 s. Still working out the safe ranges…"
+  for _ in 0..20 {
+    expect tab.is_disabled("Print") == taping(tab).any(line => line.contains("Still working"))
+    wait(25ms)
+  }
+
+  expect tab.is_enabled("Print")
+  tab.set_printing(true)
+  expect tab.texts(css(".made-of")) == ["Surface: Polished"]
+  expect taping(tab) == [
+    "Solid ball: 1.82 s. Safe from 0 to 226 cm along.",
+    "Solid ball: 1.32 s. Safe from 0 to 223 cm along.",
+    "Solid ball: 1.00 s. Safe from 0 to 108 cm along.",
+  ]
+}
+
+test "a track's old range is never shown for its new shape, and the others keep theirs" {
+  tab = open_wall(Example.fastest_way.text)
+  wait(1s)
+  before = taping(tab)
+  tab.press_in("Purple bracket 4 at U45", "up")
+  expect tab.is_disabled("Print")
+  for _ in 0..20 {
+    expect taping(tab)[..2] == before[..2] and not taping(tab)[2].contains("0 to 108")
+    wait(25ms)
+  }
+
+  expect taping(tab)[2].contains("Safe from 0 to ") and tab.is_enabled("Print")
+
+  // Undo changes it back while another track is chosen.
+  tab.click("Red")
+  wait(1s)
+  tab.click("Undo")
+  expect taping(tab)[2] == "Solid ball: 1.00 s. Still working out the safe ranges…"
+  wait(1s)
+  expect taping(tab) == before
+}
+
+// These times have the same mean, so the green and the race stay just as they were. The most
+// resistance goes up to 0.0263, at which the green ends at 30.
+test "the safe ranges follow a measurement whose spread alone changes" {
+  tab = open_wall(Example.leap.text.replace("plastic", "measured{five_times}"))
+  wait(1s)
+  expect tab.texts(css(".made-of")) == ["Surface: Measured"]
+  expect taping(tab)[0] == "Solid ball: 1.75 s. Safe from 0 to 31 cm along."
+  tab.click("Measure our track")
+  tab.type("Solid time 1", "3.20")
+  tab.type("Solid time 2", "3.90")
+  tab.click("Accept")
+  expect taping(tab)[0] == "Solid ball: 1.75 s. Still working out the safe ranges…"
+  wait(1s)
+  expect taping(tab)[0] == "Solid ball: 1.75 s. Safe from 0 to 27 cm along."
+}
+
+// The blue ball rolls back before it stalls. At double the resistance, its green is 21 to 161.
+test "a ball that doesn't finish is listed with how its run ends" {
+  tab = open_wall("plastic.both-0-B2-R10t-L18t-R26-R34-H46.solid-5-A1-B10-T20-V40")
+  wait(2s)
+  expect taping(tab) == [
+    "Solid ball: Stalls at I45. None is safe.",
+    "Hollow ball: 1.67 s. None is safe.",
+    "Solid ball: Stalls at A1. Safe from 24 to 158 cm along.",
+  ]
 }

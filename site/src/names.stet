@@ -13,4 +13,12 @@ pub fn seconds(hundredths: Int) -> Text { "{hundredths / 100}.{(hundredths % 100
 
 pub fn resistance(figure: F64) -> Text { figure.to_fixed(4) }
 
+// Ranges of marks, as in "0 to 40, 135 and 220 to 233".
+pub fn ranges(all: [(Int, Int)]) -> Text {
+  words = all.map(((first, last)) => if first == last { "{first}" } else { "{first} to {last}" })
+  if words.size < 2 { return words.join("") }
+  "{words[..words.size - 1].join(", ")} and {words[words.size - 1]}"
+}
+
+expect ranges([(0, 40), (135, 135), (220, 233)]) == "0 to 40, 135 and 220 to 233"
 expect seconds(107) == "1.07 s" and centimeters(0.456) == "45.6 cm"

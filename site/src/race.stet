@@ -70,6 +70,11 @@ pub fn Racer.hundredths(self) -> Int? {
 
 pub fn Racer.first_trouble(self) -> Event? { @events.first_where(event => event.is_trouble()) }
 
+// The event that a run ends with. A first skid can be told after the stall that it follows.
+pub fn Racer.last_event(self) -> Event {
+  @events.last_where(event => event.happening != :skids) else panic("every story has an end")
+}
+
 // The path of each flight, from its take-off to its landing.
 pub fn Racer.flights(self) -> List<List<Vector>> {
   var paths = List<List<Vector>>()

@@ -1,3 +1,4 @@
+import ./helpers { random_tracks }
 import ./notation
 
 fn race_of(text: Str) -> Race { Race(notation.read(text) else panic("it can't be read")) }
@@ -49,4 +50,14 @@ test "a ball that borrows a resistance still has its own spin" {
 
 test "a measurement changes nothing while another surface is chosen" {
   expect ramp_times("plastic_U2_X47_450_360") == ramp_times("plastic")
+}
+
+test "on any track, the last event tells how the run ends" (seed: u64) {
+  for brackets in random_tracks(seed) {
+    lane = Lane(Track { brackets })
+    outcome = run.release(lane.scene(0.015), :hollow, Spot {})
+    racer = Racer { lane: 0, kind: :hollow, outcome, events: story.events(lane.course, outcome) }
+    last = racer.last_event().happening
+    expect last == :ends(outcome.ending()) or (last == :stalls and outcome.ending() == :stalled)
+  }
 }
