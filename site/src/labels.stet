@@ -24,8 +24,7 @@ fn Label.hides(self, point: Vector) -> Bool {
 }
 
 pub fn for_race(race: Race) -> List<Label> {
-  track =
-    race.lanes.flat_map(lane => lane.course.edges.map(edge => plotted(edge.to.position)))
+  track = race.lanes.flat_map(lane => lane.course.edges.map(edge => plotted(edge.to.position)))
   var labels = List<Label>()
   for racer in race.racers {
     trouble = racer.first_trouble() else continue

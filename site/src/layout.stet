@@ -250,7 +250,8 @@ pub fn Layout.measure(edit self, measurement: Measurement) {
   @surface = :measured
 }
 
-// This wall as it's opened in place of ours. If it has no measurement, it takes over the one we had.
+// This wall as it's opened in place of ours. If it has no measurement, it takes over the one we
+// had.
 pub fn Layout.opened_over(self, ours: Layout) -> Layout {
   claim result.tracks == @tracks and result.surface == @surface
   claim result.measurement == if @measurement is none { ours.measurement } else { @measurement }
@@ -259,6 +260,15 @@ pub fn Layout.opened_over(self, ours: Layout) -> Layout {
 }
 
 pub fn Layout.resistances(self, kind: Kind) -> Resistances {
+  claim if @surface.resistance is some(likely) {
+    result.likely == likely and result.least == likely * 0.5 and result.most == likely * 2.0
+  } else {
+    @measurement is some(measured) and identical(result, measured.resistances(kind))
+  }
+
+  // No wall has a resistance that would drive a ball on, or that the claims about pace leave out.
+  claim 0.0 <= result.least <= 0.25 and 0.0 <= result.likely <= 0.25 and 0.0 <= result.most <= 0.25
+
   if @surface.resistance is some(likely) {
     return Resistances { least: likely / 2.0, likely, most: likely * 2.0 }
   }
