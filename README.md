@@ -2,7 +2,8 @@
 
 Try a marble run before you screw it to the wall. Bend a flexible track between the holes of a
 pegboard, choose a solid or a hollow ball, and see where it stalls, flies off or wins the race. The
-page gives race times, the lowest release that works, and a bracket list to print.
+page gives race times, the lowest release that works, the releases that are safe, and a bracket list
+to print.
 
 It runs in the browser, with no server. It's written in Stet, whose pages are experimental, and has
 only been tried in Chromium.
@@ -18,7 +19,9 @@ only been tried in Chromium.
   keys move a bracket too, and Enter goes from it to its tools.
 - **Add** a hill, a loop or a jump. Click a stretch first to say where, or to make it a tube or a gap.
 - **Let go** plays the race. Flights and trouble are drawn as soon as you change anything.
-- **Slide the release** along the release zone. Green marks the places that work.
+- **Slide the release** along the release zone. Green marks the places that work, and its thick
+  parts are safe.
+- **Measure our track** finds each ball's rolling resistance from its times on a test ramp.
 - **Add a track** to race up to three. The wall is saved in the browser, and **Copy link** shares it.
 - **Earlier walls** has every wall that a link or an example has replaced. Undo lasts only as long as
   the tab, and a browser that crashes can lose its last minute of saves.
@@ -69,7 +72,8 @@ millimeters of track and at the mouth of each tube, and not between.
 
 - Proved: a moving ball that goes on from a change of walls is counted as having skidded, and no
   other is. Nothing else starts a skid, not even a landing. A ball that takes off in a skid keeps
-  the sense of its spin through the flight. The ledger's rules above hold in a skid too.
+  the sense of its spin through the flight, and one that the track can't hold leaves with the spin
+  of the wall that it was last on. The ledger's rules above hold in a skid too.
 - Only tested: which wall a ball is recorded as being on, how hard it's rubbed, when it rolls again,
   and what the story says. One test follows the spin through runs on random tracks, and checks each
   step against Newton's laws.
@@ -99,6 +103,28 @@ millimeters of track and at the mouth of each tube, and not between.
 - Only tested: that the marks are a centimeter apart and reach the end of the zone, and that the
   page tries each one with the right ball and surface.
 
+**A mark is safe exactly when it meets the rules** under "Safe releases", below.
+
+- Proved: given which marks work at all three resistances, a mark is safe exactly when those rules
+  say so, and none is within 3 marks of one that fails. A mark passes a list of resistances exactly
+  when it works at each. On the three old surfaces, the least is half the likely one and the most is
+  double. The lowest is picked as above, so no safe mark is lower.
+- Only tested: that the page puts those steps together with the right track, ball and resistances,
+  that it never shows an answer for a wall that has since changed, that the green comes first, and
+  all of the printout.
+
+**A measurement gives back the times that were entered.**
+
+- Proved: given two holes and times that are in range, a measurement is accepted exactly when its
+  ramp is fit, it has a time, and no ball has over five or a mean that takes a resistance below zero.
+  That holds for every wall's, typed or from a link. By the textbook's formula for a ramp, each
+  resistance gives the time that it should, unless it's a least that's held at zero. No wall has a
+  resistance below zero, and the ball never gains energy whatever the resistance is.
+- Proved: no change to a track or to the surface alters the measurement, Measured is never chosen
+  without one, and a wall that's opened keeps ours exactly when it has none.
+- Only tested: that the page's own run agrees with that formula, to 0.005 s, on random ramps and on
+  every shape of ramp at 20 s. So are reading the form and a link, and the words of a refusal.
+
 **The faster ball is placed higher.**
 
 - Proved: given the times, a ball's place is one more than the number that beat it, so a tie shares
@@ -110,7 +136,8 @@ millimeters of track and at the mouth of each tube, and not between.
 **A stall is shown where the ball gets no further.** Turning round on a switchback isn't one. This is
 only tested, on random tracks and random switchbacks.
 
-**No wall is lost to a link or an example.** This is only tested, on a few random sessions.
+**No wall is lost to a link or an example.** This is only tested, on a few random sessions. That a
+replaced measurement can be had back is tested on one example.
 
 **Tubes don't move a loop's rail to the inside,** within the limit that's given below. This is only
 tested: with every choice of tubes on the examples' loops and the Loop button's, and with random
@@ -183,8 +210,8 @@ The brief leaves these open.
 - The board has 48 by 26 holes, 5 cm apart, and stands on the floor. Balls are 4 cm across, and the
   hollow one is a thin shell. The holes mark the path of the ball's center.
 - A track bends as a natural cubic spline. A ball jams in a bend with a radius under 3 cm.
-- Rolling resistance is 0.005, 0.015 or 0.05 of the track's push, by surface. Those are plausible
-  figures, and weren't measured.
+- Rolling resistance is 0.005, 0.015 or 0.05 of the track's push, on Polished, Plastic and Felt.
+  Those are plausible figures, and weren't measured.
 - A ball never slips while it rolls on one wall, however steep the track. There's no air. So leave a
   margin on a real wall.
 - A rolling ball that changes walls in a tube keeps its speed and its spin, and **skids**. The wall
@@ -218,6 +245,14 @@ The brief leaves these open.
 - Releases are tried at every centimeter of the zone, counted from bracket 1, bows and sags included.
   The lowest is the working one of least height. A higher one isn't always safer, so the green can
   have holes in it.
+- A mark that's exactly at a tube's first bracket is in the tube, and one at its last isn't. A mark in
+  a tube still counts as a neighbor that works.
+- Measured is offered once the wall has a measurement. Only Undo removes one. Holes may be typed in
+  lower case, and a time takes only digits and a point.
+- An example counts as unchanged if it differs only by having our measurement. On another surface,
+  Measured too, it's a changed wall and goes to Earlier walls, which gives its likely resistances.
+- The wall shows the green and the safe marks of the chosen track alone. The bracket list has every
+  track's safe ranges, for the balls that race on it.
 - Times are to a hundredth of a second, and equal times share a place.
 - The risk to the last minute of saves, if the browser crashes, is accepted.
 
@@ -227,14 +262,14 @@ It's all in site/src.
 
 | Part | Files |
 |-|-|
-| The wall | pegboard, track, layout, shapes, notation, examples |
+| The wall | pegboard, track, layout, measurement, entry, shapes, notation, examples |
 | Geometry | vector, spline, loops, course, rails |
 | Physics | energy, ball, rolling, skid, flight, run |
 | The claims' terms and lemmas | support, pace, rounding |
-| Answers | release, story, race, parts, names, labels, drawing |
+| Answers | release, safety, story, race, parts, names, labels, drawing |
 | State | workshop, selection, dragging, playback, survey, keys |
 | Views | app, and the rest, each with its own style sheet |
 
-The page uses Stet's look, icons, zoomable, data_table, undo, tabs, menus, toasts, tooltips and
-shortcuts. It leaves out widgets/dialog, since Undo takes the place of "Are you sure?". Brackets are
-dragged by the page's own code, since extra/gestures is for panning and zooming a whole picture.
+The page uses Stet's look, icons, zoomable, data_table, undo, tabs, menus, dialog, toasts, tooltips
+and shortcuts. Brackets are dragged by the page's own code, since extra/gestures is for panning and
+zooming a whole picture.
