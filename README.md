@@ -72,8 +72,8 @@ millimeters of track and at the mouth of each tube, and not between.
 
 - Proved: a moving ball that goes on from a change of walls is counted as having skidded, and no
   other is. Nothing else starts a skid, not even a landing. A ball that takes off in a skid keeps
-  the sense of its spin through the flight, and one that the track can't hold leaves with the spin
-  of the wall that it was last on. The ledger's rules above hold in a skid too.
+  the sense of its spin through the flight, and any other that the track can't hold leaves with the
+  spin of the wall that it was last on. The ledger's rules above hold in a skid too.
 - Only tested: which wall a ball is recorded as being on, how hard it's rubbed, when it rolls again,
   and what the story says. One test follows the spin through runs on random tracks, and checks each
   step against Newton's laws.
