@@ -22,7 +22,8 @@ only been tried in Chromium.
 - **Slide the release** along the release zone. Green marks the places that work, and its thick
   parts are safe.
 - **Measure our track** finds each ball's rolling resistance from its times on a test ramp.
-- **Add a track** to race up to three. The wall is saved in the browser, and **Copy link** shares it.
+- **Add a track** to race up to three, or **Copy this track** to race it against its twin.
+- The wall is saved in the browser, and **Copy link** shares it.
 - **Earlier walls** has every wall that a link or an example has replaced. Undo lasts only as long as
   the tab, and a browser that crashes can lose its last minute of saves.
 
@@ -149,6 +150,24 @@ on bends whose lengths are worked out another way.
 **Every entry in the bracket list is shown whole.** From 1024 pixels up and in print, all seven
 columns are in sight, with one line for each bracket. On a phone the list scrolls sideways, and the
 track, the number and the hole show without scrolling. This is only tested, on the fullest wall.
+
+## Copying a track
+
+Copy this track is offered whenever Add a track is. The copy is the last track, and becomes the chosen
+one. It has its original's shape, tubes, gaps, ball and release, and from then on it's a track like
+any other. Copying is one step to undo.
+
+- A copy keeps its columns, and takes the first of these places that fits: two rows lower, two rows
+  higher, one row lower, one row higher.
+- **A place fits if every bracket is on the board and in a free hole.** The ticket speaks only of the
+  board's edge, but no hole may be used twice. So a place is also passed over if any track has one of
+  its holes, even the original.
+- If none fits, the page says whether it's the board's edge or taken holes, and nothing changes.
+- Unless the floor gets in its way, a ball takes the same time on a copy as on its original, within
+  0.01 s.
+
+At 1280 by 800, the first two race times are in sight without scrolling, with or without a
+measurement. Its figures are under the race.
 
 ## Measuring a track
 
