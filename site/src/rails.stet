@@ -90,15 +90,19 @@ pub fn Rails.touch(self, from: Vector, to: Vector) -> Touch? {
     passing.all(other => (@all[other].edge - @all[index].edge).abs() > passing_edges)
   })
 
-  @all[try solid.max_by(index => @all[index].depth_at(to))].touch_at(to)
+  // Two rails are equally deep where they meet. Depths are compared in whole nanometers, or
+  // rounding would choose between them by the row that the track hangs at.
+  @all[try solid.max_by(index => (@all[index].depth_at(to) * 1e9).round())].touch_at(to)
 }
 
 // A ball that was left this deep in a rail would be taken to be passing beside it.
 pub fn Touch.is_deep(self) -> Bool { @depth > passing_depth }
 
+// A ball that falls straight onto a rail's end is at that end, whichever way the sums round.
 fn Rail.nearest_fraction(self, point: Vector) -> F64 {
   along = @to - @from
-  ((point - @from).dot(along) / max(along.dot(along), 1e-18)).clamp(0.0, 1.0)
+  fraction = (point - @from).dot(along) / max(along.dot(along), 1e-18)
+  if fraction < 1e-9 { 0.0 } else if fraction > 1.0 - 1e-9 { 1.0 } else { fraction }
 }
 
 // From the rail's nearest point to this one.

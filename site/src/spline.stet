@@ -43,8 +43,10 @@ fn second_derivatives(points: [Vector], chords: [F64]) -> List<Vector> {
 
 data Cubic { from: Vector, to: Vector, from_bend: Vector, to_bend: Vector }
 
+// A chord that's a whole number of spacings mustn't get another sample by rounding, or the same
+// track would be cut up differently on different rows.
 fn Cubic.samples(self) -> List<Sample> {
-  count = (@from.distance_to(@to) / spacing).ceil().to_int_clamped(1, 1000)
+  count = (@from.distance_to(@to) / spacing - 1e-6).ceil().to_int_clamped(1, 1000)
   List.filled_by(count + 1, i => @at(F64(i) / F64(count)))
 }
 
