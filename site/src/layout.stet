@@ -2,9 +2,12 @@
 import ./energy { Kind }
 import ./measurement { Measurement, Resistances }
 import ./pegboard { Hole }
-import ./track { Balls, Bracket, Mark, Span, Track, can_hang, max_brackets }
+import ./track { Balls, Bracket, Mark, Span, Track, can_hang, is_moved_down, max_brackets }
 
 pub const max_tracks = 3
+
+// A copy hangs this many rows below its original, by the first of these that fits.
+const copy_drops = [2, -2, 1, -1]
 
 // A rolling ball is held back by this fraction of the force that presses it on the track. On a
 // measured surface, each ball has its own.
@@ -23,6 +26,8 @@ pub table Refusal   | message: Str {
   last_track        | "The wall needs at least one track."
   no_room           | "There's no room for that here. Move the brackets apart first."
   not_measured      | "Measure the track first."
+  copy_off_board    | "There's no room on the board for a copy, above this track or below it."
+  copy_holes_taken  | "There's no room for a copy, since holes that it needs already have brackets."
 }
 
 pub type Layout {
@@ -200,6 +205,47 @@ pub fn Layout.add_track(edit self, from: Hole, to: Hole) {
   if @tracks.size == max_tracks { fail Refusal.too_many_tracks }
   if from == to or not @is_free(from) or not @is_free(to) { fail Refusal.hole_taken }
   @tracks.push(ramp(from, to))
+}
+
+// Whether each of a track's brackets, this many rows lower, would be on the board and in a free
+// hole.
+spec fn fits_lower(layout: Layout, track: Track, down: Int) -> Bool {
+  every bracket in track.brackets {
+    1 <= bracket.hole.row + down <= 26
+      and layout.is_free(Hole { ..bracket.hole, row: bracket.hole.row + down })
+  }
+}
+
+spec fn place_for_copy(layout: Layout, track: Track) -> Int? {
+  if fits_lower(layout, track, 2) { return 2 }
+  if fits_lower(layout, track, -2) { return -2 }
+  if fits_lower(layout, track, 1) { return 1 }
+  if fits_lower(layout, track, -1) { -1 } else { none }
+}
+
+pub fn Layout.copy_track(edit self, lane: Int) {
+  require 0 <= lane < @tracks.size
+  spec original = old @tracks[lane]
+  spec place = place_for_copy(old self, original)
+  claim succeeds == (old @tracks.size < 3 and place is not none)
+  claim if fails { identical(self, old self) }
+  claim if succeeds {
+    place is some(down) and is_moved_down(original, @tracks[@tracks.size - 1], down)
+  }
+
+  // The copy is the last track, and all else is as it was.
+  claim if succeeds { @tracks[..@tracks.size - 1] == old @tracks }
+  claim has_same_surface(old self, self)
+
+  if @tracks.size == max_tracks { fail Refusal.too_many_tracks }
+  var refusal = Refusal.copy_off_board
+  for down in copy_drops {
+    twin = @tracks[lane].moved_down(down) else continue
+    if twin.brackets.all(bracket => @is_free(bracket.hole)) { return @tracks.push(twin) }
+    refusal = :copy_holes_taken
+  }
+
+  fail refusal
 }
 
 pub fn Layout.remove_track(edit self, lane: Int) {

@@ -1,4 +1,5 @@
 import ./helpers { hole }
+import ./notation
 
 // Four brackets in a row, with a gap between the middle two.
 fn jump() -> Layout {
@@ -43,4 +44,35 @@ test "the forty-first bracket and the fourth track are refused" {
   layout.add_track(hole("C1"), hole("C2"))
   layout.add_track(hole("D1"), hole("D2"))
   expect layout.add_track(hole("E1"), hole("E2")) fails Refusal.too_many_tracks
+}
+
+fn wall(text: Str) -> Layout { notation.read(text) else panic("it can't be read") }
+
+// The track that copying adds to a wall, in its notation.
+fn copy_of(tracks: Str, lane: Int = 0) -> Text {
+  before = "felt_U2_X47_355_.{tracks}"
+  var layout = wall(before)
+  layout.copy_track(lane)
+  notation.write(layout).strip_prefix("{before}.") else panic("the rest of the wall has changed")
+}
+
+test "a copy goes two rows lower, two higher, one lower or one higher, to stay on the board" {
+  expect copy_of("both-7-C4t-F9g-H12-X45") == "both-7-E4t-H9g-J12-Z45"
+  expect copy_of("solid-0-C4-Y45") == "solid-0-A4-W45"
+  expect copy_of("solid-0-B4-Y45") == "solid-0-C4-Z45"
+  expect copy_of("solid-0-B4-Z45") == "solid-0-A4-Y45"
+  expect copy_of("solid-0-A4-Z45") fails Refusal.copy_off_board
+}
+
+test "a copy passes over a place where any track has one of its holes, even the original" {
+  expect copy_of("solid-0-D4-V45.solid-0-F4-X45") == "solid-0-B4-T45"
+  expect copy_of("solid-0-D4-V45.solid-0-F4-X45", lane: 1) == "solid-0-H4-Z45"
+  expect copy_of("solid-0-D4-V45.solid-0-F4-T45") == "solid-0-E4-W45"
+  expect copy_of("solid-0-D4-F4-V45") == "solid-0-E4-G4-W45"
+  expect copy_of("solid-0-D4-E4-F4-V45") fails Refusal.copy_holes_taken
+  expect copy_of("solid-0-B4-Z45.solid-0-A4-K9") fails Refusal.copy_holes_taken
+}
+
+test "a copy isn't made as a fourth track" {
+  expect copy_of("solid-0-A1-B9.solid-0-F1-G9.solid-0-K1-L9") fails Refusal.too_many_tracks
 }

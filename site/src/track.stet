@@ -36,3 +36,26 @@ pub fn can_hang(brackets: [Bracket]) -> Bool {
 }
 
 pub fn Track.uses(self, hole: Hole) -> Bool { @brackets.any(bracket => bracket.hole == hole) }
+
+// Every bracket is the same number of rows lower, in its own column, and nothing else differs.
+pub spec fn is_moved_down(original: Track, moved: Track, down: Int) -> Bool {
+  moved.balls == original.balls
+    and moved.release == original.release
+    and moved.brackets.size == original.brackets.size
+    and every at, was in original.brackets {
+      moved.brackets[at].hole.column == was.hole.column
+        and moved.brackets[at].hole.row == was.hole.row + down
+        and moved.brackets[at].onward == was.onward
+    }
+}
+
+// This is none if a bracket would be off the board. A negative number of rows moves the track up.
+pub fn Track.moved_down(self, down: Int) -> Track? {
+  claim (result is not none) == every bracket in @brackets { 1 <= bracket.hole.row + down <= 26 }
+  claim if result is some(moved) { is_moved_down(self, moved, down) }
+
+  var moved = copy self
+  for edit bracket in moved.brackets { bracket.hole = try bracket.hole.shifted(0, down) }
+
+  moved
+}
