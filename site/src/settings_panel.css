@@ -1,5 +1,9 @@
 .card { padding-block-start: 0.5rem }
-.top { flex-wrap: nowrap; justify-content: space-between; --gap: 0.25rem }
+
+/* The buttons are narrow enough to share the tabs' line, since another would push the race down. */
+.top, .actions { --gap: 0.25rem }
+.actions button:not(.icon) { padding-inline: 0.4rem }
+
 .name { color: var(--lane); font-weight: 700 }
 .stack :global([role="tabpanel"]) { margin: 0; padding: 0 }
 .choice { display: flex; align-items: center; justify-content: space-between; gap: 0.5rem; font-size: 0.875rem; font-weight: 500 }

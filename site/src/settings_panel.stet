@@ -16,6 +16,13 @@ fn add_track() {
   }
 }
 
+fn copy_track() {
+  lane = selection.lane
+  if workshop.change(layout => layout.copy_track(lane)) {
+    selection.pick(workshop.layout.tracks.size - 1, none)
+  }
+}
+
 fn remove_track() {
   lane = selection.lane
   if workshop.change(layout => layout.remove_track(lane)) { selection.pick(0, none) }
@@ -49,21 +56,22 @@ pub view Settings() {
           </span>
         }
       </tabs.Tabs>
-      if @lanes.size < max_tracks {
-        <button class="ghost small end" on.click={add_track()}>
-          <Icon name={icons.plus}/>"Add a track"
-        </button>
-      }
-      if @lanes.size > 1 {
-        <button
-          class="ghost small icon"
-          aria-label="Remove this track"
-          data-tip="Remove this track"
-          on.click={remove_track()}
-        >
-          <Icon name={icons.trash_2}/>
-        </button>
-      }
+      <div class="row end actions">
+        if @lanes.size < max_tracks {
+          <button class="small" on.click={add_track()}>"Add a track"</button>
+          <button class="small" on.click={copy_track()}>"Copy this track"</button>
+        }
+        if @lanes.size > 1 {
+          <button
+            class="ghost small icon"
+            aria-label="Remove this track"
+            data-tip="Remove this track"
+            on.click={remove_track()}
+          >
+            <Icon name={icons.trash_2}/>
+          </button>
+        }
+      </div>
     </div>
     <tabs.Panel id="tracks" class="stack">
       <div class="choice">
