@@ -27,6 +27,9 @@ h2 { margin: 0; font-size: 1.1rem }
 .wall .zoomable { overflow: visible }
 .wall .zoomable-buttons { inset: calc(100% + 0.75rem) 0 auto auto }
 
+/* In their usual corner, the notices would cover the race times. */
+.toasts { --toasts-inset: auto auto 1rem 1rem }
+
 @media print {
   :root .screen-only, .wall .zoomable-buttons { display: none !important }
   .wall .zoomable-picture { translate: none !important; scale: none !important; transition: none !important }

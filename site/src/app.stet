@@ -5,7 +5,7 @@ import ./bracket_list { BracketList, Problems }
 import ./guide { Guide }
 import ./keys
 import ./masthead { Masthead }
-import ./measuring { MeasuringDialog }
+import ./measuring { MeasuringDialog, OurMeasurement }
 import ./results { Results }
 import ./settings_panel { Settings }
 import ./tools { Tools }
@@ -28,6 +28,7 @@ view Page() {
         <div class="panels screen-only">
           <Settings/>
           <Results/>
+          <OurMeasurement/>
         </div>
         <div class="notes"><Guide/></div>
       </div>

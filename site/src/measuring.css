@@ -1,6 +1,7 @@
 p { margin: 0 }
 
 .measured { font-size: 0.85rem }
+.measured h2 { margin-block-end: 0.5rem }
 .timed { margin-block-start: 0.3rem }
 .figures { font-variant-numeric: tabular-nums }
 

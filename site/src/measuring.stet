@@ -9,20 +9,24 @@ import ./workshop
 
 var is_open = false
 
-pub view Measuring() {
-  if workshop.layout.measurement is some(measured) {
-    <div class="measured">
-      <p class="muted">
-        "Rolling resistance, measured from {measured.ramp.top.name()} to {measured.ramp.bottom.name()}"
-      </p>
-      for kind in Kind.all {
-        <Figures measured={measured} kind={kind}/>
-      }
-    </div>
-  }
+pub view MeasureButton() {
   <button class="small" on.click={@is_open = true}>
     <Icon name={icons.timer}/>"Measure our track"
   </button>
+}
+
+pub view OurMeasurement() {
+  measured = workshop.layout.measurement else return
+
+  <section class="card measured" aria-label="Our measurement">
+    <h2>"Our measurement"</h2>
+    <p class="muted">
+      "Rolling resistance, measured from {measured.ramp.top.name()} to {measured.ramp.bottom.name()}"
+    </p>
+    for kind in Kind.all {
+      <Figures measured={measured} kind={kind}/>
+    }
+  </section>
 }
 
 view Figures(measured: Measurement, kind: Kind) {

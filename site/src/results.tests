@@ -1,5 +1,6 @@
-import test_tabs { css }
-import ./page_helpers { open_wall }
+import test_tabs { BrowserTab, css, open_tab }
+import ./examples { Example }
+import ./page_helpers { five_times, open_wall, saved_wall }
 
 with test_tabs
 
@@ -57,4 +58,40 @@ test "a stall is pointed out on the board, where it happens" {
   y = tab.attribute(css(".callout circle"), "cy")?.to_float() else panic("it has no point")
   expect words.starts_with("Hollow: Stalls at K") and 55.5 < y < 56.5
   expect open_wall("polished.hollow-0-K1-U20").count(css(".callout")) == 0
+}
+
+fn open_on_laptop(wall: Str) -> BrowserTab {
+  tab = open_tab("/?wall={wall}")
+  tab.resize(1280, 800)
+  tab
+}
+
+// How far down the screen the second time ends.
+fn end_of_second_time(tab: BrowserTab) -> F64 {
+  box = tab.bounding_boxes(css(".time"))[1]
+  box.y + box.height
+}
+
+test "on a measured wall, both twins' times are in sight, and the link's notice covers neither" {
+  tab = open_on_laptop("measured{five_times}.solid-0-U2-X47")
+  top = tab.bounding_box(css("h1")).y
+  tab.click("Copy this track")
+  tab.click("Hollow")
+  expect saved_wall(tab) == "measured{five_times}.solid-0-U2-X47.hollow-0-W2-Z47"
+  expect tab.texts(css(".time")) == ["3.55 s", "4.50 s"]
+  expect tab.bounding_box(css("h1")).y == top and end_of_second_time(tab) <= 800.0
+  notice = tab.bounding_box(css(".toast"))
+  expect tab.bounding_boxes(css(".time")).all(box => not box.overlaps(notice))
+}
+
+test "every example's first two times are in sight, and a measurement doesn't move them" {
+  set_time_limit(120s)
+
+  (surface, some(tracks)) = each(Example.all).text.cut('.') else panic("it has no tracks")
+  tab = open_on_laptop("{surface}.{tracks}")
+  if tab.is_visible("Copy this track") { tab.click("Copy this track") }
+  unmeasured = end_of_second_time(tab)
+  tab.visit("/?wall={saved_wall(tab).replace(surface, "{surface}{five_times}")}")
+  expect tab.is_visible("Our measurement")
+  expect unmeasured <= 800.0 and end_of_second_time(tab) == unmeasured
 }

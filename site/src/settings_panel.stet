@@ -2,7 +2,7 @@
 import icons { Icon }
 import widgets/tabs
 import ./layout { Surface, max_tracks }
-import ./measuring { Measuring }
+import ./measuring { MeasureButton }
 import ./names
 import ./release_panel { Release }
 import ./selection
@@ -88,6 +88,7 @@ pub view Settings() {
     </tabs.Panel>
     <div class="choice surface">
       "Surface"
+      <MeasureButton/>
       <div class="segmented" role="group" aria-label="Surface of every track">
         for surface in Surface.all {
           if surface == :measured and workshop.layout.measurement is none { continue }
@@ -101,6 +102,5 @@ pub view Settings() {
         }
       </div>
     </div>
-    <Measuring/>
   </section>
 }
