@@ -92,6 +92,15 @@ millimeters of track and at the mouth of each tube, and not between.
 - Only tested: that a drag, a key or a button asks for the right change, and that the picture and
   the bracket list show that layout.
 
+**A copy is its original moved straight up or down.**
+
+- Proved: every bracket keeps its column and moves by the same number of rows, and the tubes, gaps,
+  ball and release are the original's. The copy is the last track, and is in the first place that
+  fits, as "Copying a track" says below. It's refused exactly when there are three tracks or no place
+  fits, and then nothing changes. The other tracks, the surface and the measurement stay as they were.
+- Only tested: that a ball takes the same time on a copy, on random tracks and on those where rounding
+  once made a difference. So are the button, Undo, and the words of a refusal.
+
 **The lowest release is the lowest that works.**
 
 - Proved: the zone is just the part of the track that's one piece from bracket 1, is clear of the
@@ -166,8 +175,9 @@ any other. Copying is one step to undo.
 - Unless the floor gets in its way, a ball takes the same time on a copy as on its original, within
   0.01 s.
 
-At 1280 by 800, the first two race times are in sight without scrolling, with or without a
-measurement. Its figures are under the race.
+At 1280 by 800, the first two race times are in sight without scrolling, unless the first ball's story
+runs to more than three lines. A measurement doesn't move them, since its figures are under the race,
+and notices appear at the bottom left so as not to cover them. This is only tested, on the examples.
 
 ## Measuring a track
 
@@ -273,6 +283,7 @@ The brief leaves these open.
 - The wall shows the green and the safe marks of the chosen track alone. The bracket list has every
   track's safe ranges, for the balls that race on it.
 - Times are to a hundredth of a second, and equal times share a place.
+- A ball that falls straight onto the very end of a rail hits its tip, on whichever row it hangs.
 - The risk to the last minute of saves, if the browser crashes, is accepted.
 
 ## The code
