@@ -29,59 +29,62 @@ only been tried in Chromium.
 
 ## The rules, and how they're checked
 
-What's proved is about the numbers. Everything on the screen is only tested. A proof says nothing of
-a call that panics, and indexes and sums are checked at run time where they aren't proved safe.
+What's proved is about the numbers. Everything on the screen is only tested, and so is the wiring
+behind it: that a drag, a key or a button asks for the right change, that each ball is run on its own
+track, from its own mark and at its own resistance, and that the page and the printout show the
+answers for the wall as it now stands. A proof says nothing of a call that panics, and indexes and
+sums are checked at run time where they aren't proved safe.
 
-Some proofs suppose a **sound course**: its edges join up, each is no longer than 2 cm, and its
-numbers are of a sane size. That every course is sound is only tested, on random tracks.
+A run is worked out in steps of a few millimeters, for up to 30 seconds. **Finding what a flying ball
+hits, and where it lands, is only tested,** and every rule about a flight rests on that.
 
-**The ball never gains energy.** A ball's height, speed and spin all come from one ledger.
+Some proofs suppose a **sound course**. That's a track whose steps join up, are no longer than 2 cm
+each, and have numbers of a sane size. That every course is sound is only tested, on random tracks.
+
+**The ball never gains energy.** A ball's height, speed and spin all come from one ledger of energy.
 
 - Proved: in any run on any track, the ledger starts with just the height of the release, its total
   never rises from one moment to a later one, all that leaves it is counted as lost, and the ball is
   never above its release.
-- Proved, on a sound course: the clock and the sideways motion agree with the ledger at every step.
-  A rolling ball is as far across as its place on the track, and goes across as its mean speed and
-  the slope say. A mean speed under 0.1 mm a second counts as that. Each step of a flight follows the
-  parabola from its heading and its speed, unless it's found to touch a rail, which moves the ball
-  sideways by at most its radius.
-- Only tested: that it loses the right amounts, that a rolling ball is at the track's height, that a
-  flight's heading turns as gravity turns it, which way a ball spins, that it stalls or jams only
-  where it should, and all else about a touch, including that it goes through no rail that it took
-  off clear of. The tests compare ramps, loops, a dome, parabolas and landings with textbook answers.
-  They also follow runs on random tracks, with both balls, on every surface, from the first bracket
-  and from a random mark.
+- Proved, on a sound course: at every step, a rolling ball moves sideways just as far as its speed,
+  the slope and the clock say, and keeps to the track's path from left to right. A speed under 0.1 mm
+  a second counts as that. Each step of a flight follows a parabola, unless it touches a rail, which
+  moves the ball sideways by at most its radius.
+- Only tested: that it loses the right amounts, and so that its race time is right. So are a rolling
+  ball's height on the track, which way a ball takes off and spins, how gravity turns its flight, how
+  it bounces, that it goes through no rail that it took off clear of, and that it stalls or jams only
+  where it should. The tests compare ramps, loops, a dome, parabolas and landings with textbook
+  answers. They also follow runs on random tracks, with both balls, on every surface, from the first
+  bracket and from a random mark.
 
 **The ball leaves an open track wherever staying on would take a pull.** This is looked at every few
 millimeters of track and at the mouth of each tube, and not between.
 
-- Proved: whenever the push that a rolling ball needs comes out negative on an open track, it's
-  flying at the next moment. It starts to fly only then, or at the end of a piece. It never rolls on
-  into a tube if the push at the end of the open track is negative. The claims work that push out
-  for themselves, and call none of the code's functions for it.
-- Proved: given a slope and a bend with a radius of 1 cm or more, the push is Newton's force on the
-  ball, taken in the direction from the rail to the ball. It's never negative in a dip, and always is
-  for a still ball under an overhang.
+- Proved: whenever an open track would have to pull a rolling ball, it's flying at the next moment,
+  even at the mouth of a tube. It starts to fly only then, or at the end of a piece. The claims work
+  out that force for themselves, and call none of the code's functions for it.
+- Proved: given a slope and a bend with a radius of 1 cm or more, that force is the one that Newton's
+  laws give. A dip never has to pull a ball, and an overhang always has to pull a still one.
 - Proved: each stretch is open or a tube just as it was chosen, a gap has no track in it, and the
   rail changes sides only at a tube or a gap.
-- Only tested: that the slope and the bend are those of the path, which side the rail is on, that a
-  piece ends right at its bracket, and finding where a flight lands. On random tracks, one test finds
-  the slope and the bend again from the path's positions. Another works out the force from the
-  ball's positions alone, across brackets too, and fails on a pull of over 1% of its weight.
+- Only tested: that the slope and the bend are those of the path, which side the rail is on, and that
+  a piece ends right at its bracket. On random tracks, one test finds the slope and the bend again
+  from the path's positions. Another works out the force from the ball's positions alone, across
+  brackets too, and fails on a pull of over 1% of its weight.
 
-**A ball skids when it changes walls, and only then.**
+**A rolling ball skids when it changes walls, and only then,** as from a tube's floor to its roof.
 
-- Proved: a moving ball that goes on from a change of walls is counted as having skidded, and no
-  other is. Nothing else starts a skid, not even a landing. A ball that takes off in a skid keeps
-  the sense of its spin through the flight, and any other that the track can't hold leaves with the
-  spin of the wall that it was last on. The ledger's rules above hold in a skid too.
-- Only tested: which wall a ball is recorded as being on, how hard it's rubbed, when it rolls again,
-  and what the story says. One test follows the spin through runs on random tracks, and checks each
-  step against Newton's laws.
+- Proved: a ball is recorded as having skidded exactly when it has changed walls while moving, and
+  gone on. A landing is no such skid, since the ball rolls again at once. A ball that takes off in a
+  skid, or because the track can't hold it, keeps spinning the same way through its flight. It gains
+  no energy in a skid either.
+- Only tested: which wall a ball is recorded as being on, that it's then rubbed and how hard, when it
+  rolls again, and what the story says. One test follows the spin through runs on random tracks, and
+  checks each step against Newton's laws.
 
 **Brackets sit only on whole holes, and no hole is used twice.**
 
-- Proved: this holds for every layout, across all of its tracks, whether it was made by dragging or
+- Proved: this holds for every wall, across all of its tracks, whether it was made by dragging or
   read from a link. A move is refused exactly when another bracket has the hole, and changes nothing
   but that bracket's hole.
 - Proved: adding or removing a bracket, or making a stretch open, a tube or a gap, leaves every other
@@ -89,51 +92,53 @@ millimeters of track and at the mouth of each tube, and not between.
   change to one track alters another.
 - Proved: a new bracket is refused exactly when its hole is taken or its track has 40, and Add a
   track exactly when there are three.
-- Only tested: that a drag, a key or a button asks for the right change, and that the picture and
-  the bracket list show that layout.
+- Only tested: when a gap, a hill, a loop, a jump or removing a bracket is refused.
 
 **A copy is its original moved straight up or down.**
 
 - Proved: every bracket keeps its column and moves by the same number of rows, and the tubes, gaps,
-  ball and release are the original's. The copy is the last track, and is in the first place that
-  fits, as "Copying a track" says below. It's refused exactly when there are three tracks or no place
-  fits, and then nothing changes. The other tracks, the surface and the measurement stay as they were.
+  ball and chosen release are the original's. The copy is the last track, and is in the first place
+  that fits, as "Copying a track" says below. It's refused exactly when there are three tracks or no
+  place fits, and then nothing changes. The other tracks, the surface and the measurement stay as
+  they were.
+- That's about brackets, and a copy's track can still sag to the floor between them. The page then
+  warns of a bulge, and a release past that point moves back to it.
 - Only tested: that a ball takes the same time on a copy, on random tracks and on those where rounding
-  once made a difference. So are the button, Undo, and the words of a refusal.
+  once made a difference.
 
-**The lowest release is the lowest that works.**
+**The lowest release is the lowest mark that works.** The marks are the centimeters of the release
+zone, and no other place is tried.
 
-- Proved: the zone is just the part of the track that's one piece from bracket 1, is clear of the
-  floor, and is all either falling or in a stretch whose holes don't go up. On a sound course, each
-  mark after the first is in the zone, and further along than the one before.
-- Proved: a release works exactly when its ball rolls off the finish, leaves the track only at the
-  ends of pieces, and clips nothing. A bounce is a clip exactly when it closes at over 0.3 m/s.
+- Proved: the zone runs from bracket 1 until the track first reaches a gap or its finish, meets the
+  floor, or stops falling on its way to a higher hole. On a sound course, each mark after the first
+  is in the zone, and further along than the one before.
+- Proved: a release works exactly when its ball rolls off the finish before the run's time is up,
+  leaves the track only at the ends of pieces, and has no clip on its record.
 - Proved: given which marks work, the one reported works, none that works is lower, none is reported
   only if none works, and the green ranges cover just those that do.
-- Only tested: that the marks are a centimeter apart and reach the end of the zone, and that the
-  page tries each one with the right ball and surface.
+- A clip is a bounce off the track at over 0.3 m/s. That's proved of one bounce, and it's only tested
+  that every clip in a run gets onto its record.
+- Only tested: that the marks are a centimeter apart, and reach the end of the zone.
 
 **A mark is safe exactly when it meets the rules** under "Safe releases", below.
 
 - Proved: given which marks work at all three resistances, a mark is safe exactly when those rules
-  say so, and none is within 3 marks of one that fails. A mark passes a list of resistances exactly
-  when it works at each. On the three old surfaces, the least is half the likely one and the most is
-  double. The lowest is picked as above, so no safe mark is lower.
-- Only tested: that the page puts those steps together with the right track, ball and resistances,
-  that it never shows an answer for a wall that has since changed, that the green comes first, and
-  all of the printout.
+  say so, and none is within 3 marks of one that fails. A mark counts as working at all three exactly
+  when it works at each. On Polished, Plastic and Felt, the least is half the likely one and the most
+  is double. The lowest safe mark is picked as above, so no safe mark is lower.
+- Only tested: that the page puts those steps together.
 
 **A measurement gives back the times that were entered.**
 
-- Proved: given two holes and times that are in range, a measurement is accepted exactly when its
-  ramp is fit, it has a time, and no ball has over five or a mean that takes a resistance below zero.
-  That holds for every wall's, typed or from a link. By the textbook's formula for a ramp, each
-  resistance gives the time that it should, unless it's a least that's held at zero. No wall has a
-  resistance below zero, and the ball never gains energy whatever the resistance is.
+- Proved: given two holes and times that are in range, a measurement is accepted exactly when it meets
+  the rules under "Measuring a track", below. Every wall's measurement meets them, typed or from a
+  link. By the textbook's formula for a ramp, a timed ball's three resistances give the times that
+  they came from, unless the least is held at zero. No wall has a resistance below zero, and the ball
+  never gains energy whatever the resistance is.
 - Proved: no change to a track or to the surface alters the measurement, Measured is never chosen
   without one, and a wall that's opened keeps ours exactly when it has none.
 - Only tested: that the page's own run agrees with that formula, to 0.005 s, on random ramps and on
-  every shape of ramp at 20 s. So are reading the form and a link, and the words of a refusal.
+  every shape of ramp at 20 s. So is reading the form or a link.
 
 **The faster ball is placed higher.**
 
@@ -141,7 +146,6 @@ millimeters of track and at the mouth of each tube, and not between.
   a place. A ball that doesn't finish has no time and no place. The order of the list has every ball
   once, fastest first, with those that don't finish last. A time is its run's clock, to the nearest
   hundredth.
-- Only tested: that each ball is run on its own track from its own mark.
 
 **A stall is shown where the ball gets no further.** Turning round on a switchback isn't one. This is
 only tested, on random tracks and random switchbacks.
