@@ -57,3 +57,57 @@ README.md or the ticket allows each of the first six. The first is the one most 
    Red's first slope, where it looks like Red's.
 9. **With the browser's storage full, an example replaces the saved wall,** which doesn't reach Earlier
    walls. The page says only "Your changes couldn't be saved on this device."
+
+## 2027-01-09, of 41b97db (second review)
+
+One more bug was found, in pulling on the track. The first review's bug is still open.
+
+### What was tried
+
+- **In Chromium, on the built page:** dragging while scrolled or zoomed, touch on a phone, keys in the
+  form and the menus, 16 odd measurements, the Back button after a link, and printing in dark mode.
+  Over 600 random clicks, drags and keys, the page matched its saved wall at each of 20 checks. Print
+  was ready within 3 s on switchbacks of up to 15 m.
+- **Through the same rules, built as a command:** about 67,000 runs on the examples and tracks like
+  them, with a few brackets changed, sorted by story. Nothing panicked.
+- **Against a separate model that steps in time,** with its own spline, skids and landings: 6,720 runs.
+  Of the 3,684 that work in both, 3,615 agree within 0.01 s and 3,667 within 0.03 s. The rest are item
+  2 below. They differ on whether 24 work. In the 21 that were read, the model lacked a rule for loops
+  or crossings, or the run was a close thing.
+
+### Bug: pressing on the track can scroll the page, so a new bracket goes into the wrong hole
+
+- **Input:** at 1280 by 800, open "A plain ramp" and scroll down 200 pixels, which brings the bracket
+  list into sight. Press on the track at M24, pull it down two rows to O24, and let go.
+- **Right answer:** `plastic.solid-0-D4-O24-V45`, as the same pull gives at the top of the page. The
+  wall should stay where it is under the pointer.
+- **What it did:** the page jumped to its top at the press, and saved `plastic.solid-0-D4-C24-V45`.
+  The bracket is 12 rows too high, so the dip is a hill and the ball won't start. Undo takes it back.
+- **Also seen without scrolling first.** Open `plastic.both-0-A2-Z12-M26-Z46`, press Zoom in twice, and
+  pull from O23 to M22. The page jumps down 759 pixels, which takes the whole wall off the screen, and
+  the bracket goes to Y22. A plain click there makes the same jump, past the Tube and Gap buttons.
+- **And by touch.** At 390 by 800, scrolled down 200 pixels, pulling "A plain ramp" from P31 to T31
+  puts the bracket at A31.
+
+### For the owner to decide
+
+README.md allows the first three.
+
+1. **The printout measures along the track in two ways, and doesn't say so.** Lengths go by the rail or
+   a tube's longer wall, and releases by the ball's center. On
+   `plastic.solid-80-A3-C40t-D43t-F44t-H43t-I40-K8t-L5t-N4t-P5t-Q8-S40t-T43t-V44t-X43t-Y40-Z3`, a safe
+   range starts at 457 cm, where the second tube ends. The list's rows add up to 465 cm there, so tape
+   that's placed by them is 8 cm inside the tube. The safe margin is 3 cm.
+2. **A ball that nearly stalls gets a time that depends on the size of the steps.**
+   `felt.hollow-25-B3-E20-F36t-I40t-O35-N24-O14g-N3-U6-W20-Y46` takes 10.23 s. It takes 9.96 s with
+   steps of 1 mm, and 9.76 s in the separate model. The ball stalls on
+   `plastic.hollow-0-B3t-E20-F36t-I40t-L36-N24-L14g-S5-U6-W20-Y46`, and finishes in both of those.
+3. **A ball is said to lodge while it's still moving,** since a flight ends after 3 s. On
+   `felt.solid-37-D4t-R20-O24-L20-O14-V45`, it "Lodges behind the track at R18" with its gauge at 0.5 m/s.
+4. **Backspace removes the picked bracket while a menu is open.** Click a bracket, open Examples and
+   press it. The form for measuring does keep such keys from the wall.
+5. **A touch that's canceled on the release slider leaves the release shown but not saved.** On "Loop
+   and leap", the panel and the bracket list said 27 cm, the Tube button did nothing, and a reload gave
+   0 cm. The cancel was simulated, as for an incoming call.
+6. **A phone on its side can be hard to scroll.** A swipe on the wall never scrolls the page, and at
+   844 by 390 the wall can fill the screen but for a narrow strip on each side.
