@@ -1,4 +1,5 @@
-import test_tabs { BrowserTab, css, wait }
+import test_tabs { BoundingBox, BrowserTab, css, wait }
+import ./examples { Example }
 import ./helpers { hole }
 import ./page_helpers { open_wall, saved_wall }
 
@@ -120,4 +121,76 @@ test "Undo during a drag takes back only the drag" {
   tab.press("ctrl+z")
   tab.pointer_up()
   expect saved_wall(tab) == "felt.hollow-0-A1-K31"
+}
+
+// Where a point of the wall is in the window.
+fn in_window(picture: BoundingBox, point: Vector) -> Vector {
+  from_corner = drawing.plotted(point) + Vector { x: drawing.margin, y: drawing.margin }
+  Vector { x: picture.x, y: picture.y } + from_corner * (picture.width / drawing.width)
+}
+
+// Takes a step, and checks that the wall is just where it was in the window.
+fn expect_still(tab: BrowserTab, step: fn()) {
+  before = tab.bounding_box(css(board))
+  step()
+  wait(200ms)
+  expect tab.bounding_box(css(board)) == before
+}
+
+type Pointer = mouse | finger
+
+// This aims at the whole page, since a step that aims at the wall scrolls it into view.
+fn drag_still(tab: BrowserTab, pointer: Pointer, from: Vector, to: Vector) {
+  (page, picture) = (css("html"), tab.bounding_box(css(board)))
+  scrolled = Vector { y: -tab.bounding_box(page).y }
+  (start, end) = (in_window(picture, from) + scrolled, in_window(picture, to) + scrolled)
+  match pointer {
+    :mouse => {
+      expect_still(tab, () => tab.point_at(page, start.x, start.y))
+      expect_still(tab, () => tab.pointer_down())
+      expect_still(tab, () => tab.point_at(page, end.x, end.y))
+      expect_still(tab, () => tab.pointer_up())
+    }
+    :finger => {
+      expect_still(tab, () => tab.finger_down(page, start.x, start.y))
+      expect_still(tab, () => tab.finger_move(page, end.x, end.y))
+      expect_still(tab, () => tab.finger_up())
+    }
+  }
+}
+
+fn open_scrolled_ramp(width: Int) -> BrowserTab {
+  tab = open_wall(Example.ramp.text)
+  tab.resize(width, 800)
+  tab.scroll_by(css("h1"), 0.0, 200.0)
+  wait(1s)
+  expect tab.bounding_box(css("html")).y == -200.0
+  tab
+}
+
+test "pulling the track doesn't scroll the page, and the arrow keys then move the new bracket" {
+  tab = open_scrolled_ramp(1280)
+  drag_still(tab, :mouse, hole("M24").position(), hole("O24").position())
+  expect saved_wall(tab) == "plastic.solid-0-D4-O24-V45" and tab.texts(css(".time")) == ["1.16 s"]
+  expect_still(tab, () => tab.press("down"))
+  expect saved_wall(tab) == "plastic.solid-0-D4-P24-V45"
+}
+
+test "a finger's pull doesn't scroll the page" {
+  tab = open_scrolled_ramp(390)
+  drag_still(tab, :finger, hole("P31").position(), hole("T31").position())
+  expect saved_wall(tab) == "plastic.solid-0-D4-T31-V45"
+}
+
+test "a click or a pull on a zoomed wall moves nothing, though the stretch begins out of sight" {
+  tab = open_wall("plastic.both-0-A2-Z12-M26-Z46")
+  tab.resize(1280, 800)
+  tab.click("Zoom in")
+  tab.click("Zoom in")
+  wait(1s)
+  on_track = hole("O23").position()
+  drag_still(tab, :mouse, on_track, on_track)
+  expect tab.is_visible("Bracket 2 at Z12") and tab.count(css(".span.picked")) == 1
+  drag_still(tab, :mouse, on_track, hole("M22").position())
+  expect saved_wall(tab) == "plastic.both-0-A2-Z12-M22-M26-Z46"
 }
