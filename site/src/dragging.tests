@@ -1,7 +1,11 @@
+import random
 import test_tabs { BoundingBox, BrowserTab, css, wait }
+import ./course { Course }
 import ./examples { Example }
 import ./helpers { hole }
+import ./notation
 import ./page_helpers { open_wall, saved_wall }
+import ./pegboard { hole_at }
 
 with test_tabs
 
@@ -193,4 +197,55 @@ test "a click or a pull on a zoomed wall moves nothing, though the stretch begin
   expect tab.is_visible("Bracket 2 at Z12") and tab.count(css(".span.picked")) == 1
   drag_still(tab, :mouse, on_track, hole("M22").position())
   expect saved_wall(tab) == "plastic.both-0-A2-Z12-M22-M26-Z46"
+}
+
+// One of these points on the wall that's inside both the window and the wall's frame.
+fn one_in_sight(tab: BrowserTab, points: [Vector], height: Int, edit rng: random.Rng) -> Vector? {
+  (picture, frame) = (tab.bounding_box(css(board)), tab.bounding_box(css(".zoomable-frame")))
+  in_sight = points.filter(point => {
+    at = in_window(picture, point)
+    frame.x + 3.0 < at.x < frame.x + frame.width - 3.0
+      and max(frame.y, 0.0) + 3.0 < at.y < min(frame.y + frame.height, F64(height)) - 3.0
+  })
+
+  if in_sight.is_empty() { none } else { in_sight[rng.below(in_sight.size)] }
+}
+
+// Drags some bracket or stretch that's in sight to some free hole that is.
+fn expect_true_drag(tab: BrowserTab, pointer: Pointer, height: Int, edit rng: random.Rng) {
+  track = (notation.read(saved_wall(tab)) else panic("the wall can't be read")).tracks[0]
+  handles = track.brackets.map(bracket => bracket.hole.position())
+  path = Course(track.brackets).edges.map(edge => edge.to.position)
+  from = one_in_sight(tab, if rng.below(3) == 0 { handles } else { path }, height, edit rng)
+    else one_in_sight(tab, path, height, edit rng)
+    else panic("no track is in sight")
+  free = List
+    .filled_by(48 * 26, index => hole_at(index % 48 + 1, index / 48 + 1) else panic("it's no hole"))
+    .filter(other => not track.uses(other) and other.position().distance_to(from) > 0.07)
+  to = one_in_sight(tab, free.map(other => other.position()), height, edit rng)
+    else panic("no hole is in sight")
+
+  drag_still(tab, pointer, from, to)
+  (name, picked) = (nearest_hole(to).name(), css(".bracket[aria-pressed=true]"))
+  expect saved_wall(tab).split('-').list().has(name)
+  expect tab.name_of(picked).ends_with(" at {name}") and tab.is_focused(picked)
+}
+
+// The tallest window still shows the wall when the page is scrolled to its very end.
+test "however the page is scrolled or zoomed, a drag moves only its bracket, to the pointer's hole" {
+  set_time_limit(120s)
+
+  (width, height, scroll) = each((390, 800, 170), (1280, 800, 250), (1280, 1750, 1000))
+  zooms = each(0..=2)
+  var rng = random.new(u64(width + height + zooms))
+  tab = open_wall("plastic.both-0-A2-Z12-M26-Z46")
+  tab.resize(width, height)
+  for key in List.filled(zooms, "+") + [["left", "right", "down"][rng.below(3)]] {
+    tab.press_in("The wall", key)
+  }
+
+  tab.scroll_by(css("h1"), 0.0, F64(scroll))
+  wait(1s)
+  expect tab.bounding_box(css("html")).y < -100.0
+  for pointer in Pointer.all[..] + Pointer.all { expect_true_drag(tab, pointer, height, edit rng) }
 }
