@@ -94,6 +94,10 @@ millimeters of track and at the mouth of each tube, and not between.
   track exactly when there are three.
 - Only tested: when a gap, a hill, a loop, a jump or removing a bracket is refused.
 
+**A dragged bracket goes to the hole under the pointer,** if that's free, however the page is scrolled
+or zoomed. Pressing, dragging and letting go move neither the page nor the zoomed view. This is only
+tested, on a few dozen random drags by mouse and by finger.
+
 **A copy is its original moved straight up or down.**
 
 - Proved: every bracket keeps its column and moves by the same number of rows, and the tubes, gaps,

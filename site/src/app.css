@@ -17,6 +17,6 @@
 }
 
 @media print {
-  .page { max-width: none; padding: 0 }
+  .page { max-width: none; min-height: 0 !important; padding: 0 }
   .bench, .column { display: block }
 }

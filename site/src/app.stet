@@ -2,6 +2,7 @@ import widgets/toasts
 import widgets/tooltips
 import ./board { Board }
 import ./bracket_list { BracketList, Problems }
+import ./dragging
 import ./guide { Guide }
 import ./keys
 import ./masthead { Masthead }
@@ -12,7 +13,7 @@ import ./tools { Tools }
 import ./transport { Transport }
 
 view Page() {
-  <div class="page" on.keydown={keys.press(event)}>
+  <div class="page" style.min-height="{dragging.least_page_height}px" on.keydown={keys.press(event)}>
     <Masthead/>
     <main class="bench">
       <div class="column">

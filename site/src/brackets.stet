@@ -18,7 +18,7 @@ pub view Brackets(lane: Int) {
 
 view Handle(lane: Int, index: Int, hole: Hole) {
   <g
-    id="bracket-{lane}-{index}"
+    id={selection.bracket_id(lane, index)}
     class="bracket"
     role="button"
     tabindex="0"

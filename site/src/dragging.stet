@@ -1,4 +1,5 @@
 // Dragging a bracket, or pulling a new one out of the track.
+import browser
 import widgets/toasts
 import ./drawing
 import ./layout { Layout }
@@ -24,6 +25,11 @@ data Hold {
 
 var hold: Hold? = none
 
+// A drag can shorten a story or the bracket list, and a page that's scrolled to its end would then
+// slide down. So it's kept this many pixels long, which is as far as the window reached at the
+// press.
+pub var least_page_height = 0.0
+
 // Escape, Undo and any other change discard the draft, and that ends the drag.
 pub live is_dragging = @hold is not none and workshop.is_drafting
 
@@ -34,10 +40,11 @@ pub fn grab(event: PointerEvent, part: Part, lane: Int, index: Int) {
   event.stop_propagation()
   event.prevent_default()
   if event.button != 0 or @is_dragging { return }
+  @least_page_height = window.scroll_y + F64(window.inner_height)
   before = copy workshop.layout
   @hold = Hold { pointer: event.id, part, lane, index, before, pressed_at: on_screen(event) }
   workshop.show_draft(before)
-  selection.focus(lane, index)
+  selection.focus_in_place(lane, index)
 }
 
 // The event has to be the whole picture's, since its size gives the scale.
@@ -72,7 +79,7 @@ pub fn drop(event: PointerEvent) {
   if held_by(event) is none { return }
   @hold = none
   workshop.keep_draft()
-  if selection.bracket is some(index) { selection.focus(selection.lane, index) }
+  if selection.bracket is some(index) { selection.focus_in_place(selection.lane, index) }
 }
 
 pub fn cancel(event: PointerEvent) {

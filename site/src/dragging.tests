@@ -199,6 +199,17 @@ test "a click or a pull on a zoomed wall moves nothing, though the stretch begin
   expect saved_wall(tab) == "plastic.both-0-A2-Z12-M22-M26-Z46"
 }
 
+// A row is 17.2 pixels high, so this brings R24 under the pointer.
+test "a bracket stays under the pointer when the wheel scrolls the page during a drag" {
+  tab = open_wall("felt.solid-0-A1-K10")
+  tab.resize(1280, 800)
+  pull(tab, ["K10", "M24"])
+  tab.scroll_by(css(board), 0.0, 86.0)
+  wait(1s)
+  tab.pointer_up()
+  expect saved_wall(tab) == "felt.solid-0-A1-R24"
+}
+
 // One of these points on the wall that's inside both the window and the wall's frame.
 fn one_in_sight(tab: BrowserTab, points: [Vector], height: Int, edit rng: random.Rng) -> Vector? {
   (picture, frame) = (tab.bounding_box(css(board)), tab.bounding_box(css(".zoomable-frame")))

@@ -1,4 +1,5 @@
 // The track that the controls act on, and the bracket that's picked on it.
+import browser
 import ./workshop
 
 var chosen_lane = 0
@@ -26,5 +27,17 @@ pub fn is_picked(on_lane: Int, index: Int) -> Bool { @lane == on_lane and @brack
 // Picks a bracket and gives it the focus, so that the arrow keys move it.
 pub fn focus(on_lane: Int, index: Int) {
   pick(on_lane, index)
-  Window.focus("bracket-{on_lane}-{index}")
+  Window.focus(bracket_id(on_lane, index))
 }
+
+// The same for a pointer, under which nothing may move. The bracket can be out of sight, and the
+// browser would scroll to it.
+pub action focus_in_place(on_lane: Int, index: Int) {
+  restart if running
+
+  pick(on_lane, index)
+  await next_draw()
+  document.get_element_by_id(bracket_id(on_lane, index))?.focus(prevent_scroll: true)
+}
+
+pub fn bracket_id(on_lane: Int, index: Int) -> HtmlName { "bracket-{on_lane}-{index}" }
