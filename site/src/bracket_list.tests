@@ -1,4 +1,4 @@
-import test_tabs { BrowserTab, css, open_tab, wait }
+import test_tabs { BrowserTab, becomes_true, css, open_tab, wait }
 import ./examples { Example }
 import ./page_helpers { five_times, open_wall }
 
@@ -235,4 +235,36 @@ test "a ball that doesn't finish is listed with how its run ends" {
     "Hollow ball: 1.67 s. None is safe.",
     "Solid ball: Stalls at A1. Safe from 24 to 158 cm along.",
   ]
+}
+
+fn tape(tab: BrowserTab) -> List<Text> { tab.texts(css(".tape")) }
+
+// Round each tube, the outer wall is 4 cm longer than the path of the ball's center.
+test "the printout gives the release and each safe range from the last bracket before it" {
+  set_time_limit(120s)
+
+  tab = open_wall(
+    "plastic.solid-80-A3-C40t-D43t-F44t-H43t-I40-K8t-L5t-N4t-P5t-Q8-S40t-T43t-V44t-X43t-Y40-Z3"
+  )
+  expect becomes_true(10s, () => tab.is_enabled("Print"))
+  tab.resize(718, 1000)
+  tab.set_printing(true)
+  expect taping(tab)[0]
+    .ends_with("Safe from 73 to 185, 241 to 290, 338 to 400, 457 to 505 and 554 to 616 cm along.")
+  expect tape(tab) == [
+    "Tape the release 80 cm past bracket 1.",
+    "Tape 73 to 185 cm past bracket 1, 0 to 50 cm past bracket 6, 98 to 159 cm past bracket 6, "
+      + "1 to 49 cm past bracket 11 and 98 to 160 cm past bracket 11.",
+  ]
+  expect tab.has_text(css(".two-ways"), "“cm along” follow the ball's center")
+  expect_in_sight(tab, css(".fittings p"))
+}
+
+test "the safe ranges of the switchbacks are each given from their own bracket" {
+  tab = open_wall(Example.switchbacks.text)
+  expect becomes_true(10s, () => tab.is_enabled("Print"))
+  expect taping(tab)[0]
+    == "Solid ball: 4.37 s. Safe from 0 to 40, 135 to 167 and 220 to 233 cm along."
+  expect tape(tab)[1]
+    == "Tape 0 to 40 cm past bracket 1, 48 to 80 cm past bracket 2 and 0 to 14 cm past bracket 5."
 }
