@@ -1,6 +1,10 @@
+import random
 import test_tabs { BrowserTab, becomes_true, css, open_tab, wait }
 import ./examples { Example }
+import ./helpers { tape_error }
+import ./notation
 import ./page_helpers { five_times, open_wall }
+import ./race { Lane }
 
 with test_tabs
 
@@ -267,4 +271,31 @@ test "the safe ranges of the switchbacks are each given from their own bracket" 
     == "Solid ball: 4.37 s. Safe from 0 to 40, 135 to 167 and 220 to 233 cm along."
   expect tape(tab)[1]
     == "Tape 0 to 40 cm past bracket 1, 48 to 80 cm past bracket 2 and 0 to 14 cm past bracket 5."
+}
+
+// Ramps that go to and fro, with a tube round each turn.
+fn random_switchbacks(edit rng: random.Rng) -> Text {
+  var holes: List<Text> = ["A{3 + rng.below(9)}"]
+  for turn, rows in ["CDFHI", "KLNPQ", "STVXY"][..2 + rng.below(2)] {
+    reach = 30 + rng.below(10)
+    for index, bulge in [0, 3, 3 + rng.below(3), 3, 0] {
+      column = if turn == 1 { 49 - reach - bulge } else { reach + bulge }
+      holes.push("{Char(rows[index])}{column}{if index < 4 { "t" } else { "" }}")
+    }
+  }
+
+  "plastic.solid-{rng.below(400)}-{holes.join("-")}"
+}
+
+// This takes the last that the printout says of the release, as a length and then a bracket.
+test "tape that's placed as the printout says is within 1 cm of the release" {
+  set_time_limit(120s)
+
+  var rng = random.new(u64(each(0..8)))
+  wall = random_switchbacks(edit rng)
+  said = open_wall(wall).texts(css(".cutting, .tape")).last_where(line => line.contains("elease "))
+  words = (said else panic("no release is given")).replace(".", "").words().list()
+  [.., centimeters, bracket] = words.filter_map(word => word.to_int()) else panic("it has no place")
+  lane = Lane((notation.read(wall) else panic("the wall can't be read")).tracks[0])
+  expect tape_error(lane.course, lane.marks[lane.mark], bracket, centimeters) <= 1.0
 }

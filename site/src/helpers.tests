@@ -1,11 +1,12 @@
 import random
-import ./course { Course }
+import ./course { Course, Spot }
 import ./energy { Kind }
 import ./layout { Surface }
 import ./pegboard { Hole, hole_at, hole_named }
+import ./rails { has_rail, rail_point }
 import ./release
 import ./run { Run, Scene }
-import ./track { Bracket, Span, can_hang }
+import ./track { Bracket, Span, can_hang, max_brackets }
 
 pub fn hole(name: Str) -> Hole { hole_named(name) else panic("there's no such hole") }
 
@@ -93,4 +94,32 @@ pub fn random_trials(seed: u64, kind: Kind, surface: Surface) -> List<Trial> {
     marks = [0, rng.below(release.marks(Course(track)).size)]
     marks.map(mark => Trial(track, kind, surface, mark))
   })
+}
+
+// Runs a tape measure from a bracket, along the rail or each tube's longer wall. This is how many
+// centimeters it ends from the place on that wall that's beside the mark.
+pub fn tape_error(course: Course, mark: Spot, bracket_number: Int, centimeters: Int) -> F64 {
+  var left = F64(centimeters) / 100.0
+  for bracket in bracket_number - 1..max_brackets {
+    stretch = course.edges.filter(edge => edge.bracket == bracket)
+    first = stretch.first() else break
+    walls = [first.face, -first.face].filter(side => has_rail(first, side)).map(side => {
+      (side, stretch.map(edge => (rail_point(edge.from, side), rail_point(edge.to, side))))
+    })
+
+    lengths = walls.map(((_, steps)) => steps.sum(((from, to)) => from.distance_to(to)))
+    (side, steps) = walls[if lengths.any(length => length > lengths[0] + 1e-9) { 1 } else { 0 }]
+    for index, (from, to) in steps {
+      // A figure that was rounded up can run a little past its stretch.
+      length = from.distance_to(to)
+      if left <= length or (index == steps.size - 1 and left <= length + 0.005) {
+        end = from + (to - from).direction() * left
+        return 100.0 * end.distance_to(rail_point(course.at(mark), side))
+      }
+
+      left -= length
+    }
+  }
+
+  panic("the tape runs off the track")
 }
