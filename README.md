@@ -164,6 +164,9 @@ tubes on random loops, running both ways.
 **No piece is listed shorter than either of its walls.** This is only tested, on random tracks and
 on bends whose lengths are worked out another way.
 
+**A place that's measured from its bracket, as the list says, is within 1 cm of its mark.** This is
+only tested, by running a tape measure along random tracks, and by reading the release off the page.
+
 **Every entry in the bracket list is shown whole.** From 1024 pixels up and in print, all seven
 columns are in sight, with one line for each bracket. On a phone the list scrolls sideways, and the
 track, the number and the hole show without scrolling. This is only tested, on the fullest wall.
@@ -237,8 +240,12 @@ round, isn't seen as one, so after a tube its top has the rail underneath.
 Open track is measured along its rail, which is 2 cm to one side of the holes. Each stretch of tube,
 from one bracket to the next, is measured along the longer of its two walls. A gap is the straight
 line between its holes. A row of the list is rounded to the nearest centimeter. A piece is the sum of
-its stretches before they're rounded, and is then rounded up. A release is measured along the path of
-the ball's center.
+its stretches before they're rounded, and is then rounded up.
+
+A mark's "cm along" follows the path of the ball's center, so it doesn't match those lengths round a
+bend. For placing tape, the bracket list also gives the release and both ends of each safe range from
+the last bracket at or before them. That's the nearest whole centimeters past it, along the wall that
+the stretch is measured by. If a tube's walls are equal, it's the one where an open rail would be.
 
 ## What was decided
 

@@ -1,6 +1,8 @@
 p { margin: 0 }
 .cutting strong { color: var(--lane) }
 .taping { padding-inline-start: 1rem }
+.tape { padding-inline-start: 2rem; font-weight: 600 }
+.two-ways { font-size: 0.85rem }
 
 /* A long data table has fixed columns, and cuts off whatever doesn't fit them. Here each column
    takes at least the room that its entries need, and only the headings may wrap. */

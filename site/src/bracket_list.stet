@@ -3,7 +3,7 @@ import icons { Icon }
 import extra/data_table
 import ./names
 import ./parts
-import ./race { Racer }
+import ./race { Lane, Racer }
 import ./release { working_ranges }
 import ./survey
 import ./workshop
@@ -31,10 +31,21 @@ fn outcome_of(racer: Racer) -> Text {
   racer.hundredths().map(names.seconds) else racer.last_event().words()
 }
 
-fn where_to_tape(racer: Racer) -> Text {
+fn safe_ranges(racer: Racer) -> Text {
   safe = survey.safe_marks(racer.lane, racer.kind) else return "Still working out the safe ranges…"
   ranges = working_ranges(safe)
   if ranges.is_empty() { "None is safe." } else { "Safe from {names.ranges(ranges)} cm along." }
+}
+
+fn place_of(lane: Lane, mark: Int) -> parts.Place { parts.place(lane.course, lane.marks[mark]) }
+
+// The safe ranges again, from their brackets. This is none until there's one to give.
+fn where_to_tape(lane: Lane, racer: Racer) -> Text? {
+  ranges = working_ranges(try survey.safe_marks(racer.lane, racer.kind))
+  if ranges.is_empty() { return none }
+  names.listed(
+    ranges.map(((first, last)) => place_of(lane, first).words_up_to(place_of(lane, last)))
+  )
 }
 
 pub view BracketList() {
@@ -60,14 +71,18 @@ pub view BracketList() {
           "{count} brackets, and {lengths.size.with_noun("piece", "pieces")} of track ({lengths.join(", ")}). "
           "Release {lane.mark} cm along from bracket 1."
         </p>
+        <p class="tape">"Tape the release {place_of(lane, lane.mark).words()}."</p>
         for order, racer in workshop.race.racers key order {
           if racer.lane != index { continue }
-          <p class="taping">
-            "{racer.kind.label} ball: {outcome_of(racer)}. {where_to_tape(racer)}"
-          </p>
+          <p class="taping">"{racer.kind.label} ball: {outcome_of(racer)}. {safe_ranges(racer)}"</p>
+          if where_to_tape(lane, racer) is some(places) { <p class="tape">"Tape {places}."</p> }
         }
       </div>
     }
+    <p class="two-ways muted">
+      "The figures in “cm along” follow the ball's center, so don't place tape by them. "
+      "Measure past a bracket as this list does: along the rail, or along a tube's longer wall."
+    </p>
     <data_table.Table table={@table} label="Brackets" cards={false}/>
   </section>
 }

@@ -114,7 +114,9 @@ pub fn tape_error(course: Course, mark: Spot, bracket_number: Int, centimeters: 
       length = from.distance_to(to)
       if left <= length or (index == steps.size - 1 and left <= length + 0.005) {
         end = from + (to - from).direction() * left
-        return 100.0 * end.distance_to(rail_point(course.at(mark), side))
+        edge = course.edges[mark.edge]
+        beside = rail_point(edge.from, side).toward(rail_point(edge.to, side), mark.fraction)
+        return 100.0 * end.distance_to(beside)
       }
 
       left -= length

@@ -15,7 +15,10 @@ pub fn resistance(figure: F64) -> Text { figure.to_fixed(4) }
 
 // Ranges of marks, as in "0 to 40, 135 and 220 to 233".
 pub fn ranges(all: [(Int, Int)]) -> Text {
-  words = all.map(((first, last)) => if first == last { "{first}" } else { "{first} to {last}" })
+  listed(all.map(((first, last)) => if first == last { "{first}" } else { "{first} to {last}" }))
+}
+
+pub fn listed(words: [Text]) -> Text {
   if words.size < 2 { return words.join("") }
   "{words[..words.size - 1].join(", ")} and {words[words.size - 1]}"
 }

@@ -1,7 +1,7 @@
 // What to take to the wall: where each bracket goes, and how much track to cut.
 import fields
 import ./ball { radius }
-import ./course { Course, Edge }
+import ./course { Course, Edge, Spot }
 import ./names
 import ./pegboard { nearest_hole }
 import ./rails { has_rail, rail_point }
@@ -28,16 +28,49 @@ fn rail_length(edges: [Edge]) -> F64 {
   var length = 0.0
   for bracket in edges[0].bracket..=edges[edges.size - 1].bracket {
     stretch = edges.filter(edge => edge.bracket == bracket)
-    length += max(wall_length(stretch, 1.0), wall_length(stretch, -1.0))
+    length += wall_length(stretch, measured_side(stretch))
   }
 
   length
+}
+
+// Where a tube's walls are equal, rounding mustn't choose between them.
+fn measured_side(stretch: [Edge]) -> F64 {
+  face = stretch[0].face
+  if wall_length(stretch, -face) > wall_length(stretch, face) + 1e-9 { -face } else { face }
 }
 
 fn wall_length(edges: [Edge], side: F64) -> F64 {
   edges.filter(edge => has_rail(edge, side)).sum(edge => {
     rail_point(edge.from, side).distance_to(rail_point(edge.to, side))
   })
+}
+
+// Where to put tape: this many centimeters past the bracket with this number.
+pub data Place { bracket: Int, centimeters: Int }
+
+// A spot's place, from the last bracket at or before it, along the wall that the list measures.
+pub fn place(course: Course, spot: Spot) -> Place {
+  edge = course.edges[spot.edge]
+  side = measured_side(course.edges.filter(each => each.bracket == edge.bracket))
+  behind = course.edges[..spot.edge].filter(each => each.bracket == edge.bracket)
+  part = wall_length([edge], side) * spot.fraction
+  Place {
+    bracket: edge.bracket + 1,
+    centimeters: whole_centimeters(wall_length(behind, side) + part),
+  }
+}
+
+pub fn Place.words(self) -> Text { "{@centimeters} cm past bracket {@bracket}" }
+
+// A range that's within one stretch names its bracket once.
+pub fn Place.words_up_to(self, end: Place) -> Text {
+  if self == end { return @words() }
+  if @bracket == end.bracket {
+    "{@centimeters} to {end.words()}"
+  } else {
+    "{@words()} to {end.words()}"
+  }
 }
 
 pub fn fittings(lane: Int, brackets: [Bracket], course: Course) -> List<Fitting> {

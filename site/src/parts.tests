@@ -1,7 +1,8 @@
 import math { tau }
 import ./examples { Example }
-import ./helpers { brackets, wild_track }
+import ./helpers { brackets, random_tracks, tape_error, wild_track }
 import ./race { Race }
+import ./release
 import ./track { can_hang }
 
 test "a loop's rail is longer than the ball's path by the ball's circumference" {
@@ -67,4 +68,34 @@ test "a tube that bends one way and then the other is measured on the outside of
 test "the first piece of the switchbacks is just over 336 cm" {
   edges = Course(Example.switchbacks.layout().tracks[0].brackets).edges
   expect rail_length(edges.filter(edge => edge.bracket < 6)).is_near(3.3605, 0.0001)
+}
+
+fn expect_true_places(track: [Bracket], every_so_many: Int) {
+  course = Course(track)
+  marks = release.marks(course)
+  for mark in 0..marks.size by every_so_many {
+    found = place(course, marks[mark])
+    expect tape_error(course, marks[mark], found.bracket, found.centimeters) <= 1.0
+    expect course.edges[marks[mark].edge].bracket == found.bracket - 1
+  }
+}
+
+test "on any track, a place that's measured from its bracket is within 1 cm of its mark" (
+  seed: u64,
+) {
+  for track in random_tracks(seed) { expect_true_places(track, 7) }
+}
+
+// The second track's tube has walls that are equal.
+test "every place in a tube that bends both ways is within 1 cm of its mark" {
+  expect_true_places(brackets(each("A5= E20= I23= M20= Q17= U20 Y35", "A1 B9= J13 K21")), 1)
+}
+
+// The ramp is straight, and each of its stretches is 50 cm long.
+test "a mark that's at a bracket is measured from that one" {
+  course = Course(brackets("A1 G9= M17 S25"))
+  places = release.marks(course).map(spot => place(course, spot))
+  expect places[49].words_up_to(places[50]) == "49 cm past bracket 1 to 0 cm past bracket 2"
+  expect places[50].words_up_to(places[51]) == "0 to 1 cm past bracket 2"
+  expect places[100].words_up_to(places[100]) == "0 cm past bracket 3"
 }
