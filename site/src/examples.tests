@@ -49,3 +49,11 @@ test "whichever stretches round the loop are tubes, both balls finish as they do
     expect racers.map(racer => racer.hundredths()) == [175, 185]
   }
 }
+
+test "a ball that falls off inside the loop lands in it" {
+  racers = Race(Example.slow_loop.layout()).racers
+  expect racers.map(racer => racer.hundredths()) == [240, 256]
+  for racer in racers {
+    expect racer.events[..2].map(event => event.words()) == ["Falls off at P28", "Lands at U24"]
+  }
+}
