@@ -5,11 +5,11 @@ import ./course { Course, Spot }
 import ./energy { Kind, gravity, in_meters }
 import ./helpers { Trial, brackets, random_trials, wild_track }
 import ./layout { Surface }
-import ./pegboard { Hole }
+import ./pegboard { Hole, hole_at }
 import ./rails { has_rail, rail_point }
 import ./release
 import ./run { Scene }
-import ./track { Bracket, Span }
+import ./track { Bracket, Span, can_hang }
 import ./vector { Vector }
 
 // Whether a step through the air is just what gravity would make of it.
@@ -380,4 +380,86 @@ test "a ball that falls out of a tube keeps its own spin, though it has never ch
   trial = Trial(brackets("A4= G3 J2 P7"), :hollow, :plastic, 0)
   expect not trial.outcome.moments.any(ball => ball.has_skidded())
   expect_true_spin(trial)
+}
+
+// A drop and then one loop or two, all roughly hung, with tubes and gaps here and there.
+fn looping_track(seed: u64) -> List<Bracket>? {
+  var rng = random.new(seed), places: List<(Int, Int)> = [(2, 2 + rng.below(9)), (6, 14)]
+  for middle in [16, 32][..1 + rng.below(2)] {
+    places.extend([(middle - 4, 21), (middle + 1, 21), (middle + 4, 19), (middle, 15)])
+    places.extend([(middle - 4, 19), (middle + 1, 21), (middle + 7, 23)])
+  }
+
+  is_leftward = rng.below(2) == 0
+  var track = List<Bracket>()
+  for (column, row) in places + [(46, 23)] {
+    across = column + rng.below(3) - 1
+    hole = try hole_at(if is_leftward { 49 - across } else { across }, row + rng.below(3) - 1)
+    if track.all(bracket => bracket.hole != hole) { track.push(Bracket { hole }) }
+  }
+
+  for index in 0..track.size - 1 {
+    pick = rng.below(20)
+    track[index].onward = if pick == 0 { :gap } else if pick < 5 { :tube } else { :open }
+    if not can_hang(track) { track[index].onward = :open }
+  }
+
+  track
+}
+
+// Whether a piece's holes turn forward again downward at this one, having last turned back upward.
+fn ends_a_top(piece: [Bracket], at: Int) -> Bool {
+  if not (0 < at < piece.size - 1) { return false }
+  steps = List.filled_by(piece.size - 1, index => {
+    (from, to) = (piece[index].hole, piece[index + 1].hole)
+    Vector { x: F64(to.column - from.column), y: F64(from.row - to.row) }
+  })
+
+  way = steps[at].x
+  back = 1 + (steps[..at].find_last_where(step => step.x * way > 0.0) else return false)
+  back < at and [back, at].all(turn => steps[turn - 1].cross(steps[turn]) * way > 0.0)
+}
+
+// The track, less whatever README.md says that a ball passes beside when it takes off like this.
+fn solid_part(track: [Bracket], course: Course, roll: Roll) -> Course {
+  if not roll.is_forward { return course }
+  on = course.edges[roll.spot.edge].bracket
+  first = 1 + (track[..on].find_last_where(bracket => bracket.onward == :gap) else -1)
+  last = on + (track[on..].find_where(bracket => bracket.onward == :gap) else track.size - 1 - on)
+  is_at_next = course.at(roll.spot).position.distance_to(track[on + 1].hole.position()) < 1e-9
+  for end in reverse first..=(if is_at_next { on + 1 } else { on }) {
+    if not ends_a_top(track[first..=last], end - first) { continue }
+    return Course { edges: course.edges.filter(edge => not (first <= edge.bracket < end)) }
+  }
+
+  course
+}
+
+fn expect_right_part_solid(track: [Bracket], trial: Trial) {
+  (course, moments) = (trial.scene.course, trial.outcome.moments)
+  var solid = course, is_clear = false
+  for i in 1..moments.size {
+    (before, after) = (moments[i - 1], moments[i])
+    match (before.motion, after.motion) {
+      (:rolling(roll), :flying(_)) => {
+        solid = solid_part(track, course, roll)
+        is_clear = not is_near_rail(solid, after.position(), 0.0198)
+      }
+      (:flying(_), :rolling(roll)) => expect solid.edges.has(course.edges[roll.spot.edge])
+      (:flying(_), :flying(_)) => {
+        expect is_free_fall(before, after) or is_near_rail(solid, after.position(), 0.0235)
+        if is_clear and i % 5 == 0 { expect not is_near_rail(solid, after.position(), 0.016) }
+      }
+      else => {}
+    }
+  }
+}
+
+test "a ball that takes off past a loop's top touches none of the piece before, and all the rest" (
+  seed: u64,
+  kind: Kind,
+  surface: Surface,
+) {
+  track = looping_track(seed) else return
+  expect_right_part_solid(track, Trial(track, kind, surface, 0))
 }
