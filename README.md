@@ -52,8 +52,8 @@ each, and have numbers of a sane size. That every course is sound is only tested
   moves the ball sideways by at most its radius.
 - Only tested: that it loses the right amounts, and so that its race time is right. So are a rolling
   ball's height on the track, which way a ball takes off and spins, how gravity turns its flight, how
-  it bounces, that it goes through no rail that it took off clear of, and that it stalls or jams only
-  where it should. The tests compare ramps, loops, a dome, parabolas and landings with textbook
+  it bounces, that it goes through no rail that it took off clear of and isn't passing beside, and
+  that it stalls or jams only where it should. The tests compare ramps, loops, a dome, parabolas and landings with textbook
   answers. They also follow runs on random tracks, with both balls, on every surface, from the first
   bracket and from a random mark.
 
@@ -235,6 +235,19 @@ switchback as the next turn, has the shape of a wide loop, so the rail between t
 ball. Make that part a tube too. And a loop that's broken by a gap, or that ends before it has come
 round, isn't seen as one, so after a tube its top has the rail underneath.
 
+## Flying out of a loop
+
+A loop's way in and its way out stand side by side on a real wall. Its top ends at the bracket where
+the holes turn forward again. **A ball that takes off going forward, at or past that bracket on the
+same piece, passes beside all of that piece before the bracket, until it next lands.** After two
+loops, that's the later one's bracket. In any other flight the whole track is in its way, so a ball
+that falls off inside a loop lands in it.
+
+The limit is that holes can't give distances from the wall. A ball that takes off just before that
+bracket, or going backward, can still land on the other side of the crossing, and go round again. So
+can one whose loop is broken by a gap. And where a turn and a switchback are taken for a wide loop, a
+ball flies past the earlier track, though a real one might hit it.
+
 ## How lengths are measured
 
 Open track is measured along its rail, which is 2 cm to one side of the holes. Each stretch of tube,
@@ -276,8 +289,8 @@ The brief leaves these open.
   finish on it.
 - Each track stands at its own distance from the wall, as do the two sides of a loop's crossing. A
   rolling ball passes them all, and a flying one can hit any part of its own track, unless it's
-  already passing beside that part. Distances from the wall aren't tracked, so a ball can pass beside
-  a part at a crossing, and land on it just after.
+  already passing beside that part, or is flying out of a loop. Distances from the wall aren't
+  tracked, so a ball can pass beside a part at a crossing, and land on it just after.
 - The rail's side is a guess, by the rule above and within its limit. Staff can't flip it.
 - A release **works** if the ball finishes, flies only from the ends of pieces, and clips nothing.
   A clean jump that skips track still works. A ball that finishes after a mishap, such as flying off,

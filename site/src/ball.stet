@@ -1,5 +1,5 @@
 // A ball at one instant of its run.
-import ./course { Spot }
+import ./course { Section, Spot }
 import ./energy { Energy, Kind, in_meters, speed_of }
 import ./vector { Vector }
 
@@ -29,6 +29,8 @@ pub data Flight {
   is_from_end: Bool,
   has_clipped: Bool = false,
   has_skidded: Bool = false,
+  // The part of the track that it passes beside, and can't touch.
+  beside: Section = Section {},
 }
 
 pub type Ending = finished | stalled | jammed | floored | stranded

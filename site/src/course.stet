@@ -23,12 +23,19 @@ pub data Edge {
   face: F64 = 1.0,
   starts_piece: Bool = false,
   ends_piece: Bool = false,
+  // Whether it starts at the bracket where a loop's top ends.
+  leaves_loop: Bool = false,
 }
 
 pub data Course { edges: List<Edge> }
 
 // A point on a course, some fraction of the way along one of its edges.
 pub data Spot { edge: Int = 0, fraction: F64 = 0.0 }
+
+// The edges of a course from `first` up to `end`, which is left out.
+pub data Section { first: Int = 0, end: Int = 0 }
+
+pub fn Section.has(self, edge: Int) -> Bool { @first <= edge < @end }
 
 // An edge is open or a tube as its stretch was chosen to be, is a climb as its holes say, and has
 // its rail on one side or the other. A piece starts and ends only at a gap, or at an end of the
@@ -107,6 +114,7 @@ fn piece(brackets: [Bracket], first: Int, last: Int) -> List<Edge> {
   claim never_twists(result)
 
   held = brackets[first..=last]
+  tops = loops.tops(held)
   var edges = List<Edge>(), face = 1.0
   for offset, samples in spline.through(held.map(each => each.hole.position())) {
     invariant (face == 1.0 or face == -1.0) and (offset == 0) == edges.is_empty()
@@ -132,7 +140,8 @@ fn piece(brackets: [Bracket], first: Int, last: Int) -> List<Edge> {
 
       (from, to) = (samples[i - 1], samples[i])
       length = from.position.distance_to(to.position)
-      edges.push(Edge { from, to, length, bracket, is_tube, is_climb, face })
+      leaves_loop = i == 1 and tops.any(top => top.forward == offset)
+      edges.push(Edge { from, to, length, bracket, is_tube, is_climb, face, leaves_loop })
     }
   }
 
@@ -173,6 +182,16 @@ pub fn Edge.at(self, fraction: F64) -> Sample {
 pub fn Edge.normal(self, sample: Sample) -> Vector { sample.tangent.left() * @face }
 
 pub fn Course.at(self, spot: Spot) -> Sample { @edges[spot.edge].at(spot.fraction) }
+
+// A spot's piece, as far as the end of the last loop's top that the spot is at or past. On a real
+// wall, that stands to one side of the loop's way out.
+pub fn Course.before_way_out(self, spot: Spot) -> Section {
+  is_at_next = spot.fraction == 1.0 and not @edges[spot.edge].ends_piece
+  reached = @edges[..=spot.edge + (if is_at_next { 1 } else { 0 })]
+  first = reached.find_last_where(edge => edge.starts_piece) else panic("every piece has a start")
+  size = reached[first..].find_last_where(edge => edge.leaves_loop) else 0
+  Section { first, end: first + size }
+}
 
 // The second test finds a track that folds straight back, which has a corner and no curve.
 pub fn Edge.is_kinked(self) -> Bool {

@@ -31,7 +31,7 @@ pub spec fn keeps_flying_pace(rails: Rails, before: Ball, after: Ball) -> Bool {
   opaque
   :flying(flight) = before.motion else return true
   free = coast(before, flight).0
-  is_touch = rails.touch(before.position(), free.position()) is not none
+  is_touch = rails.touch(before.position(), free.position(), flight.beside) is not none
     and identical(after.time, free.time)
     and free.x - 0.0201 <= after.x <= free.x + 0.0201
   (is_unmoved(before, after) and after.motion is :ended(_))
@@ -57,7 +57,7 @@ pub fn step(course: Course, rails: Rails, ball: Ball, flight: Flight) -> Ball {
   }
 
   proof rounding.moves_add_up(ball.x, after.x)
-  touch = rails.touch(ball.position(), after.position()) else return after
+  touch = rails.touch(ball.position(), after.position(), flight.beside) else return after
   if onward.heading.dot(touch.outward) >= 0.0 and not touch.is_deep() { return after }
   spot = touch.landing else return bounce(rails, ball, after, onward, touch)
   place = course.at(spot).position
@@ -169,7 +169,7 @@ fn bounce(rails: Rails, before: Ball, after: Ball, flight: Flight, touch: Touch)
   }
 
   lifted = knock(after, flight, touch)
-  other = rails.touch(before.position(), lifted.position()) else return lifted
+  other = rails.touch(before.position(), lifted.position(), flight.beside) else return lifted
   if not other.is_deep() { return lifted }
   knock(Ball { ..before, time: after.time }, flight, Touch { ..touch, depth: 0.0 })
 }

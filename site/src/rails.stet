@@ -1,6 +1,6 @@
 // The solid parts of a track, and what a flying ball touches.
 import ./ball { radius }
-import ./course { Course, Edge, Spot }
+import ./course { Course, Edge, Section, Spot }
 import ./spline { Sample }
 import ./vector { Vector, is_heading }
 
@@ -75,8 +75,9 @@ fn cell(meters: F64) -> Int { (meters / cell_size).floor().to_int_clamped(-1000,
 
 fn cell_key(column: Int, row: Int) -> Int { column * 4096 + row }
 
-// The deepest touch of a ball that moves from one point to another close by.
-pub fn Rails.touch(self, from: Vector, to: Vector) -> Touch? {
+// The deepest touch of a ball that moves from one point to another close by, and passes beside
+// one section of the track.
+pub fn Rails.touch(self, from: Vector, to: Vector, beside: Section) -> Touch? {
   claim if result is some(touch) {
     is_heading(touch.outward)
       and 0.0 < touch.depth <= radius
@@ -84,7 +85,7 @@ pub fn Rails.touch(self, from: Vector, to: Vector) -> Touch? {
   }
 
   nearby = @near.get(cell_key(cell(to.x), cell(to.y))) else return none
-  touched = nearby.filter(index => @all[index].depth_at(to) > graze)
+  touched = nearby.filter(index => @all[index].depth_at(to) > graze and not beside.has(@all[index].edge))
   passing = touched.filter(index => @all[index].depth_at(from) > passing_depth)
   solid = touched.filter(index => {
     passing.all(other => (@all[other].edge - @all[index].edge).abs() > passing_edges)

@@ -1,6 +1,6 @@
 // How a ball goes along the track, and where the track stops holding it.
 import ./ball { Ball, Flight, Roll, radius }
-import ./course { Course, Edge, Spot, is_in_range, is_sound }
+import ./course { Course, Edge, Section, Spot, is_in_range, is_sound }
 import ./energy { follows, gravity, head_for_speed, head_of, in_meters }
 import ./pace {
   is_across_from, is_on_path, is_placed, is_under_way, is_unmoved, keeps_rolling_pace,
@@ -132,6 +132,7 @@ fn take_off(course: Course, ball: Ball, roll: Roll) -> Ball {
     began: ball.time,
     is_from_end: is_at_end(course, roll),
     has_skidded: roll.has_skidded,
+    beside: if roll.is_forward { course.before_way_out(roll.spot) } else { Section {} },
   }
 
   Ball { ..ball, motion: :flying(flight) }
