@@ -82,6 +82,13 @@ millimeters of track and at the mouth of each tube, and not between.
   rolls again, and what the story says. One test follows the spin through runs on random tracks, and
   checks each step against Newton's laws.
 
+**A ball that flies out of a loop doesn't land back on its way in.**
+
+- Proved: given where each loop's top ends, a flight is recorded as passing beside just the track that
+  "Flying out of a loop" says, from its take-off to its landing, and never lands there.
+- Only tested: finding where a top ends, that the ball doesn't bounce off that track either, and that
+  the rest is still in its way. One test follows flights on random tracks with one loop or two.
+
 **Brackets sit only on whole holes, and no hole is used twice.**
 
 - Proved: this holds for every wall, across all of its tracks, whether it was made by dragging or

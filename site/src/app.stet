@@ -13,7 +13,11 @@ import ./tools { Tools }
 import ./transport { Transport }
 
 view Page() {
-  <div class="page" style.min-height="{dragging.least_page_height}px" on.keydown={keys.press(event)}>
+  <div
+    class="page"
+    style.min-height="{dragging.least_page_height}px"
+    on.keydown={keys.press(event)}
+  >
     <Masthead/>
     <main class="bench">
       <div class="column">

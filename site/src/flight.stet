@@ -5,7 +5,7 @@ import ./energy { follows, gravity, head_for_speed, head_of }
 import ./pace { flies_in_time, is_on_path, is_placed, is_under_way, is_unmoved }
 import ./rails { Rails, Touch }
 import ./rounding
-import ./support { is_truly_told, skids_by_the_walls }
+import ./support { is_truly_told, passes_beside_loops, skids_by_the_walls }
 import ./vector { Vector, is_heading }
 
 // A step is short enough that a ball can't pass through a rail unnoticed.
@@ -43,6 +43,7 @@ pub fn step(course: Course, rails: Rails, ball: Ball, flight: Flight) -> Ball {
   claim follows(ball.energy, result.energy)
   claim is_truly_told(course, ball, result)
   claim skids_by_the_walls(course, ball, result)
+  claim passes_beside_loops(course, ball, result)
   claim if is_under_way(course, ball) { keeps_flying_pace(rails, ball, result) }
   claim if is_under_way(course, ball) { is_placed(course, result) and result.time >= ball.time }
   claim if is_under_way(course, ball) { ball.x - 0.03 <= result.x <= ball.x + 0.03 }
@@ -123,6 +124,7 @@ fn land(course: Course, ball: Ball, flight: Flight, spot: Spot, side: F64) -> Ba
   claim follows(ball.energy, result.energy)
   claim result.motion is :rolling(now)
     and now.skid is none
+    and now.spot.edge == spot.edge
     and now.has_skidded == flight.has_skidded
   claim identical(result.time, ball.time) and identical(result.x, course.at(spot).position.x)
   claim if is_sound(course) and 0.0 <= spot.fraction <= 1.0 { is_on_path(course, result) }
@@ -158,6 +160,7 @@ fn bounce(rails: Rails, before: Ball, after: Ball, flight: Flight, touch: Touch)
     and (now.has_clipped or not flight.has_clipped)
     and now.has_skidded == flight.has_skidded
     and identical(now.spin_sense, flight.spin_sense)
+    and now.beside == flight.beside
   claim if is_heading(flight.heading)
       and is_heading(touch.outward)
       and 0.0 < touch.depth <= 0.02
@@ -187,6 +190,7 @@ fn knock(ball: Ball, flight: Flight, touch: Touch) -> Ball {
     and after.is_from_end == flight.is_from_end
     and after.has_skidded == flight.has_skidded
     and identical(after.spin_sense, flight.spin_sense)
+    and after.beside == flight.beside
   claim follows(ball.energy, result.energy) and identical(result.time, ball.time)
   claim if is_heading(flight.heading)
       and is_heading(touch.outward)

@@ -84,8 +84,11 @@ pub fn Rails.touch(self, from: Vector, to: Vector, beside: Section) -> Touch? {
       and (touch.landing is not some(spot) or 0.0 <= spot.fraction <= 1.0)
   }
 
+  claim if result?.landing is some(spot) { not beside.has(spot.edge) }
+
   nearby = @near.get(cell_key(cell(to.x), cell(to.y))) else return none
-  touched = nearby.filter(index => @all[index].depth_at(to) > graze and not beside.has(@all[index].edge))
+  touched =
+    nearby.filter(index => @all[index].depth_at(to) > graze and not beside.has(@all[index].edge))
   passing = touched.filter(index => @all[index].depth_at(from) > passing_depth)
   solid = touched.filter(index => {
     passing.all(other => (@all[other].edge - @all[index].edge).abs() > passing_edges)

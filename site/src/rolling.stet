@@ -11,7 +11,8 @@ import ./rounding
 import ./skid { Skid, Slide }
 import ./spline { Sample }
 import ./support {
-  has_run_out, is_at_finish, is_pulled_into_tube, is_truly_told, needs_pull, skids_by_the_walls,
+  has_run_out, is_at_finish, is_pulled_into_tube, is_truly_told, needs_pull, passes_beside_loops,
+  skids_by_the_walls,
 }
 import ./vector { Vector }
 
@@ -89,6 +90,7 @@ pub fn step(course: Course, resistance: F64, ball: Ball, roll: Roll) -> Ball {
   claim if result.motion is :flying(_) { needs_pull(course, ball) or has_run_out(course, ball) }
   claim is_truly_told(course, ball, result)
   claim skids_by_the_walls(course, ball, result)
+  claim passes_beside_loops(course, ball, result)
   claim if is_at_finish(course, ball) and not needs_pull(course, ball) {
     result.motion is :ended(:finished)
   }
@@ -123,6 +125,7 @@ fn take_off(course: Course, ball: Ball, roll: Roll) -> Ball {
   claim result.motion is :flying(flight)
     and flight.has_skidded == roll.has_skidded
     and identical(flight.spin_sense, roll.spin_sense())
+  claim passes_beside_loops(course, ball, result)
   claim if is_under_way(course, ball) { is_placed(course, result) }
 
   proof rounding.is_at_spot(course, roll.spot)

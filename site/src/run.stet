@@ -7,7 +7,10 @@ import ./pace { is_on_path, is_placed, is_under_way, keeps_rolling_pace }
 import ./rails { Rails }
 import ./rolling
 import ./rounding { is_within_reach }
-import ./support { has_run_out, is_pulled_into_tube, is_truly_told, needs_pull, skids_by_the_walls }
+import ./support {
+  has_run_out, is_pulled_into_tube, is_truly_told, needs_pull, passes_beside_loops,
+  skids_by_the_walls,
+}
 
 // A run is followed for this many seconds at most, and this many steps.
 pub const time_limit = 30.0
@@ -68,6 +71,11 @@ pub fn release(scene: Scene, kind: Kind, spot: Spot) -> Run {
   claim result.moments[0].motion is :rolling(roll) and roll.skid is none and not roll.has_skidded
   claim every i in 1..result.moments.size {
     skids_by_the_walls(scene.course, result.moments[i - 1], result.moments[i])
+  }
+
+  // A ball that flies out of a loop doesn't land back on its way in.
+  claim every i in 1..result.moments.size {
+    passes_beside_loops(scene.course, result.moments[i - 1], result.moments[i])
   }
 
   // The clock and the sideways motion agree with the ledger, at every step.

@@ -101,3 +101,27 @@ pub spec fn skids_by_the_walls(course: Course, before: Ball, after: Ball) -> Boo
     else => true
   }
 }
+
+// Whether a ball that's rolling forward has got to the end of a loop's top that comes after this
+// edge, with no gap between. The end of one edge is the start of the next, unless it ends a piece.
+pub spec fn has_left_behind(course: Course, roll: Roll, edge: Int) -> Bool {
+  on = course.edges.get(roll.spot.edge) else return false
+  here = roll.spot.edge + (if roll.spot.fraction == 1.0 and not on.ends_piece { 1 } else { 0 })
+  roll.is_forward
+    and 0 <= edge < here < course.edges.size
+    and (any way_out in edge + 1..=here { course.edges[way_out].leaves_loop })
+    and every later in edge + 1..=here { not course.edges[later].starts_piece }
+}
+
+// A flight passes beside just what the ball had left behind when it took off, for as long as it
+// lasts, and never lands there.
+pub spec fn passes_beside_loops(course: Course, before: Ball, after: Ball) -> Bool {
+  match (before.motion, after.motion) {
+    (:rolling(roll), :flying(flight)) => every edge in 0..course.edges.size {
+      (flight.beside.first <= edge < flight.beside.end) == has_left_behind(course, roll, edge)
+    }
+    (:flying(was), :flying(now)) => now.beside == was.beside
+    (:flying(was), :rolling(now)) => not (was.beside.first <= now.spot.edge < was.beside.end)
+    else => true
+  }
+}
