@@ -171,3 +171,39 @@ test "a link whose measurement is refused is damaged, and leaves ours alone" {
   expect tab.is_visible("That link is damaged, so here's your own wall.")
   expect saved_wall(tab) == "measured{five_times}.solid-0-A1-G9"
 }
+
+// Chromium lets a site's keys and values have this many characters in all.
+const storage_size = 5 * 1024 * 1024
+
+// Fills the storage until there's only room for this many more characters.
+fn leave_room(tab: BrowserTab, room: Int) {
+  keys = tab.stored_keys(:local).filter(key => key != "filler")
+  used = keys.sum(key => key.size + (tab.stored(:local, key) else "").size)
+  tab.store(:local, "filler", "x".repeat(storage_size - used - "filler".size - room))
+}
+
+const no_room = "That wall can't be opened, because there's no room in this browser's storage to keep yours in Earlier walls."
+
+test "with no room to set my wall aside, an example or a link is refused, until there is" {
+  set_time_limit(120s)
+
+  (own, is_link) = ("plastic.solid-0-D4-O24-V45", each(false, true))
+  other = if is_link { "felt.solid-0-A1-K30" } else { Example.ramp.text }
+  tab = open_wall(own)
+  leave_room(tab, 0)
+  for _ in 0..2 {
+    if is_link { tab.visit("/?wall={other}") } else { choose(tab, "A plain ramp") }
+    expect saved_wall(tab) == own and bracket_count(tab) == 3 and tab.is_disabled("Undo")
+    expect tab.has_text(css(".toast"), no_room) and not tab.has_text(css("body"), "from a link")
+    expect listed_walls(tab) == []
+  }
+
+  tab.reload()
+  expect bracket_count(tab) == 3
+  tab.store(:local, "filler", none)
+  if is_link { tab.visit("/?wall={other}") } else { choose(tab, "A plain ramp") }
+  expect saved_wall(tab) == other and tab.has_text(css("body"), "from a link") == is_link
+  tab.reload()
+  go_back(tab, "Wall 1: 3 brackets, D4 to V45")
+  expect saved_wall(tab) == own
+}
