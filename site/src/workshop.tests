@@ -177,8 +177,7 @@ const storage_size = 5 * 1024 * 1024
 
 // Fills the storage until there's only room for this many more characters.
 fn leave_room(tab: BrowserTab, room: Int) {
-  keys = tab.stored_keys(:local).filter(key => key != "filler")
-  used = keys.sum(key => key.size + (tab.stored(:local, key) else "").size)
+  used = tab.stored_keys(:local).sum(key => key.size + (tab.stored(:local, key) else "").size)
   tab.store(:local, "filler", "x".repeat(storage_size - used - "filler".size - room))
 }
 
@@ -206,4 +205,45 @@ test "with no room to set my wall aside, an example or a link is refused, until 
   tab.reload()
   go_back(tab, "Wall 1: 3 brackets, D4 to V45")
   expect saved_wall(tab) == own
+}
+
+// The wall that's up, which isn't the saved one if there was no room for it.
+fn shown_wall(tab: BrowserTab) -> Text {
+  tab.click("Copy link")
+  tab.copied()?.cut('=').1 else panic("no link was copied")
+}
+
+test "however little room there is, a wall only comes down once it's saved in Earlier walls" {
+  set_time_limit(120s)
+
+  room = each(0, 30, 60, 90, 130, 180)
+  var rng = random.new(u64(room))
+  tab = open_wall("felt.solid-0-A1-C5-K9")
+  leave_room(tab, room)
+  for count in 0..10 {
+    has_room = count >= 7
+    if has_room { tab.store(:local, "filler", none) }
+    step = Step.all[rng.below(4)]
+
+    // A link loads the page afresh.
+    before = if step == :link { saved_wall(tab) } else { shown_wall(tab) }
+    (linked, example) = ("felt.solid-{count}-A1-K9", Example.all[rng.below(Example.all.size)])
+    match step {
+      :link => tab.visit("/?wall={linked}")
+      :example => choose(tab, example.title)
+      :go_back => if listed_walls(tab).last() is some(name) { go_back(tab, name) }
+      else => tab.press_in(css("#bracket-0-0"), "down")
+    }
+
+    after = shown_wall(tab)
+    earlier = json.decode<SetAside>(tab.stored(:local, "marble-track-earlier") else "\{}").walls
+    if step != :nudge and after != before and Example.all.all(other => other.text != before) {
+      expect earlier.has(before)
+    }
+
+    // The menu promises no wall that a reload would lose, and nothing is refused needlessly.
+    expect listed_walls(tab).size == earlier.size
+    if has_room and step == :link { expect after == linked }
+    if has_room and step == :example { expect after == example.text }
+  }
 }
