@@ -25,7 +25,8 @@ only been tried in Chromium.
 - **Add a track** to race up to three, or **Copy this track** to race it against its twin.
 - The wall is saved in the browser, and **Copy link** shares it.
 - **Earlier walls** has every wall that a link or an example has replaced. Undo lasts only as long as
-  the tab, and a browser that crashes can lose its last minute of saves.
+  the tab, and a browser that crashes can lose its last minute of saves. If there's no room to
+  save your wall there, it stays up, the other isn't opened, and the page says why.
 
 ## The rules, and how they're checked
 
@@ -161,8 +162,9 @@ zone, and no other place is tried.
 **A stall is shown where the ball gets no further.** Turning round on a switchback isn't one. This is
 only tested, on random tracks and random switchbacks.
 
-**No wall is lost to a link or an example.** This is only tested, on a few random sessions. That a
-replaced measurement can be had back is tested on one example.
+**No wall is lost to a link or an example,** even when storage is full. This is only tested, on a few
+random sessions, some of which run out of room. That a replaced measurement can be had back is tested
+on one example.
 
 **Tubes don't move a loop's rail to the inside,** within the limit that's given below. This is only
 tested: with every choice of tubes on the examples' loops and the Loop button's, and with random

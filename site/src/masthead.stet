@@ -21,13 +21,13 @@ task open_link {
     return
   }
 
-  workshop.open(shared)
-  toasts.show("This wall came from a link. Undo brings back the one that you had.")
+  if workshop.open(shared) {
+    toasts.show("This wall came from a link. Undo brings back the one that you had.")
+  }
 }
 
 fn open_wall(wall: Layout) {
-  workshop.open(wall)
-  selection.pick(0, none)
+  if workshop.open(wall) { selection.pick(0, none) }
 }
 
 // Two walls may differ only in their measurements, so those are told too.

@@ -17,7 +17,8 @@ live saved = storage.slot("marble-track", "", on.outside_change: start_afresh())
 live kept = notation.read(@saved.value) else Example.leap.layout()
 
 // Undo doesn't outlast the tab, so every wall that another has replaced is saved too.
-live set_aside = storage.slot("marble-track-earlier", SetAside {})
+const set_aside_key = "marble-track-earlier"
+live set_aside = storage.slot(set_aside_key, SetAside {})
 pub live earlier_walls = @set_aside.value.walls.filter_map(text => notation.read(text))
 
 var history = undo.History<Layout>.new(max_steps: 200)
@@ -45,17 +46,38 @@ pub fn change(make: fn(edit Layout) fails Refusal) -> ignorable Bool {
 }
 
 // Puts up another wall in place of this one. That's set aside, unless it's an example and leaves
-// no measurement behind.
-pub fn open(other: Layout) {
+// no measurement behind. If there's no room for it, it stays up, and this says so and returns
+// false.
+pub fn open(other: Layout) -> Bool {
   opened = other.opened_over(@kept)
   is_example = Example.all.any(example => example.layout().opened_over(@kept) == @kept)
   loses_measurement = @kept.measurement is not none and opened.measurement != @kept.measurement
-  if opened != @kept and (loses_measurement or not is_example) {
-    text = notation.write(@kept)
-    @set_aside.change(it => if not it.walls.has(text) { it.walls.push(text) })
+  if opened != @kept and (loses_measurement or not is_example) and not save_as_earlier() {
+    toasts.show(
+      "That wall can't be opened, because there's no room in this browser's storage to keep yours in Earlier walls.",
+      kind: :error,
+    )
+    return false
   }
 
   replace_with(opened)
+  true
+}
+
+// Returns whether this wall is now among those that are saved. It isn't saved through the slot,
+// which would list it even if that failed, and would then stop following other tabs.
+fn save_as_earlier() -> Bool {
+  @set_aside.read_again()
+
+  // A list that can't be read is copied before it's replaced, as the slot would do.
+  if @set_aside.is_unreadable {
+    unread = Storage.get(:local, set_aside_key)
+    if not Storage.set(:local, "{set_aside_key}.unread", unread) { return false }
+  }
+
+  (walls, text) = (@set_aside.value.walls, notation.write(@kept))
+  walls.has(text)
+    or Storage.set(:local, set_aside_key, json.encode(SetAside { walls: walls + [text] }))
 }
 
 fn replace_with(changed: Layout) {

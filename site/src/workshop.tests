@@ -71,7 +71,7 @@ test "a wall that a link replaced can be had back, after the link's tab is close
 type Step = nudge | link | example | go_back | undo | reload
 
 fn listed_walls(tab: BrowserTab) -> List<Text> {
-  if not tab.is_visible("Earlier walls") { return [] }
+  if not tab.is_visible(role(:button, "Earlier walls")) { return [] }
   tab.click("Earlier walls")
   names = tab.texts(role(:menuitem))
   tab.press("escape")
@@ -246,4 +246,33 @@ test "however little room there is, a wall only comes down once it's saved in Ea
     if has_room and step == :link { expect after == linked }
     if has_room and step == :example { expect after == example.text }
   }
+}
+
+test "a tab that was refused follows another that then has room, and neither loses a wall" {
+  first = open_wall("felt.solid-0-A1-C5-K9")
+  leave_room(first, 0)
+  choose(first, "A plain ramp")
+  first.store(:local, "filler", none)
+  second = open_tab("/?wall=felt.solid-0-B2-C9")
+  expect listed_walls(first) == ["Wall 1: 3 brackets, A1 to K9"]
+  choose(first, "A plain ramp")
+  expect saved_wall(first) == Example.ramp.text
+  expect listed_walls(second) == ["Wall 2: 2 brackets, B2 to C9", "Wall 1: 3 brackets, A1 to K9"]
+}
+
+test "a wall that's already among the earlier ones needs no room" {
+  tab = open_wall("felt.solid-0-A1-C5-K9")
+  choose(tab, "A plain ramp")
+  go_back(tab, "Wall 1: 3 brackets, A1 to K9")
+  tab.set_storage_full(true)
+  choose(tab, "A plain ramp")
+  expect bracket_count(tab) == 2
+}
+
+test "a list of earlier walls that can't be read is kept, when a new one is begun" {
+  tab = open_wall("felt.solid-0-A1-C5-K9")
+  tab.store(:local, "marble-track-earlier", "damaged")
+  choose(tab, "A plain ramp")
+  expect tab.stored(:local, "marble-track-earlier.unread") == "damaged"
+  expect listed_walls(tab) == ["Wall 1: 3 brackets, A1 to K9"]
 }
