@@ -276,3 +276,16 @@ test "a list of earlier walls that can't be read is kept, when a new one is begu
   expect tab.stored(:local, "marble-track-earlier.unread") == "damaged"
   expect listed_walls(tab) == ["Wall 1: 3 brackets, A1 to K9"]
 }
+
+// A tab whose save has failed keeps its own wall up, and no longer shows what the others save.
+test "an example doesn't lose the wall that another tab saved while this one had no room" {
+  first = open_wall("felt.solid-0-A1-K9")
+  leave_room(first, 0)
+  first.click("Hollow")
+  first.store(:local, "filler", none)
+  second = open_tab("/")
+  second.click("Bracket")
+  expect bracket_count(first) == 2 and bracket_count(second) == 3
+  choose(first, "A plain ramp")
+  expect listed_walls(second) == ["Wall 2: 2 brackets, A1 to K9", "Wall 1: 3 brackets, A1 to K9"]
+}
