@@ -26,7 +26,8 @@ only been tried in Chromium.
 - The wall is saved in the browser, and **Copy link** shares it.
 - **Earlier walls** has every wall that a link or an example has replaced. Undo lasts only as long as
   the tab, and a browser that crashes can lose its last minute of saves. If there's no room to
-  save your wall there, it stays up, the other isn't opened, and the page says why.
+  save your wall there, it stays up, the other isn't opened, and the page says why. After a save has
+  failed, the wall that was last saved goes there too, since it may be another tab's.
 
 ## The rules, and how they're checked
 
