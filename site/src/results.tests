@@ -1,4 +1,4 @@
-import test_tabs { BrowserTab, css, open_tab, wait }
+import test_tabs { BrowserTab, becomes_true, css, open_tab, wait }
 import ./examples { Example }
 import ./page_helpers { five_times, green, open_wall, saved_wall }
 
@@ -114,4 +114,30 @@ test "both balls go round an open loop once, whichever way it runs" {
   mirrored = open_wall("polished.solid-0-A46-M42-U29-T22-R19-N24-T29-T24-X14-W3")
   expect mirrored.texts(css(".time")) == ["1.44 s"]
   expect mirrored.texts(css(".story")) == ["Flies off at T25. Lands at X8. Finishes at W3."]
+}
+
+fn are_releases_shown(tab: BrowserTab) -> Bool { tab.count(css(".lowest [aria-busy=true]")) == 0 }
+
+// The page is at its top, and the second time ends above the bottom of the screen, both before and
+// after the releases are worked out.
+fn expect_two_times_in_sight(tab: BrowserTab) {
+  expect not are_releases_shown(tab) and end_of_second_time(tab) <= 800.0
+  expect becomes_true(60s, () => are_releases_shown(tab))
+  expect end_of_second_time(tab) <= 800.0 and tab.bounding_box(css("html")).y == 0.0
+}
+
+const four_ramps = "plastic.solid-0-A2-C36g-C47-D43-E9g-E2-F6-G38g-H47-I43-K9g-L2-M6-N40"
+
+test "both twins' times stay in sight, with high releases or a long story" {
+  set_time_limit(120s)
+
+  (wall, time) = each(
+    ("plastic.solid-120-A2-D40g-F47-G42-J6", "4.35 s"),
+    ("measured_U2_X47_350-360-355_440-460.solid-0-A2-D47", "3.55 s"),
+    (four_ramps, "13.94 s"),
+  )
+  tab = open_on_laptop(wall)
+  tab.click("Copy this track")
+  expect tab.texts(css(".time")) == [time, time]
+  expect_two_times_in_sight(tab)
 }
