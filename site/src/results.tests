@@ -1,6 +1,10 @@
+import random
 import test_tabs { BrowserTab, becomes_true, css, open_tab, wait }
 import ./examples { Example }
+import ./notation
 import ./page_helpers { five_times, green, open_wall, saved_wall }
+import ./pegboard
+import ./race { Race, Racer }
 
 with test_tabs
 
@@ -140,4 +144,47 @@ test "both twins' times stay in sight, with high releases or a long story" {
   tab.click("Copy this track")
   expect tab.texts(css(".time")) == [time, time]
   expect_two_times_in_sight(tab)
+}
+
+fn winner(wall: Str) -> Racer {
+  racers = Race(notation.read(wall) else panic("the wall can't be read")).racers
+  racers[finishing_order(racers.map(racer => racer.hundredths()))[0]]
+}
+
+fn whole_story(racer: Racer) -> Text { racer.events.map(event => "{event.words()}.").join(" ") }
+
+// Up to six ramps that go to and fro, each dropping the balls onto the next. They're roughly hung,
+// so their stories run from one line to many, with mishaps or none.
+fn random_ramps(edit rng: random.Rng) -> Text {
+  var holes: List<Text> = ["A2", "C{34 + rng.below(5)}"]
+  for ramp in 1..=rng.below(6) {
+    holes[holes.size - 1] += "g"
+    for down, column in [47 - rng.below(2), 42 + rng.below(3), 8 + rng.below(4)] {
+      row = pegboard.row_letter(ramp * 4 - 1 + down * down)
+      holes.push("{row}{if ramp % 2 == 1 { column } else { 49 - column }}")
+    }
+  }
+
+  surface = ["polished", "plastic", "measured{five_times}"][rng.below(3)]
+  "{surface}.both-{rng.below(2) * 110}-{holes.join("-")}"
+}
+
+test "on any wall, two times and the first mishap are in sight, and the story can be read whole" {
+  set_time_limit(120s)
+
+  var rng = random.new(u64(each(0..12)))
+  wall = random_ramps(edit rng)
+  tab = open_on_laptop(wall)
+  expect_two_times_in_sight(tab)
+  (racer, story) = (winner(wall), ".results li:first-child .story")
+  if racer.first_trouble() is some(mishap) {
+    expect tab.texts(css("{story} .trouble"))[0] == "{mishap.words()}."
+  }
+
+  if tab.count(css("{story} button")) > 0 { tab.click(css("{story} button")) }
+  expect tab.texts(css("{story} span")).join(" ") == whole_story(racer)
+  for _ in 1..=2 {
+    tab.click("Add a track")
+    expect_two_times_in_sight(tab)
+  }
 }
