@@ -196,9 +196,13 @@ any other. Copying is one step to undo.
 - Unless the floor gets in its way, a ball takes the same time on a copy as on its original, within
   0.01 s.
 
-At 1280 by 800, the first two race times are in sight without scrolling, unless the first ball's story
-runs to more than three lines. A measurement doesn't move them, since its figures are under the race,
-and notices appear at the bottom left so as not to cover them. This is only tested, on the examples.
+At 1280 by 800, the first two race times are in sight without scrolling, on every wall, before and
+after the releases are worked out. A measurement doesn't move them, since its figures are under the
+race, and notices appear at the bottom left so as not to cover them. This is only tested, in one font,
+on the examples and on a dozen random walls.
+
+**A story of over 80 characters is folded,** to its first mishap, or else how it begins, and how it
+ends. **Whole story** unfolds it until the wall next changes, and that can push the later times down.
 
 ## Measuring a track
 

@@ -75,6 +75,9 @@ pub fn Racer.last_event(self) -> Event {
   @events.last_where(event => event.happening != :skids) else panic("every story has an end")
 }
 
+// The least that's told of a run: its first mishap, or else how it begins, and how it ends.
+pub fn Racer.highlights(self) -> List<Event> { [@first_trouble() else @events[0], @last_event()] }
+
 // The path of each flight, from its take-off to its landing.
 pub fn Racer.flights(self) -> List<List<Vector>> {
   var paths = List<List<Vector>>()

@@ -2,11 +2,14 @@
 output { font-weight: 400 }
 
 .lowest { display: grid; gap: 0.3rem }
-h3 { margin: 0; font-size: 0.875rem; font-weight: 500; font-family: inherit }
+h3 { margin: 0; font-size: 0.8rem; font-weight: 500; font-family: inherit }
 .answer, .safe { display: flex; align-items: center; gap: 0.35rem; font-weight: 600 }
 :is(.answer, .safe)[aria-busy="true"] { font-weight: 400; color: var(--muted-foreground) }
 :is(.answer, .safe) small { width: 2.8rem; font-weight: 400 }
-:is(.answer, .safe) span { flex: 1; font-size: 0.85rem }
+
+/* Even on two lines, an answer is no taller than its button, so it never pushes the race down. */
+:is(.answer, .safe) span { flex: 1; font-size: 0.8rem; line-height: 1 }
+
 .answer svg { width: 1.25rem; height: 1.25rem }
 .safe { padding-inline-start: 1.6rem }
 

@@ -1,3 +1,4 @@
+.card { padding-block-start: 0.6rem }
 .results { display: grid; gap: 0.75rem; margin: 0; padding: 0; list-style: none }
 .results li { display: grid; gap: 0.15rem; margin: 0 }
 
@@ -7,6 +8,7 @@ h3 { margin: 0; font-size: 1rem; color: var(--lane) }
 .time { margin-inline-start: auto; font-size: 1.1rem }
 
 .story { margin: 0; font-size: 0.85rem; color: var(--muted-foreground) }
+.story button { font-size: inherit; line-height: inherit }
 .trouble { color: var(--trouble); font-weight: 600 }
 
 .gauge { display: flex; align-items: center; gap: 0.5rem }

@@ -4,6 +4,7 @@ import ./energy { Energy }
 import ./names
 import ./playback
 import ./race { finishing_order, place }
+import ./story { Event }
 import ./workshop
 
 table Store | label: Str {
@@ -65,13 +66,40 @@ view Result(index: Int, rank: Int?) {
       }
       <strong class="time number">{racer.hundredths().map(names.seconds) else "No finish"}</strong>
     </div>
-    <p class="story">
-      for step, event in racer.events key step {
-        <span class.trouble={event.is_trouble()}>"{event.words()}. "</span>
-      }
-    </p>
+    <Story events={racer.events} highlights={racer.highlights()}/>
     <Gauge index={index}/>
   </li>
+}
+
+// This many letters fill two lines. A longer story would push the next ball's time off the screen,
+// so it's folded down to its highlights.
+const longest_story = 80
+
+view Story(events: [Event], highlights: [Event]) {
+  var is_unfolded = false
+  live is_long = events.sum(event => "{event.words()}. ".size) > longest_story
+  live shown = events.map(event => not @is_long or @is_unfolded or highlights.has(event))
+
+  task fold_again {
+    restart on workshop.layout
+
+    @is_unfolded = false
+  }
+
+  <p class="story">
+    for step, event in events key step {
+      if @shown[step] {
+        <span class.trouble={event.is_trouble()}>"{event.words()}. "</span>
+      } else if step == 0 or @shown[step - 1] {
+        "… "
+      }
+    }
+    if @is_long {
+      <button class="link" aria-expanded={@is_unfolded} on.click={@is_unfolded = not @is_unfolded}>
+        if @is_unfolded { "Fold it" } else { "Whole story" }
+      </button>
+    }
+  </p>
 }
 
 view Gauge(index: Int) {

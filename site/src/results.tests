@@ -146,6 +146,26 @@ test "both twins' times stay in sight, with high releases or a long story" {
   expect_two_times_in_sight(tab)
 }
 
+test "a long story is folded to its first mishap and its end, until it's asked for" {
+  set_time_limit(120s)
+
+  tab = open_on_laptop("plastic.solid-0-A2-C36g-C47-D43-E9g-E2-F6-H20-P24-R40")
+  folded: List<Text> = ["… Flies off at H20. … Finishes at R40. Whole story"]
+  expect tab.texts(css(".story")) == folded and tab.texts(css(".trouble")) == ["Flies off at H20."]
+  tab.click("Whole story")
+  expect tab.texts(css(".story")) == [
+    "Jumps from C36. Lands at E39. Turns back at D44. Jumps from E9. Lands at F7. Turns back at F4. "
+      + "Flies off at H20. Lands at N23. Finishes at R40. Fold it",
+  ]
+  tab.click("Fold it")
+  expect tab.texts(css(".story")) == folded
+
+  // A change to the wall folds it too, or it would hide the twin's time.
+  tab.click("Whole story")
+  tab.click("Copy this track")
+  expect tab.texts(css(".story"))[..1] == folded and end_of_second_time(tab) <= 800.0
+}
+
 fn winner(wall: Str) -> Racer {
   racers = Race(notation.read(wall) else panic("the wall can't be read")).racers
   racers[finishing_order(racers.map(racer => racer.hundredths()))[0]]
