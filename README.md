@@ -55,9 +55,9 @@ each, and have numbers of a sane size. That every course is sound is only tested
 - Only tested: that it loses the right amounts, and so that its race time is right. So are a rolling
   ball's height on the track, which way a ball takes off and spins, how gravity turns its flight, how
   it bounces, that it goes through no rail that it took off clear of and isn't passing beside, and
-  that it stalls or jams only where it should. The tests compare ramps, loops, a dome, parabolas and landings with textbook
-  answers. They also follow runs on random tracks, with both balls, on every surface, from the first
-  bracket and from a random mark.
+  that it stalls or jams only where it should. The tests compare ramps, loops, a dome, parabolas and
+  landings with textbook answers. They also follow runs on random tracks, with both balls, on every
+  surface, from the first bracket and from a random mark.
 
 **The ball leaves an open track wherever staying on would take a pull.** This is looked at every few
 millimeters of track and at the mouth of each tube, and not between.
@@ -84,7 +84,7 @@ millimeters of track and at the mouth of each tube, and not between.
   rolls again, and what the story says. One test follows the spin through runs on random tracks, and
   checks each step against Newton's laws.
 
-**A ball that flies out of a loop doesn't land back on its way in.**
+**A ball that flies forward off a loop's way out doesn't land back on its way in.**
 
 - Proved: given where each loop's top ends, a flight is recorded as passing beside just the track that
   "Flying out of a loop" says, from its take-off to its landing, and never lands there.
