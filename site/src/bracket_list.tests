@@ -1,9 +1,9 @@
 import random
-import test_tabs { BrowserTab, becomes_true, css, open_tab, wait }
+import test_tabs { BrowserTab, becomes_true, css, open_tab, role, wait }
 import ./examples { Example }
 import ./helpers { tape_error }
 import ./notation
-import ./page_helpers { five_times, open_wall }
+import ./page_helpers { five_times, open_wall, saved_wall }
 import ./race { Lane }
 
 with test_tabs
@@ -27,6 +27,16 @@ test "every bracket is listed, with where it goes and what it holds" {
     "Red: 4 brackets, and 2 pieces of track (50 cm, 65 cm). Release 12 cm along from bracket 1.",
     "Blue: 2 brackets, and 1 piece of track (101 cm). Release 0 cm along from bracket 1.",
   ]
+}
+
+test "a heading sorts the list up and then down, and leaves the wall alone" {
+  wall = "felt.solid-0-A1-G9-C20-P30"
+  tab = open_wall(wall)
+  for holes in ["P30 G9 C20 A1", "A1 C20 G9 P30"] {
+    tab.click(role(:button, "Above floor (cm)"))
+    expect tab.texts(css("tbody td:nth-child(3)")).join(" ") == holes
+    expect saved_wall(tab) == wall and tab.is_disabled("Undo")
+  }
 }
 
 test "a track that can't be built says so, until it's mended" {
@@ -241,6 +251,17 @@ test "a ball that doesn't finish is listed with how its run ends" {
   ]
 }
 
+test "a ball that's still going after 30 seconds has no time and no place" {
+  set_time_limit(120s)
+
+  tab = open_wall("felt.both-0-A3-C42g-E46-G13")
+  expect tab.texts(css(".results h3")) == ["Red solid", "Red hollow"]
+  expect tab.texts(css(".time")) == ["27.68 s", "No finish"]
+  expect tab.texts(css(".rank")) == ["1st"] and tab.count(css("li:first-child .rank")) == 1
+  expect becomes_true(10s, () => tab.is_enabled("Print"))
+  expect taping(tab)[1] == "Hollow ball: Is still going at G15. None is safe."
+}
+
 fn tape(tab: BrowserTab) -> List<Text> { tab.texts(css(".tape")) }
 
 // Round each tube, the outer wall is 4 cm longer than the path of the ball's center.
@@ -271,6 +292,21 @@ test "the safe ranges of the switchbacks are each given from their own bracket" 
     == "Solid ball: 4.37 s. Safe from 0 to 40, 135 to 167 and 220 to 233 cm along."
   expect tape(tab)[1]
     == "Tape 0 to 40 cm past bracket 1, 48 to 80 cm past bracket 2 and 0 to 14 cm past bracket 5."
+}
+
+// The ramp is straight, and each of its stretches is 50 cm long.
+test "a tube splits a safe range, and a range that passes a bracket names one for each end" {
+  tubed = open_wall("plastic.solid-60-A1-G9t-M17-S25")
+  expect becomes_true(10s, () => tubed.is_enabled("Print"))
+  expect tubed.texts(css(".time")) == ["0.66 s"]
+  expect tape(tubed) == [
+    "Tape the release 10 cm past bracket 2.",
+    "Tape 0 to 49 cm past bracket 1 and 0 to 46 cm past bracket 3.",
+  ]
+
+  open = open_wall("plastic.solid-0-A1-G9-M17-S25")
+  expect becomes_true(10s, () => open.is_enabled("Print"))
+  expect tape(open)[1..] == ["Tape 0 cm past bracket 1 to 46 cm past bracket 3."]
 }
 
 // Ramps that go to and fro, with a tube round each turn.

@@ -1,5 +1,5 @@
 import random
-import test_tabs { BoundingBox, BrowserTab, css, wait }
+import test_tabs { BoundingBox, BrowserTab, becomes_true, css, wait }
 import ./course { Course }
 import ./examples { Example }
 import ./helpers { hole }
@@ -56,6 +56,19 @@ test "a bracket can't be dropped in a hole that's taken, or off the board" {
   tab.point_at(css(board), 270.0, -12.0)
   tab.pointer_up()
   expect saved_wall(tab) == "felt.solid-0-A1-A48.solid-0-C1-P30"
+}
+
+test "a track with 40 brackets is refused another, whether it's pulled or Bracket is pressed" {
+  wall = "felt.solid-0-{List.filled_by(39, index => "M{index + 1}").join("-")}-M48"
+  refusal = "A track can have up to 40 brackets."
+  tab = open_wall(wall)
+  pull(tab, ["M44", "P44"])
+  tab.pointer_up()
+  expect tab.is_visible(refusal)
+  expect becomes_true(60s, () => not tab.is_visible(refusal))
+  tab.click("Bracket")
+  expect tab.is_visible(refusal)
+  expect tab.count(css(".bracket")) == 40 and saved_wall(tab) == wall and tab.is_disabled("Undo")
 }
 
 test "Escape, Undo and another tab's change each end a drag for good" {

@@ -102,3 +102,24 @@ test "with two tracks on a narrow phone, both buttons can be pressed" {
   tab.click(button)
   expect chosen(tab) == ["Purple"] and not tab.overflows_horizontally(css("html, .card"))
 }
+
+test "a copy whose brackets fit can still sag to the floor, and the page warns of it" {
+  tab = open_wall("plastic.solid-0-D2-X20-V40")
+  tab.click("Copy this track")
+  expect saved_wall(tab) == "plastic.solid-0-D2-X20-V40.solid-0-F2-Z20-X40"
+  expect tab.texts(css(".results h3")) == ["Red solid", "Blue solid"]
+  expect times(tab) == ["0.97 s", "No finish"]
+  expect tab.texts(css(".story"))[1] == "Hits the floor at column 23."
+  expect tab.texts(css(".alert")) == ["The blue track bulges off the board at Z23."]
+}
+
+test "a copy is saved with its original's release, but is let go short of the floor" {
+  tab = open_wall("plastic.solid-170-D2-W20-X45")
+  tab.click("Copy this track")
+  expect saved_wall(tab) == "plastic.solid-170-D2-W20-X45.solid-170-F2-Y20-Z45"
+  [red, blue] = tab.texts(css(".cutting")) else panic("there should be two tracks")
+  expect red.ends_with("Release 170 cm along from bracket 1.")
+  expect blue.ends_with("Release 161 cm along from bracket 1.")
+  expect tab.texts(css(".cutting + .tape"))
+    == ["Tape the release 38 cm past bracket 2.", "Tape the release 29 cm past bracket 2."]
+}

@@ -21,3 +21,18 @@ test "the race plays at half speed, pauses, ends with the last ball and plays ag
   tab.click("Again")
   expect clock(tab) == "0.00 s"
 }
+
+test "the race plays at quarter speed, and sliding its clock pauses it there" {
+  tab = open_tab("/")
+  tab.click("Examples")
+  tab.click("A plain ramp")
+  tab.click("¼×")
+  tab.click("Let go")
+  wait(2s)
+  expect clock(tab) == "0.50 s"
+  tab.type("Race clock", "100")
+  wait(1s)
+  expect clock(tab) == "1.00 s" and tab.is_visible("Go on")
+  expect tab.texts(css(".speed")) == ["2.7 m/s"]
+  expect tab.attribute(css(".energy"), "aria-label") == "Height 52%, Speed 33%, Spin 13%, Lost 2%"
+}
