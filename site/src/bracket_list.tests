@@ -1,9 +1,8 @@
 import random
 import test_tabs { BrowserTab, becomes_true, css, open_tab, role, wait }
 import ./examples { Example }
-import ./helpers { tape_error }
-import ./notation
-import ./page_helpers { five_times, open_wall, saved_wall }
+import ./helpers { read_wall, tape_error }
+import ./page_helpers { choose_example, five_times, open_wall, saved_wall }
 import ./race { Lane }
 
 with test_tabs
@@ -184,8 +183,7 @@ fn taping(tab: BrowserTab) -> List<Text> { tab.texts(css(".taping")) }
 
 test "the printout has the surface, and every track's time and safe ranges, and Print waits" {
   tab = open_wall("felt.solid-0-A1-G9")
-  tab.click("Examples")
-  tab.click("The fastest way down")
+  choose_example(tab, "The fastest way down")
   expect taping(tab)[2] == "Solid ball: 1.00 s. Still working out the safe ranges…"
   for _ in 0..20 {
     expect tab.is_disabled("Print") == taping(tab).any(line => line.contains("Still working"))
@@ -332,6 +330,6 @@ test "tape that's placed as the printout says is within 1 cm of the release" {
   said = open_wall(wall).texts(css(".cutting, .tape")).last_where(line => line.contains("elease "))
   words = (said else panic("no release is given")).replace(".", "").words().list()
   [.., centimeters, bracket] = words.filter_map(word => word.to_int()) else panic("it has no place")
-  lane = Lane((notation.read(wall) else panic("the wall can't be read")).tracks[0])
+  lane = Lane(read_wall(wall).tracks[0])
   expect tape_error(lane.course, lane.marks[lane.mark], bracket, centimeters) <= 1.0
 }

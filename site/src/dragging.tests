@@ -2,8 +2,7 @@ import random
 import test_tabs { BoundingBox, BrowserTab, becomes_true, css, wait }
 import ./course { Course }
 import ./examples { Example }
-import ./helpers { hole }
-import ./notation
+import ./helpers { hole, read_wall }
 import ./page_helpers { open_wall, saved_wall }
 import ./pegboard { hole_at }
 
@@ -237,7 +236,7 @@ fn one_in_sight(tab: BrowserTab, points: [Vector], height: Int, edit rng: random
 
 // Drags some bracket or stretch that's in sight to some free hole that is.
 fn expect_true_drag(tab: BrowserTab, pointer: Pointer, height: Int, edit rng: random.Rng) {
-  track = (notation.read(saved_wall(tab)) else panic("the wall can't be read")).tracks[0]
+  track = read_wall(saved_wall(tab)).tracks[0]
   handles = track.brackets.map(bracket => bracket.hole.position())
   path = Course(track.brackets).edges.map(edge => edge.to.position)
   from = one_in_sight(tab, if rng.below(3) == 0 { handles } else { path }, height, edit rng)

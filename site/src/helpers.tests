@@ -1,7 +1,8 @@
 import random
 import ./course { Course, Spot }
 import ./energy { Kind }
-import ./layout { Surface }
+import ./layout { Layout, Surface }
+import ./notation
 import ./pegboard { Hole, hole_at, hole_named }
 import ./rails { has_rail, rail_point }
 import ./release
@@ -9,6 +10,8 @@ import ./run { Run, Scene }
 import ./track { Bracket, Span, can_hang, max_brackets }
 
 pub fn hole(name: Str) -> Hole { hole_named(name) else panic("there's no such hole") }
+
+pub fn read_wall(text: Str) -> Layout { notation.read(text) else panic("the wall can't be read") }
 
 // Reads a track such as "A1 C5= D9> F12 F20", where = begins a tube and > a gap.
 pub fn brackets(text: Str) -> List<Bracket> {

@@ -1,4 +1,4 @@
-import ./helpers { hole }
+import ./helpers { hole, read_wall }
 import ./notation
 
 // Four brackets in a row, with a gap between the middle two.
@@ -46,12 +46,10 @@ test "the forty-first bracket and the fourth track are refused" {
   expect layout.add_track(hole("E1"), hole("E2")) fails Refusal.too_many_tracks
 }
 
-fn wall(text: Str) -> Layout { notation.read(text) else panic("it can't be read") }
-
 // The track that copying adds to a wall, in its notation.
 fn copy_of(tracks: Str, lane: Int = 0) -> Text {
   before = "felt_U2_X47_355_.{tracks}"
-  var layout = wall(before)
+  var layout = read_wall(before)
   layout.copy_track(lane)
   notation.write(layout).strip_prefix("{before}.") else panic("the rest of the wall has changed")
 }

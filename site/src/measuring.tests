@@ -1,5 +1,5 @@
 import test_tabs { BrowserTab, css, open_tab, role, wait }
-import ./page_helpers { five_times, green, open_wall, safe, saved_wall }
+import ./page_helpers { choose_example, five_times, green, open_wall, safe, saved_wall }
 
 with test_tabs
 
@@ -82,8 +82,7 @@ test "keys that are pressed in the form don't reach the wall" {
 
 test "a reload, and the copied link in a fresh browser, show the same times and figures" {
   tab = open_wall("measured{five_times}.solid-0-U2-X47")
-  tab.click("Examples")
-  tab.click("Loop and leap")
+  choose_example(tab, "Loop and leap")
   expect tab.attribute("Plastic", "aria-pressed") == "true"
   tab.click("Measured")
   tab.click("Copy link")

@@ -1,3 +1,4 @@
+import ./helpers { read_wall }
 import ./pegboard { Hole }
 
 type Lane = Int where 0 <= it <= 2
@@ -38,7 +39,7 @@ fn index_in(layout: Layout, lane: Lane, at: u8) -> Int {
 }
 
 test "whatever is built reads back the same" (changes: List<Change>) {
-  var layout = read("plastic.both-0-A1-C5t-D9g-F12-F20") else panic("it can't be read")
+  var layout = read_wall("plastic.both-0-A1-C5t-D9g-F12-F20")
   for change in changes {
     apply(edit layout, change) catch _ { continue }
     expect read(write(layout)) == layout

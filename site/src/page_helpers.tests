@@ -13,6 +13,11 @@ pub fn open_wall(text: Str) -> BrowserTab {
   tab
 }
 
+pub fn choose_example(tab: BrowserTab, title: Str) {
+  tab.click("Examples")
+  tab.click(title)
+}
+
 pub fn saved_wall(tab: BrowserTab) -> Text {
   (tab.stored(:local, "marble-track") else "").replace("\"", "")
 }

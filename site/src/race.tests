@@ -1,7 +1,6 @@
-import ./helpers { random_tracks }
-import ./notation
+import ./helpers { random_tracks, read_wall }
 
-fn race_of(text: Str) -> Race { Race(notation.read(text) else panic("it can't be read")) }
+fn race_of(text: Str) -> Race { Race(read_wall(text)) }
 
 test "a tie shares a place, and a ball that doesn't finish has none" {
   times: List<Int?> = [90, none, 70, 70, 120]

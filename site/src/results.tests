@@ -1,7 +1,7 @@
 import random
 import test_tabs { BrowserTab, becomes_true, css, open_tab, wait }
 import ./examples { Example }
-import ./notation
+import ./helpers { read_wall }
 import ./page_helpers { five_times, green, open_wall, saved_wall }
 import ./pegboard
 import ./race { Race, Racer }
@@ -167,7 +167,7 @@ test "a long story is folded to its first mishap and its end, until it's asked f
 }
 
 fn winner(wall: Str) -> Racer {
-  racers = Race(notation.read(wall) else panic("the wall can't be read")).racers
+  racers = Race(read_wall(wall)).racers
   racers[finishing_order(racers.map(racer => racer.hundredths()))[0]]
 }
 

@@ -1,7 +1,6 @@
 import ./examples { Example }
-import ./helpers { brackets }
+import ./helpers { brackets, read_wall }
 import ./layout { Layout }
-import ./notation
 import ./release { marks, working_ranges }
 
 // The safe ranges of a track on which every mark works, but for these.
@@ -48,6 +47,6 @@ test "the examples are safe where the owner found them to be" {
 // 0.0195, and fails at 0.0200.
 test "a measurement gives each ball its own safe marks" {
   text = Example.leap.text.replace("plastic", "measured_U2_X47_350-360-355_440-460")
-  wall = notation.read(text) else panic("it can't be read")
+  wall = read_wall(text)
   expect safe_ranges(wall, :solid) == [(0, 31)] and safe_ranges(wall, :hollow) == [(0, 20)]
 }

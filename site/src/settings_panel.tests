@@ -1,12 +1,11 @@
 import test_tabs { BrowserTab, css, open_tab, wait }
-import ./page_helpers { five_times, open_wall, saved_wall }
+import ./page_helpers { choose_example, five_times, open_wall, saved_wall }
 
 with test_tabs
 
 fn copy_example(title: Str) -> BrowserTab {
   tab = open_tab("/")
-  tab.click("Examples")
-  tab.click(title)
+  choose_example(tab, title)
   tab.click("Copy this track")
   tab
 }

@@ -1,11 +1,10 @@
+import ./helpers { read_wall }
 import ./notation
 import ./race { Race }
 import ./release
 
-fn wall(text: Str) -> Layout { notation.read(text) else panic("it can't be read") }
-
 test "a loop that's added to a ramp turns the ball upside down and back, whichever way it runs" {
-  var layout = wall(each("plastic.solid-0-A4-V45", "plastic.solid-0-A45-V4"))
+  var layout = read_wall(each("plastic.solid-0-A4-V45", "plastic.solid-0-A45-V4"))
   add(edit layout, :looping, 0, 0)
   race = Race(layout)
   edges = race.lanes[0].course.edges
@@ -29,7 +28,7 @@ test "no choice of tubes moves the rail of a loop that's added to a ramp" (from:
 }
 
 test "a shape moves aside for the board's edge and for other brackets" {
-  var layout = wall("plastic.solid-0-A1-A21.solid-0-A11-Z1")
+  var layout = read_wall("plastic.solid-0-A1-A21.solid-0-A11-Z1")
   add(edit layout, :looping, 0, 0) catch refusal { expect refusal == :no_room }
   expect layout.tracks[0].brackets.size == 2
   layout.move_bracket(1, 0, Hole { column: 30, row: 1 })
@@ -49,6 +48,6 @@ test "a shape is added whole, or refused for want of room" (from: Hole, to: Hole
 }
 
 test "with nothing picked, or a gap or the finish, the widest stretch of track is used" {
-  track = wall("plastic.solid-0-A1-B4-C12g-D40-E42").tracks[0]
+  track = read_wall("plastic.solid-0-A1-B4-C12g-D40-E42").tracks[0]
   expect site(track, each(none, some(2), some(4))) == 1 and site(track, 3) == 3
 }

@@ -1,4 +1,5 @@
 import test_tabs { BrowserTab, css, open_tab, role, wait }
+import ./page_helpers { choose_example }
 
 with test_tabs
 
@@ -24,8 +25,7 @@ test "the race plays at half speed, pauses, ends with the last ball and plays ag
 
 test "the race plays at quarter speed, and sliding its clock pauses it there" {
   tab = open_tab("/")
-  tab.click("Examples")
-  tab.click("A plain ramp")
+  choose_example(tab, "A plain ramp")
   tab.click("¼×")
   tab.click("Let go")
   wait(2s)

@@ -1,21 +1,16 @@
 import random
 import test_tabs { BrowserTab, css, open_tab, role }
-import ./page_helpers { five_times, open_wall, saved_wall }
+import ./page_helpers { choose_example, five_times, open_wall, saved_wall }
 
 with test_tabs
-
-fn choose(tab: BrowserTab, example: Str) {
-  tab.click("Examples")
-  tab.click(example)
-}
 
 fn bracket_count(tab: BrowserTab) -> Int { tab.count(css(".bracket")) }
 
 test "a change can be undone and redone, and outlasts a reload" {
   tab = open_tab("/")
   expect tab.is_disabled("Undo") and tab.is_disabled("Redo")
-  choose(tab, "A plain ramp")
-  choose(tab, "A plain ramp")
+  choose_example(tab, "A plain ramp")
+  choose_example(tab, "A plain ramp")
   tab.click("Undo")
   expect bracket_count(tab) == 13 and tab.is_disabled("Undo")
   tab.click("Redo")
@@ -25,15 +20,15 @@ test "a change can be undone and redone, and outlasts a reload" {
 
 test "Undo can't erase what another tab did" {
   (first, second) = (open_tab("/"), open_tab("/"))
-  choose(first, "A plain ramp")
-  choose(second, "Switchbacks")
+  choose_example(first, "A plain ramp")
+  choose_example(second, "Switchbacks")
   expect bracket_count(first) == 11 and first.is_disabled("Undo")
 }
 
 test "the page still works when nothing can be saved" {
   tab = open_tab("/")
   tab.set_storage_full(true)
-  choose(tab, "A plain ramp")
+  choose_example(tab, "A plain ramp")
   expect bracket_count(tab) == 2
 }
 
@@ -95,7 +90,7 @@ test "whatever is opened, and however often the page reloads, no wall that was m
     match step {
       :nudge => tab.press_in(css("#bracket-0-0"), "down")
       :link => tab.visit("/?wall=felt.solid-{count}-A1-K9")
-      :example => choose(tab, Example.all[rng.below(Example.all.size)].title)
+      :example => choose_example(tab, Example.all[rng.below(Example.all.size)].title)
       :go_back => if listed_walls(tab).last() is some(name) { go_back(tab, name) }
       :undo => tab.press("ctrl+z")
       :reload => tab.reload()
@@ -119,10 +114,10 @@ test "earlier walls are listed once each, the latest first, and examples aren't 
   tab = open_wall("felt.solid-0-A1-K9")
   expect listed_walls(tab) == []
   tab.visit("/?wall=felt.solid-0-B2-C9-M20.both-0-A5-Z9")
-  choose(tab, "A plain ramp")
-  choose(tab, "Switchbacks")
+  choose_example(tab, "A plain ramp")
+  choose_example(tab, "Switchbacks")
   go_back(tab, "Wall 1: 2 brackets, A1 to K9")
-  choose(tab, "A plain ramp")
+  choose_example(tab, "A plain ramp")
   expect listed_walls(tab) == ["Wall 2: 5 brackets, B2 to M20", "Wall 1: 2 brackets, A1 to K9"]
   tab.resize(320, 800)
   expect not tab.overflows_horizontally(css("html"))
@@ -145,7 +140,7 @@ test "a wall with no measurement keeps ours, and brings its own surface" {
 test "going from one unchanged example to another keeps the measurement, and sets nothing aside" {
   tab = open_wall(with_measurement(Example.ramp.text, five_times))
   for example in [Example.leap, Example.leap, Example.fastest_way, Example.hump] {
-    choose(tab, example.title)
+    choose_example(tab, example.title)
     expect saved_wall(tab) == with_measurement(example.text, five_times)
   }
 
@@ -191,7 +186,7 @@ test "with no room to set my wall aside, an example or a link is refused, until 
   tab = open_wall(own)
   leave_room(tab, 0)
   for _ in 0..2 {
-    if is_link { tab.visit("/?wall={other}") } else { choose(tab, "A plain ramp") }
+    if is_link { tab.visit("/?wall={other}") } else { choose_example(tab, "A plain ramp") }
     expect saved_wall(tab) == own and bracket_count(tab) == 3 and tab.is_disabled("Undo")
     expect tab.has_text(css(".toast"), no_room) and not tab.has_text(css("body"), "from a link")
     expect listed_walls(tab) == []
@@ -200,7 +195,7 @@ test "with no room to set my wall aside, an example or a link is refused, until 
   tab.reload()
   expect bracket_count(tab) == 3
   tab.store(:local, "filler", none)
-  if is_link { tab.visit("/?wall={other}") } else { choose(tab, "A plain ramp") }
+  if is_link { tab.visit("/?wall={other}") } else { choose_example(tab, "A plain ramp") }
   expect saved_wall(tab) == other and tab.has_text(css("body"), "from a link") == is_link
   tab.reload()
   go_back(tab, "Wall 1: 3 brackets, D4 to V45")
@@ -230,7 +225,7 @@ test "however little room there is, a wall only comes down once it's saved in Ea
     (linked, example) = ("felt.solid-{count}-A1-K9", Example.all[rng.below(Example.all.size)])
     match step {
       :link => tab.visit("/?wall={linked}")
-      :example => choose(tab, example.title)
+      :example => choose_example(tab, example.title)
       :go_back => if listed_walls(tab).last() is some(name) { go_back(tab, name) }
       else => tab.press_in(css("#bracket-0-0"), "down")
     }
@@ -251,28 +246,28 @@ test "however little room there is, a wall only comes down once it's saved in Ea
 test "a tab that was refused follows another that then has room, and neither loses a wall" {
   first = open_wall("felt.solid-0-A1-C5-K9")
   leave_room(first, 0)
-  choose(first, "A plain ramp")
+  choose_example(first, "A plain ramp")
   first.store(:local, "filler", none)
   second = open_tab("/?wall=felt.solid-0-B2-C9")
   expect listed_walls(first) == ["Wall 1: 3 brackets, A1 to K9"]
-  choose(first, "A plain ramp")
+  choose_example(first, "A plain ramp")
   expect saved_wall(first) == Example.ramp.text
   expect listed_walls(second) == ["Wall 2: 2 brackets, B2 to C9", "Wall 1: 3 brackets, A1 to K9"]
 }
 
 test "a wall that's already among the earlier ones needs no room" {
   tab = open_wall("felt.solid-0-A1-C5-K9")
-  choose(tab, "A plain ramp")
+  choose_example(tab, "A plain ramp")
   go_back(tab, "Wall 1: 3 brackets, A1 to K9")
   tab.set_storage_full(true)
-  choose(tab, "A plain ramp")
+  choose_example(tab, "A plain ramp")
   expect bracket_count(tab) == 2
 }
 
 test "a list of earlier walls that can't be read is kept, when a new one is begun" {
   tab = open_wall("felt.solid-0-A1-C5-K9")
   tab.store(:local, "marble-track-earlier", "damaged")
-  choose(tab, "A plain ramp")
+  choose_example(tab, "A plain ramp")
   expect tab.stored(:local, "marble-track-earlier.unread") == "damaged"
   expect listed_walls(tab) == ["Wall 1: 3 brackets, A1 to K9"]
 }
@@ -286,6 +281,6 @@ test "an example doesn't lose the wall that another tab saved while this one had
   second = open_tab("/")
   second.click("Bracket")
   expect bracket_count(first) == 2 and bracket_count(second) == 3
-  choose(first, "A plain ramp")
+  choose_example(first, "A plain ramp")
   expect listed_walls(second) == ["Wall 2: 2 brackets, A1 to K9", "Wall 1: 3 brackets, A1 to K9"]
 }
