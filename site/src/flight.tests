@@ -1,11 +1,7 @@
 import ./course { Section }
 import ./energy { Kind }
-import ./helpers { brackets }
-import ./run { Run, Scene }
-
-fn run_on(text: Str, kind: Kind = :solid) -> Run {
-  run.release(Scene(Course(brackets(text)), 0.0), kind, Spot {})
-}
+import ./helpers { brackets, run_on }
+import ./run { Run }
 
 fn landing(outcome: Run) -> Ball {
   index =
@@ -51,7 +47,7 @@ test "a ball that hits the back of the track bounces off it" {
 }
 
 test "a ball that barely reaches an open end drops off it once" {
-  outcome = run.release(Scene(Course(brackets("A1 B31> A40 B48")), 0.0325), :solid, Spot {})
+  outcome = run_on("A1 B31> A40 B48", resistance: 0.0325)
   expect outcome.ending() == :floored
   take_off =
     outcome.moments.find_where(ball => ball.motion is :flying(_)) else panic("it never flew")

@@ -22,6 +22,15 @@ pub fn brackets(text: Str) -> List<Bracket> {
   })
 }
 
+pub fn scene_of(text: Str, resistance: F64 = 0.0) -> Scene {
+  Scene(Course(brackets(text)), resistance)
+}
+
+// A run from a track's first bracket.
+pub fn run_on(text: Str, kind: Kind = :solid, resistance: F64 = 0.0) -> Run {
+  run.release(scene_of(text, resistance), kind, Spot {})
+}
+
 // Generated numbers crowd at the ends of their ranges, so the track is drawn from a seed.
 pub fn wild_track(seed: u64) -> List<Bracket> {
   var rng = random.new(seed), made = List<Bracket>()
@@ -30,7 +39,7 @@ pub fn wild_track(seed: u64) -> List<Bracket> {
     if made.all(bracket => bracket.hole != hole) { made.push(Bracket { hole }) }
   }
 
-  with_spans(made, edit rng)
+  with_spans(made, () => mostly_open(edit rng))
 }
 
 // Few balls finish a wild track. This one wanders down and across, as a real one would.
@@ -45,7 +54,7 @@ fn downhill_track(seed: u64) -> List<Bracket> {
     row = (row + rng.below(9) - 2).clamp(1, 26)
   }
 
-  with_spans(made, edit rng)
+  with_spans(made, () => mostly_open(edit rng))
 }
 
 // A tube all the way, with hills and turns enough to throw a ball from wall to wall.
@@ -62,13 +71,18 @@ fn tube_track(seed: u64) -> List<Bracket> {
   made
 }
 
-fn with_spans(take made: List<Bracket>, edit rng: random.Rng) -> List<Bracket> {
+// Gives each stretch the span that's picked for it, or leaves it open if a piece would hang loose.
+pub fn with_spans(take made: List<Bracket>, pick: fn() -> Span) -> List<Bracket> {
   for index in 0..made.size - 1 {
-    made[index].onward = Span.all[max(rng.below(5) - 2, 0)]
+    made[index].onward = pick()
     if not can_hang(made) { made[index].onward = :open }
   }
 
   made
+}
+
+fn mostly_open(edit rng: random.Rng) -> Span {
+  [Span.open, :open, :open, :tube, :gap][rng.below(5)]
 }
 
 pub fn random_tracks(seed: u64) -> List<List<Bracket>> {

@@ -3,13 +3,13 @@ import random
 import ./ball { Ball, Flight, Roll }
 import ./course { Course, Spot }
 import ./energy { Kind, gravity, in_meters }
-import ./helpers { Trial, brackets, random_trials, wild_track }
+import ./helpers { Trial, brackets, random_trials, wild_track, with_spans }
 import ./layout { Surface }
 import ./pegboard { Hole, hole_at }
 import ./rails { has_rail, rail_point }
 import ./release
 import ./run { Scene }
-import ./track { Bracket, Span, can_hang }
+import ./track { Bracket, Span }
 import ./vector { Vector }
 
 // Whether a step through the air is just what gravity would make of it.
@@ -398,13 +398,10 @@ fn looping_track(seed: u64) -> List<Bracket>? {
     if track.all(bracket => bracket.hole != hole) { track.push(Bracket { hole }) }
   }
 
-  for index in 0..track.size - 1 {
+  with_spans(track, () => {
     pick = rng.below(20)
-    track[index].onward = if pick == 0 { :gap } else if pick < 5 { :tube } else { :open }
-    if not can_hang(track) { track[index].onward = :open }
-  }
-
-  track
+    if pick == 0 { :gap } else if pick < 5 { :tube } else { :open }
+  })
 }
 
 // Whether a piece's holes turn forward again downward at this one, having last turned back upward.

@@ -22,28 +22,37 @@ pub fn saved_wall(tab: BrowserTab) -> Text {
   (tab.stored(:local, "marble-track") else "").replace("\"", "")
 }
 
+// What the release panel says for the solid ball and for the hollow one.
+pub fn lowest_releases(tab: BrowserTab) -> List<Text> { tab.texts(css(".answer span")) }
+
+pub fn lowest_safe_releases(tab: BrowserTab) -> List<Text> { tab.texts(css(".safe span")) }
+
 // The first and last mark of each green range under the slider, such as "0-51 130-278".
 pub fn green(tab: BrowserTab, kind: Kind) -> Text {
-  bars = ".ranges.{kind.name} rect"
+  ranges_of(tab, ".ranges.{kind.name} rect", bar => {
+    (number(tab, bar, "x"), number(tab, bar, "x") + number(tab, bar, "width"))
+  })
+}
+
+// The same, of the safe ranges.
+pub fn safe(tab: BrowserTab, kind: Kind) -> Text {
+  ranges_of(
+    tab,
+    ".ranges.{kind.name} line",
+    bar => (number(tab, bar, "x1"), number(tab, bar, "x2")),
+  )
+}
+
+// `sides` gives a bar's left and right. Each mark is one unit wide.
+fn ranges_of(tab: BrowserTab, bars: Str, sides: fn(Str) -> (Int, Int)) -> Text {
   ranges = List.filled_by(tab.count(css(bars)), index => {
-    bar = css("{bars}:nth-of-type({index + 1})")
-    first = tab.attribute(bar, "x")?.to_int() else panic("it has no start")
-    width = tab.attribute(bar, "width")?.to_int() else panic("it has no width")
-    "{first}-{first + width - 1}"
+    (left, right) = sides(css("{bars}:nth-of-type({index + 1})"))
+    "{left}-{right - 1}"
   })
 
   ranges.join(" ")
 }
 
-// The same, of the safe ranges.
-pub fn safe(tab: BrowserTab, kind: Kind) -> Text {
-  bars = ".ranges.{kind.name} line"
-  ranges = List.filled_by(tab.count(css(bars)), index => {
-    bar = css("{bars}:nth-of-type({index + 1})")
-    first = tab.attribute(bar, "x1")?.to_int() else panic("it has no start")
-    end = tab.attribute(bar, "x2")?.to_int() else panic("it has no end")
-    "{first}-{end - 1}"
-  })
-
-  ranges.join(" ")
+fn number(tab: BrowserTab, target: Str, attribute: Str) -> Int {
+  tab.attribute(target, attribute)?.to_int() else panic("it has no such number")
 }

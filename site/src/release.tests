@@ -1,12 +1,10 @@
 import random
-import ./helpers { Trial, brackets, random_tracks, resistance_on }
+import ./helpers { Trial, brackets, random_tracks, resistance_on, run_on, scene_of }
 import ./layout { Surface }
 import ./pegboard { Hole }
 import ./story
 import ./track { Bracket, Span }
 import ./vector { Vector }
-
-fn scene_of(text: Str, resistance: F64 = 0.0) -> Scene { Scene(Course(brackets(text)), resistance) }
 
 fn lowest_height(scene: Scene, kind: Kind) -> F64? {
   spots = marks(scene.course)
@@ -151,7 +149,7 @@ test "no release works if the finish is above the start" {
 }
 
 test "a ball that flies off a crest doesn't work, though it finishes, and one that jumps a gap does" {
-  over_crest = run.release(scene_of("A1 P10 N16 T22 V48"), :solid, Spot {})
+  over_crest = run_on("A1 P10 N16 T22 V48")
   expect over_crest.ending() == :finished and not works(over_crest)
   expect works_from(scene_of("A1 G9> Q12 Q40"), :solid, Spot {})
 }

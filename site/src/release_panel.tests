@@ -1,10 +1,8 @@
 import test_tabs { BrowserTab, css, open_tab, wait }
 import ./examples { Example }
-import ./page_helpers { green, open_wall, safe, saved_wall }
+import ./page_helpers { green, lowest_releases, lowest_safe_releases, open_wall, safe, saved_wall }
 
 with test_tabs
-
-fn answers(tab: BrowserTab) -> List<Text> { tab.texts(css(".answer span")) }
 
 // The first piece drops 0.6 cm for each centimeter, and the second begins 35 cm across from its end
 // and 50 cm down. To get that far, a ball has to leave at 1.98 m/s. That takes a drop of 28.3 cm
@@ -14,7 +12,7 @@ const long_jump = "polished.solid-0-A1-G9g-Q16-T40"
 test "the lowest release works, and the next mark down doesn't" {
   tab = open_tab("/")
   wait(1s)
-  expect answers(tab) == ["36 cm along, 92.5 cm high", "31 cm along, 96.9 cm high"]
+  expect lowest_releases(tab) == ["36 cm along, 92.5 cm high", "31 cm along, 96.9 cm high"]
   tab.click("Use the lowest release for the solid ball")
   expect tab.texts(css("output")) == ["36 cm along, 92.5 cm high"]
   expect tab.texts(css(".results li:has(.trouble) h3")) == ["Red hollow"]
@@ -26,7 +24,7 @@ test "the lowest release works, and the next mark down doesn't" {
 test "where the green has a hole in it, the lowest release is past the hole" {
   tab = open_wall("plastic.solid-0-A7t-F4-K28")
   wait(1s)
-  expect answers(tab).all(answer => answer.starts_with("69 cm along"))
+  expect lowest_releases(tab).all(answer => answer.starts_with("69 cm along"))
   green = ".ranges.solid rect"
   expect tab.count(css(green)) == 2 and tab.attribute(css("{green}:first-of-type"), "width") == "24"
   expect tab.attribute(css("{green}:last-of-type"), "x") == "35"
@@ -39,7 +37,7 @@ test "where the green has a hole in it, the lowest release is past the hole" {
 test "a hollow ball can't make a jump that a solid one just makes" {
   tab = open_wall(long_jump)
   wait(1s)
-  expect answers(tab) == ["2 cm along, 128.8 cm high", "None works"]
+  expect lowest_releases(tab) == ["2 cm along, 128.8 cm high", "None works"]
   expect tab.is_disabled("Use the lowest release for the hollow ball")
   expect tab.attribute(css(".ranges rect"), "width") == "3"
 
@@ -54,10 +52,10 @@ test "an old answer is never shown for a changed track" {
   tab = open_wall(long_jump)
   wait(1s)
   tab.click("Felt")
-  expect answers(tab) == ["Trying every point…", "Trying every point…"]
+  expect lowest_releases(tab) == ["Trying every point…", "Trying every point…"]
   tab.press_in("Red bracket 3 at Q16", "right")
   wait(1s)
-  expect answers(tab) == ["None works", "None works"]
+  expect lowest_releases(tab) == ["None works", "None works"]
 }
 
 test "sliding the release moves the ball, is saved, and is one step to undo" {
@@ -88,10 +86,10 @@ test "the answers are for the track whose tab is open" {
   tab = open_wall("{long_jump}.solid-0-Z1-M48")
   tab.click("Blue")
   wait(1s)
-  expect answers(tab) == ["None works", "None works"] and tab.is_disabled("Release point")
+  expect lowest_releases(tab) == ["None works", "None works"] and tab.is_disabled("Release point")
   tab.click("Red")
   wait(1s)
-  expect answers(tab) == ["2 cm along, 128.8 cm high", "None works"]
+  expect lowest_releases(tab) == ["2 cm along, 128.8 cm high", "None works"]
 }
 
 // This switchback is 442 cm long and downhill all the way to W2, which is 20 cm above the floor.
@@ -100,7 +98,7 @@ test "the lowest release is found however far along the zone it is" {
 
   tab = open_wall("plastic.solid-0-A2-D24t-H40t-L43t-P40-U24-W2")
   wait(2s)
-  expect answers(tab) == ["441 cm along, 20.1 cm high", "441 cm along, 20.1 cm high"]
+  expect lowest_releases(tab) == ["441 cm along, 20.1 cm high", "441 cm along, 20.1 cm high"]
   tab.click("Use the lowest release for the solid ball")
   tab.reload()
   expect tab.texts(css("output")) == ["441 cm along, 20.1 cm high"]
@@ -119,7 +117,7 @@ test "releases are tried past a bow at the start of a track" {
   expect tab.texts(css(".story")) == ["Won't start from A1.", "Won't start from A1."]
   expect tab.attribute("Release point", "max") == "254"
   expect green(tab, :solid) == "19-164" and green(tab, :hollow) == "19-164"
-  expect answers(tab) == ["164 cm along, 26.8 cm high", "164 cm along, 26.8 cm high"]
+  expect lowest_releases(tab) == ["164 cm along, 26.8 cm high", "164 cm along, 26.8 cm high"]
   tab.type("Release point", "60")
   expect tab.texts(css(".time"))[0] == "0.85 s"
 }
@@ -148,7 +146,7 @@ test "Loop and leap has no skid, and its lowest releases are on its first slope"
     "Jumps from N23. Lands at X43. Finishes at X47.",
     "Jumps from N23. Lands at W40. Finishes at X47.",
   ]
-  expect answers(tab).map(answer => answer.cut(',').0) == ["36 cm along", "31 cm along"]
+  expect lowest_releases(tab) == ["36 cm along, 92.5 cm high", "31 cm along, 96.9 cm high"]
 }
 
 test "Too fast for the hill has no skid, and its lowest releases are before the hill" {
@@ -159,26 +157,24 @@ test "Too fast for the hill has no skid, and its lowest releases are before the 
     "Flies off at R19. Lands at W42. Finishes at V47.",
     "Flies off at R19. Lands at W39. Finishes at V47.",
   ]
-  expect answers(tab).map(answer => answer.cut(',').0) == ["75 cm along", "75 cm along"]
+  expect lowest_releases(tab) == ["75 cm along, 52.1 cm high", "75 cm along, 52.1 cm high"]
 }
-
-fn safe_answers(tab: BrowserTab) -> List<Text> { tab.texts(css(".safe span")) }
 
 test "Loop and leap is safe in the top of its green, and on felt nowhere" {
   tab = open_tab("/")
   wait(1s)
   expect green(tab, :solid) == "0-36" and green(tab, :hollow) == "0-31"
   expect safe(tab, :solid) == "0-25" and safe(tab, :hollow) == "0-21"
-  expect safe_answers(tab) == ["25 cm along, 102.2 cm high", "21 cm along, 105.8 cm high"]
+  expect lowest_safe_releases(tab) == ["25 cm along, 102.2 cm high", "21 cm along, 105.8 cm high"]
   tab.click("Use the lowest safe release for the hollow ball")
   expect tab.texts(css("output")) == ["21 cm along, 105.8 cm high"]
 
   tab.click("Felt")
-  expect safe_answers(tab) == ["Trying the margins…", "Trying the margins…"]
+  expect lowest_safe_releases(tab) == ["Trying the margins…", "Trying the margins…"]
   expect tab.count(css(".ranges line, .safe-stripe")) == 0
   wait(1s)
   expect green(tab, :solid) == "0-15" and green(tab, :hollow) == "0-12"
-  expect safe_answers(tab) == ["None is safe", "None is safe"]
+  expect lowest_safe_releases(tab) == ["None is safe", "None is safe"]
   expect tab.is_disabled("Use the lowest safe release for the solid ball")
 }
 
@@ -206,5 +202,5 @@ test "the green waits for no safe marks, even those of other tracks that are bei
   tab.click("Felt")
   wait(180ms)
   expect green(tab, :solid) != "" and green(tab, :hollow) != ""
-  expect safe_answers(tab) == ["Trying the margins…", "Trying the margins…"]
+  expect lowest_safe_releases(tab) == ["Trying the margins…", "Trying the margins…"]
 }

@@ -1,16 +1,12 @@
 import math { pi }
 import ./course { Edge }
 import ./energy { gravity, in_meters }
-import ./helpers { brackets }
+import ./helpers { brackets, run_on }
 import ./spline { Sample }
 import ./vector { Vector }
 
 fn run_along(course: Course, resistance: F64, kind: Kind) -> Run {
   release(Scene(course, resistance), kind, Spot {})
-}
-
-fn run_on(text: Str, kind: Kind = :solid, resistance: F64 = 0.0) -> Run {
-  run_along(Course(brackets(text)), resistance, kind)
 }
 
 // A course with exact geometry, to compare with the textbook's answers.

@@ -2,12 +2,11 @@ import random
 import ./ball { Roll }
 import ./course { Spot }
 import ./energy { Kind }
-import ./helpers { Trial, brackets, random_trials }
+import ./helpers { Trial, brackets, random_trials, scene_of }
 import ./layout { Surface }
-import ./run { Scene }
 
 fn story_of(text: Str, resistance: F64 = 0.0) -> List<Text> {
-  scene = Scene(Course(brackets(text)), resistance)
+  scene = scene_of(text, resistance)
   events(scene.course, run.release(scene, :solid, Spot {})).map(event => event.words())
 }
 

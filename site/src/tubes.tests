@@ -1,7 +1,7 @@
 // What the page says about walls that have tubes in them.
 import test_tabs { BrowserTab, css, wait }
 import ./examples { Example }
-import ./page_helpers { green, open_wall }
+import ./page_helpers { green, lowest_releases, open_wall }
 
 with test_tabs
 
@@ -13,11 +13,6 @@ fn leap_with_tubes(holes: Str) -> Text {
   text
 }
 
-fn lowest_releases(tab: BrowserTab) -> List<Text> {
-  wait(1s)
-  tab.texts(css(".answer span")).map(answer => answer.cut(',').0)
-}
-
 test "two tubes in a loop change neither the race nor the releases" {
   tab = open_wall(leap_with_tubes(each("Q16 N13", "N19 N13", "P12 N13")))
   expect tab.texts(css(".story")) == [
@@ -25,7 +20,8 @@ test "two tubes in a loop change neither the race nor the releases" {
     "Jumps from N23. Lands at W40. Finishes at X47.",
   ]
   expect tab.texts(css(".time")) == ["1.75 s", "1.85 s"]
-  expect lowest_releases(tab) == ["36 cm along", "31 cm along"]
+  wait(1s)
+  expect lowest_releases(tab) == ["36 cm along, 92.5 cm high", "31 cm along, 96.9 cm high"]
   expect tab.texts(css("tbody tr", showing: "K16"))[0].contains("1° down, overhanging")
 }
 
@@ -44,7 +40,8 @@ test "a loop that runs leftward holds both balls between two tubes" {
 test "a tube turns both balls back on a switchback" {
   tab = open_wall(Example.switchbacks.text)
   expect tab.texts(css(".time")) == ["4.37 s", "5.17 s"]
-  expect lowest_releases(tab) == ["278 cm along", "281 cm along"]
+  wait(1s)
+  expect lowest_releases(tab) == ["278 cm along, 65.1 cm high", "281 cm along, 65.0 cm high"]
   expect green(tab, :solid) == "0-51 130-278"
 }
 
@@ -92,7 +89,8 @@ test "a ball that skids on a tube's roof can't make a climb that it otherwise wo
   expect tab.texts(css(".time")) == ["1.67 s", "No finish"]
   [_, solid] = tab.texts(css(".story")) else panic("there should be two stories")
   expect solid.starts_with("Skids at ") and solid.ends_with("15. Stalls at I45.")
-  expect lowest_releases(tab) == ["None works", "7 cm along"]
+  wait(1s)
+  expect lowest_releases(tab) == ["None works", "7 cm along, 118.2 cm high"]
   expect green(tab, :solid) == "" and green(tab, :hollow) == "0-7"
 }
 
@@ -109,7 +107,8 @@ test "in a loop of tube, only a ball that's slow enough to change walls skids" {
   tab = open_wall("plastic.both-0-B3-O9-V18-V25t-R29t-N25t-R21t-V26-V35-V46")
   expect tab.texts(css(".time")) == ["1.43 s", "1.55 s"]
   expect tab.texts(css(".story")) == ["Finishes at V46.", "Finishes at V46."]
-  expect lowest_releases(tab) == ["54 cm along", "51 cm along"]
+  wait(1s)
+  expect lowest_releases(tab) == ["54 cm along, 75.1 cm high", "51 cm along, 77.7 cm high"]
 }
 
 test "a ball that falls out of a tube lands with its own spin, and not the open rail's" {

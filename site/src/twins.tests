@@ -2,7 +2,7 @@
 import random
 import ./ball { radius }
 import ./energy { Kind }
-import ./helpers { Trial, brackets, random_tracks }
+import ./helpers { Trial, brackets, random_tracks, with_spans }
 import ./layout { Surface }
 import ./pegboard { hole_at, pitch }
 import ./race { Lane }
@@ -34,12 +34,7 @@ fn square_tracks(seed: u64) -> List<List<Bracket>> {
     row += unit * (if index == 0 { 2 } else { rng.below(4) - 1 })
   }
 
-  for index in 0..made.size - 1 {
-    made[index].onward = Span.all[rng.below(3)]
-    if not can_hang(made) { made[index].onward = :open }
-  }
-
-  [made].filter(track => can_hang(track))
+  [with_spans(made, () => Span.all[rng.below(Span.all.size)])].filter(track => can_hang(track))
 }
 
 test "a random track gives the same time one and two rows lower" (
