@@ -17,7 +17,7 @@ fn length_after(course: Course, bracket: Int) -> F64 {
 }
 
 test "a gap has no track in it, and cuts the course into two pieces" {
-  course = Course(brackets("A1 D5> F9 K21"))
+  course = Course(brackets("A1-D5g-F9-K21"))
   expect length_after(course, 0).is_near(0.25, 1e-9) and length_after(course, 2).is_near(0.65, 1e-9)
   expect length_after(course, 1) == 0.0
   expect course.edges.count(edge => edge.starts_piece) == 2
@@ -96,18 +96,18 @@ test "on any track, a piece with no tube has its rail under the way that it runs
 }
 
 test "the ball rides on top, whichever way a piece runs" {
-  expect faces_up("A1 D9", 0) and faces_up("A9 D1", 0)
-  expect faces_up("A1 D9> G12 K2", 2)
+  expect faces_up("A1-D9", 0) and faces_up("A9-D1", 0)
+  expect faces_up("A1-D9g-G12-K2", 2)
 }
 
 test "the track is upside down at the top of a loop" {
-  expect not faces_up("A1 T14 P19 L15 P11 T17 T25", 3)
+  expect not faces_up("A1-T14-P19-L15-P11-T17-T25", 3)
 }
 
 test "a hairpin turns an open track over, and a tube lets it come out the right way up" {
-  expect not faces_up("A5 D20 G23 J20 M1", 3)
-  expect faces_up("A5 D20 G23 J20 M1", 0)
-  expect faces_up("A5 D20= G23= J20 M1", 3)
+  expect not faces_up("A5-D20-G23-J20-M1", 3)
+  expect faces_up("A5-D20-G23-J20-M1", 0)
+  expect faces_up("A5-D20t-G23t-J20-M1", 3)
 }
 
 fn mirrored(place: Hole) -> Hole {
@@ -146,7 +146,7 @@ test "a loop of any size keeps its open rail outside, wherever the tubes are" (s
   (width, height) = (F64(3 + rng.below(5)), F64(3 + rng.below(4)))
 
   // The loop comes after a ramp, a jump or a switchback, and is followed by a jump or a switchback.
-  var track = brackets(["A4 R14", "A2 F8> R14", "A40 C8= F5= I8 R14"][rng.below(3)])
+  var track = brackets(["A4-R14", "A2-F8g-R14", "A40-C8t-F5t-I8-R14"][rng.below(3)])
   first = track.size
   for step in 0..=count {
     angle = tau * F64(step) / F64(count)
@@ -156,7 +156,7 @@ test "a loop of any size keeps its open rail outside, wherever the tubes are" (s
     track.push(Bracket { hole: center.shifted(right, down) else panic("it's off the board") })
   }
 
-  track.append(brackets(["V36> W44 X30", "V40= X43= Z40 Z2"][rng.below(2)]))
+  track.append(brackets(["V36g-W44-X30", "V40t-X43t-Z40-Z2"][rng.below(2)]))
   for edit bracket in track {
     if bracket.onward == :open and rng.below(2) == 0 { bracket.onward = :tube }
   }
@@ -165,12 +165,12 @@ test "a loop of any size keeps its open rail outside, wherever the tubes are" (s
 }
 
 test "after a tube turns a run back, falling or climbing, the rail is under the ball" {
-  expect faces_up(each("A5 D20= G23 J20 M1", "A5 D20 G23= J20 M1"), 3)
-  expect faces_up("A5 D20= G23= J20 M6= P3= S6 V30", each(3, 6))
-  expect faces_up("A5 D20= D23= J23= J20 M1", 4)
-  expect faces_up(each("A5 T20= Q23= N20 P1", "A44 T29= Q26= N29 P48"), 3)
+  expect faces_up(each("A5-D20t-G23-J20-M1", "A5-D20-G23t-J20-M1"), 3)
+  expect faces_up("A5-D20t-G23t-J20-M6t-P3t-S6-V30", each(3, 6))
+  expect faces_up("A5-D20t-D23t-J23t-J20-M1", 4)
+  expect faces_up(each("A5-T20t-Q23t-N20-P1", "A44-T29t-Q26t-N29-P48"), 3)
 }
 
 test "a piece with no tube is hung by its ends, whatever it does between them" {
-  expect not faces_up("A1 D9> R20 T24 Q27 N24 Q21 T25 W28 Z2", 2)
+  expect not faces_up("A1-D9g-R20-T24-Q27-N24-Q21-T25-W28-Z2", 2)
 }

@@ -19,27 +19,27 @@ fn fall_to(height: F64, kind: Kind) -> (F64, F64) {
 
 test "a ball that misses the track follows a parabola to the floor, and keeps its spin" {
   kind = each(Kind.solid, Kind.hollow)
-  (outcome, (speed, time)) = (run_on("A1 G9> A40 B48", kind), fall_to(0.02, kind))
+  (outcome, (speed, time)) = (run_on("A1-G9g-A40-B48", kind), fall_to(0.02, kind))
   expect outcome.ending() == :floored
   expect outcome.last().x.is_near(0.45 + 0.8 * speed * time, 0.002)
   expect outcome.last().rim_speed().is_near(speed, 1e-6) and outcome.last().energy.lost == 0
 }
 
 test "a ball lands on a level piece where the parabola meets it, and its spin speeds it up" {
-  (outcome, (speed, time)) = (run_on("A1 G9> Q12 Q40"), fall_to(0.5, :solid))
+  (outcome, (speed, time)) = (run_on("A1-G9g-Q12-Q40"), fall_to(0.5, :solid))
   expect landing(outcome).x.is_near(0.45 + 0.8 * speed * time, 0.002)
   expect landing(outcome).speed().is_near((5.0 * 0.8 + 2.0) / 7.0 * speed, 0.002)
   expect outcome.ending() == :finished
 }
 
 test "a ball that lands on a piece that runs back has its spin against it, and still turns round" {
-  outcome = run_on("A1 G9> M30 Y2")
+  outcome = run_on("A1-G9g-M30-Y2")
   expect landing(outcome).motion is :rolling(Roll { is_forward: false, .. })
   expect outcome.ending() == :finished
 }
 
 test "a ball that hits the back of the track bounces off it" {
-  outcome = run_on("A1 G9> C13 S15")
+  outcome = run_on("A1-G9g-C13-S15")
   expect outcome.moments.all(ball => ball.x < 0.7)
 
   // It hits at x = 0.667, comes back at 0.126 m/s, and falls for another fifth of a second.
@@ -47,7 +47,7 @@ test "a ball that hits the back of the track bounces off it" {
 }
 
 test "a ball that barely reaches an open end drops off it once" {
-  outcome = run_on("A1 B31> A40 B48", resistance: 0.0325)
+  outcome = run_on("A1-B31g-A40-B48", resistance: 0.0325)
   expect outcome.ending() == :floored
   take_off =
     outcome.moments.find_where(ball => ball.motion is :flying(_)) else panic("it never flew")
@@ -65,7 +65,7 @@ test "a skid never adds energy" (speed_mm: Speed, rim_mm: Speed, kind: Kind) {
 
 // At a tube's mouth, a ball takes off from the very end of the edge before.
 test "a ball that takes off at the end of a loop's top is past it, and one just short of it isn't" {
-  course = Course(brackets("A1 G9> B3 M9 T18 U25 T29 N25 T21= U26 W34> X36 Z44"))
+  course = Course(brackets("A1-G9g-B3-M9-T18-U25-T29-N25-T21t-U26-W34g-X36-Z44"))
   piece = course.edges.find_where(edge => edge.bracket == 2) else panic("there's no such piece")
   way_out = course.edges.find_where(edge => edge.bracket == 8) else panic("there's no way out")
   for spot in [Spot { edge: way_out - 1, fraction: 1.0 }, Spot { edge: way_out }] {

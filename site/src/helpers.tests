@@ -13,13 +13,9 @@ pub fn hole(name: Str) -> Hole { hole_named(name) else panic("there's no such ho
 
 pub fn read_wall(text: Str) -> Layout { notation.read(text) else panic("the wall can't be read") }
 
-// Reads a track such as "A1 C5= D9> F12 F20", where = begins a tube and > a gap.
+// Reads brackets as a wall has them, such as "A1-C5t-D9g-F12-F20". They may be only part of a track.
 pub fn brackets(text: Str) -> List<Bracket> {
-  text.words().list().map(word => {
-    if word.strip_suffix("=") is some(name) { return Bracket { hole: hole(name), onward: :tube } }
-    if word.strip_suffix(">") is some(name) { return Bracket { hole: hole(name), onward: :gap } }
-    Bracket { hole: hole(word) }
-  })
+  notation.read_brackets(text.split('-').list()) else panic("the brackets can't be read")
 }
 
 pub fn scene_of(text: Str, resistance: F64 = 0.0) -> Scene {

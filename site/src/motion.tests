@@ -99,7 +99,7 @@ test "on any track, a rolling ball is on its path, and its clock agrees with its
 // Felt holds a ball back by a twentieth of its push, which is just what these slopes give it.
 test "a ball doesn't creep down a slope that only balances its rolling loss" {
   kind = each(Kind.solid, Kind.hollow)
-  track = brackets(each("M1 N21", "A1 C41", "M21 N1", "A48 B28> N47 K3 T24 R31"))
+  track = brackets(each("M1-N21", "A1-C41", "M21-N1", "A48-B28g-N47-K3-T24-R31"))
   for mark in 0..release.marks(Course(track)).size {
     trial = Trial(track, kind, :felt, mark)
     expect trial.outcome.ending() == :stalled and trial.outcome.last().time == 0.0
@@ -108,12 +108,12 @@ test "a ball doesn't creep down a slope that only balances its rolling loss" {
 }
 
 test "a ball starts on the next steepest slope that holes allow" {
-  expect Trial(brackets("M1 N20"), :hollow, :felt, 0).outcome.ending() == :finished
+  expect Trial(brackets("M1-N20"), :hollow, :felt, 0).outcome.ending() == :finished
 }
 
 // Each is let go where its track crosses itself, and already overlaps the other part by a little.
 test "a ball doesn't land on a rail that's higher than it can reach" {
-  (text, mark) = each(("A45 N47 X27= S42 R30 V1", 179), ("A39 M43 N3= S41> C36 O38", 125))
+  (text, mark) = each(("A45-N47-X27t-S42-R30-V1", 179), ("A39-M43-N3t-S41g-C36-O38", 125))
   trial = Trial(brackets(text), :solid, :felt, mark)
   expect_true_pace(trial)
   expect_fair_motion(trial)
@@ -122,7 +122,7 @@ test "a ball doesn't land on a rail that's higher than it can reach" {
 
 test "a ball that hits the tip of a fold isn't taken inside it" {
   expect_fair_motion(
-    Trial(brackets("A1 E8= L11 O20 S19 X23 Z26 Z29> Z34 Z33= Z38"), :solid, :felt, 142)
+    Trial(brackets("A1-E8t-L11-O20-S19-X23-Z26-Z29g-Z34-Z33t-Z38"), :solid, :felt, 142)
   )
 }
 
@@ -170,7 +170,7 @@ test "on any open track, a rolling ball moves as if it's pushed and never pulled
 }
 
 test "a ball that rolls into a fold isn't pulled on the way" {
-  expect_no_pull(Trial(brackets("A37 Q5 G25"), :solid, :felt, 15))
+  expect_no_pull(Trial(brackets("A37-Q5-G25"), :solid, :felt, 15))
 }
 
 test "a ball that's a step from rest in a tight bend isn't pulled" {
@@ -179,7 +179,7 @@ test "a ball that's a step from rest in a tight bend isn't pulled" {
 
 // Each of these crests is sharpest at a bracket, and the marks go from too fast for it to too slow.
 test "a ball isn't pulled over a crest at a bracket, whatever its release" {
-  track = brackets(each("C2 O7 T13 Q22 V32", "C46 O41= T35= Q26 V16", "A1 P10 N16 T22 V48"))
+  track = brackets(each("C2-O7-T13-Q22-V32", "C46-O41t-T35t-Q26-V16", "A1-P10-N16-T22-V48"))
   for mark in 0..release.marks(Course(track)).size by 3 {
     expect_no_pull(Trial(track, :solid, :polished, mark))
   }
@@ -298,7 +298,7 @@ fn expect_no_passing_through(from: Hole, to: Hole, is_tube: Bool) {
     Bracket { hole: start, onward: if is_tube { :tube } else { :open } },
     Bracket { hole: end },
   ]
-  course = Course(brackets("A1 E9 E14>") + piece)
+  course = Course(brackets("A1-E9-E14g") + piece)
   edge = course.edges.last() else panic("there's no track")
   moments = run.release(Scene(course, 0.015), :solid, Spot {}).moments
   for side in [1.0, -1.0].filter(side => has_rail(edge, side)) {
@@ -363,21 +363,21 @@ test "however crowded its pieces are, a ball that takes off clear of them goes t
 }
 
 test "a slow ball doesn't creep into a tight wedge, or sink through a face that it can't rise to" {
-  track = brackets(each("P15 R20> R23= U17", "P15 R20> P24= S20"))
+  track = brackets(each("P15-R20g-R23t-U17", "P15-R20g-P24t-S20"))
   expect_solid_rails(Trial(track, :hollow, :plastic, 0))
 }
 
 // In turn, a skid goes through a turn back, out onto open track, and off a jump. The last ball
 // grips on a roof, and falls from it where the tube ends.
 test "a ball keeps its spin wherever a skid takes it" {
-  track = each("A34 X2= B10", "A4= I5 H7", "A2= G7 M6> R7 V14", "A16= G2= K10 C4")
+  track = each("A34-X2t-B10", "A4t-I5-H7", "A2t-G7-M6g-R7-V14", "A16t-G2t-K10-C4")
   trial = Trial(brackets(track), :hollow, :plastic, 0)
   expect trial.outcome.moments.any(ball => ball.has_skidded())
   expect_true_spin(trial)
 }
 
 test "a ball that falls out of a tube keeps its own spin, though it has never changed walls" {
-  trial = Trial(brackets("A4= G3 J2 P7"), :hollow, :plastic, 0)
+  trial = Trial(brackets("A4t-G3-J2-P7"), :hollow, :plastic, 0)
   expect not trial.outcome.moments.any(ball => ball.has_skidded())
   expect_true_spin(trial)
 }

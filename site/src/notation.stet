@@ -64,11 +64,16 @@ fn read_times(text: Str) -> List<Time>? {
 fn read_track(text: Str) -> Track? {
   words = text.split('-').list()
   if words.size < 4 { return none }
-  var brackets = List<Bracket>()
-  for word in words[2..] { brackets.push(try read_bracket(word)) }
-
+  brackets = try read_brackets(words[2..])
   release = try Mark.of(try words[1].parse_digits(10))
   Track { brackets, balls: try Balls.from_name(words[0]), release }
+}
+
+pub fn read_brackets(words: [Str]) -> List<Bracket>? {
+  var brackets = List<Bracket>()
+  for word in words { brackets.push(try read_bracket(word)) }
+
+  brackets
 }
 
 fn read_bracket(word: Str) -> Bracket? {

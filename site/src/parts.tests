@@ -6,7 +6,7 @@ import ./release
 import ./track { can_hang }
 
 test "a loop's rail is longer than the ball's path by the ball's circumference" {
-  course = Course(brackets("T1 T10 T20 T25 P29 L25 P21 T26 T31 T38 T48"))
+  course = Course(brackets("T1-T10-T20-T25-P29-L25-P21-T26-T31-T38-T48"))
   path = course.edges.sum(edge => edge.length)
   expect rail_length(course.edges).is_near(path + tau * 0.02, 0.005)
   expect tilt(course, 5).ends_with(", overhanging")
@@ -14,8 +14,8 @@ test "a loop's rail is longer than the ball's path by the ball's circumference" 
 }
 
 test "a fold and a bulge are problems, and no example has either" {
-  expect problems(Course(brackets("A1 K11 F6"))) == ["bends too tightly for a ball at K11"]
-  expect problems(Course(brackets("A1 Z10 Z40 A48"))) == ["bulges off the board at Z11"]
+  expect problems(Course(brackets("A1-K11-F6"))) == ["bends too tightly for a ball at K11"]
+  expect problems(Course(brackets("A1-Z10-Z40-A48"))) == ["bulges off the board at Z11"]
   for example in Example.all {
     for lane in Race(example.layout()).lanes { expect problems(lane.course) == [] }
   }
@@ -55,7 +55,7 @@ test "on any track, no stretch or piece is listed shorter than either of its wal
 
 // On a bend that goes one way, the outer wall gains the ball's radius for each radian of the turn.
 test "a tube that bends one way and then the other is measured on the outside of each stretch" {
-  course = Course(brackets("A5= E20= I23= M20= Q17= U20 Y35"))
+  course = Course(brackets("A5t-E20t-I23t-M20t-Q17t-U20-Y35"))
   outside = List.filled_by(5, bracket => {
     edges = course.edges.filter(edge => edge.bracket == bracket)
     turn = edges.sum(edge => edge.from.tangent.cross(edge.to.tangent).asin())
@@ -88,12 +88,12 @@ test "on any track, a place that's measured from its bracket is within 1 cm of i
 
 // The second track's tube has walls that are equal.
 test "every place in a tube that bends both ways is within 1 cm of its mark" {
-  expect_true_places(brackets(each("A5= E20= I23= M20= Q17= U20 Y35", "A1 B9= J13 K21")), 1)
+  expect_true_places(brackets(each("A5t-E20t-I23t-M20t-Q17t-U20-Y35", "A1-B9t-J13-K21")), 1)
 }
 
 // The ramp is straight, and each of its stretches is 50 cm long.
 test "a mark that's at a bracket is measured from that one" {
-  course = Course(brackets("A1 G9= M17 S25"))
+  course = Course(brackets("A1-G9t-M17-S25"))
   places = release.marks(course).map(spot => place(course, spot))
   expect places[49].words_up_to(places[50]) == "49 cm past bracket 1 to 0 cm past bracket 2"
   expect places[50].words_up_to(places[51]) == "0 to 1 cm past bracket 2"

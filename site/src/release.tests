@@ -16,7 +16,7 @@ expect working_ranges([true, true, false, true, false]) == [(0, 1), (3, 3)]
 expect working_ranges([false]) == []
 
 test "marks are a centimeter apart, and stop short of the first piece's end" {
-  course = scene_of("A1 G9> M12 P30").course
+  course = scene_of("A1-G9g-M12-P30").course
   expect marks(course).size == 50
   for mark, spot in marks(course) {
     expect course.at(spot).position.y.is_near(1.3 - 0.006 * F64(mark), 1e-9)
@@ -29,19 +29,19 @@ fn mark_positions(text: Str) -> List<Vector> {
 }
 
 test "marks go through a sag to the bracket before a climb, and a rising track has only its start" {
-  [.., before, last] = mark_positions("K1 U20 K39 Z48") else panic("there are too few")
+  [.., before, last] = mark_positions("K1-U20-K39-Z48") else panic("there are too few")
   expect last.y > before.y and last.distance_to(helpers.hole("U20").position()) < 0.01
-  expect mark_positions("K1 A20 Z48").size == 1
+  expect mark_positions("K1-A20-Z48").size == 1
 }
 
 test "marks go on into a climb for as long as it falls, and not past its crest" {
-  points = mark_positions("K1 U15 T30 Z48").filter(point => point.x > 0.75)
+  points = mark_positions("K1-U15-T30-Z48").filter(point => point.x > 0.75)
   expect points.size > 10 and every i in 1..points.size { points[i].y < points[i - 1].y }
 }
 
 test "marks cover a level stretch, and stop where a sag meets the floor" {
-  expect mark_positions("M1 M11").size == 50
-  [.., last] = mark_positions("A1 Z10 Z40") else panic("there are none")
+  expect mark_positions("M1-M11").size == 50
+  [.., last] = mark_positions("A1-Z10-Z40") else panic("there are none")
   expect 0.02 <= last.y < 0.03 and last.x < 0.6
 }
 
@@ -126,13 +126,13 @@ test "where the holes never go up, no release that works is lower than the one r
 // Each stretch of a slope drops a row, so none is longer than one that crosses the board in each.
 test "the marks reach the foot of the longest slope that the board can hold" {
   zigzag = List.filled_by(26, row => "{pegboard.row_letter(row + 1)}{1 + 47 * (row % 2)}")
-  track = brackets(each("A1 M44 Y1", zigzag.join(" ")))
+  track = brackets(each("A1-M44-Y1", zigzag.join("-")))
   expect Course(track).edges.all(edge => edge.to.position.y < edge.from.position.y)
   expect_marks_to_the_foot(track)
 }
 
 test "of the marks that work, the one reported is the lowest and not just the last" {
-  course = scene_of("K1 U20 K39 Z48").course
+  course = scene_of("K1-U20-K39-Z48").course
   spots = marks(course)
   verdicts = List.filled_by(spots.size, mark => mark == 0 or mark >= spots.size - 2)
   expect lowest_working(course, spots, verdicts) == spots.size - 2
@@ -140,28 +140,28 @@ test "of the marks that work, the one reported is the lowest and not just the la
 
 test "with no losses, the lowest release is just above the finish of a dip" {
   height =
-    lowest_height(scene_of("A1 U20 K39"), each(Kind.solid, Kind.hollow)) else panic("none works")
+    lowest_height(scene_of("A1-U20-K39"), each(Kind.solid, Kind.hollow)) else panic("none works")
   expect 0.8 <= height < 0.81
 }
 
 test "no release works if the finish is above the start" {
-  expect lowest_height(scene_of("K1 U20 A39"), :solid) is none
+  expect lowest_height(scene_of("K1-U20-A39"), :solid) is none
 }
 
 test "a ball that flies off a crest doesn't work, though it finishes, and one that jumps a gap does" {
-  over_crest = run_on("A1 P10 N16 T22 V48")
+  over_crest = run_on("A1-P10-N16-T22-V48")
   expect over_crest.ending() == :finished and not works(over_crest)
-  expect works_from(scene_of("A1 G9> Q12 Q40"), :solid, Spot {})
+  expect works_from(scene_of("A1-G9g-Q12-Q40"), :solid, Spot {})
 }
 
 test "a ball that bounces off a landing's tip doesn't work, though it finishes" {
-  scene = scene_of("A1 G9> Q16 T40", 0.005)
+  scene = scene_of("A1-G9g-Q16-T40", 0.005)
   lucky = run.release(scene, :solid, marks(scene.course)[6])
   expect lucky.ending() == :finished and not works(lucky)
 }
 
 test "a slow ball that tips over an open end and drops onto the next piece works" {
-  expect works_from(scene_of("A1 B31> E28 K48", 0.0325), :solid, Spot {})
+  expect works_from(scene_of("A1-B31g-E28-K48", 0.0325), :solid, Spot {})
 }
 
 // This goes by the holes, where the claims go by the marks on a course's edges.
@@ -188,7 +188,7 @@ test "on any track, a release works if no trouble is shown, and then leaves only
   var rng = random.new(seed)
 
   // Few random tracks have a jump that works, so one that does is tried each time.
-  for track in random_tracks(seed) + [brackets("A1 G9> Q12 Q40")] {
+  for track in random_tracks(seed) + [brackets("A1-G9g-Q12-Q40")] {
     mark = rng.below(marks(Course(track)).size)
     expect_works_as_told(track, Trial(track, kind, surface, mark))
   }
@@ -196,6 +196,6 @@ test "on any track, a release works if no trouble is shown, and then leaves only
 
 // At the tube's mouth, the open track would have to pull with over a quarter of the ball's weight.
 test "a release doesn't work if the ball lifts off in the last millimeters before a tube" {
-  (text, kind) = each(("A2 C5 G8 G9= K16", Kind.hollow), ("A46= C45 I38 I37= J32", Kind.solid))
+  (text, kind) = each(("A2-C5-G8-G9t-K16", Kind.hollow), ("A46t-C45-I38-I37t-J32", Kind.solid))
   expect not works_from(scene_of(text, 0.005), kind, Spot {})
 }

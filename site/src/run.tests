@@ -43,7 +43,7 @@ fn take_off(run: Run) -> Ball? { run.moments.first_where(ball => ball.motion is 
 
 test "on a straight ramp, the time is that of a steady acceleration" {
   (kind, resistance) = (each(Kind.solid, Kind.hollow), each(0.0, 0.05))
-  run = run_on("A1 U16", kind, resistance)
+  run = run_on("A1-U16", kind, resistance)
 
   // The ramp is 125 cm long, and drops 100.
   rate = gravity * (0.8 - resistance * 0.6) * (if kind == :solid { 5.0 / 7.0 } else { 0.6 })
@@ -104,23 +104,23 @@ test "rolling losses grow with the track's push, as they do round a loop" {
 }
 
 test "a ball stalls on a hill that's as high as its release, and rolls back" {
-  run = run_on("K1 U20 K39", resistance: 0.015)
+  run = run_on("K1-U20-K39", resistance: 0.015)
   furthest = run.moments.max_by(ball => ball.x) else panic("there are no moments")
   expect run.ending() == :stalled and 0.74 < furthest.position().y < 0.78
   expect run.moments.any(ball => ball.time > furthest.time and ball.x < 0.5)
 }
 
 test "a ball doesn't start on a level, rising or too gentle track" {
-  run = run_on(each("M1 M30", "M1 A30", "M1 N40"), resistance: 0.05)
+  run = run_on(each("M1-M30", "M1-A30", "M1-N40"), resistance: 0.05)
   expect run.ending() == :stalled and run.last().time == 0.0
 }
 
 test "a ball jams where the track folds back on itself" {
-  expect run_on("A1= K11= F6").ending() == :jammed
+  expect run_on("A1t-K11t-F6").ending() == :jammed
 }
 
 test "a ball that presses on a tube's lid loses as much as one on its floor" {
-  var upside_down = Course(brackets("A1= U16"))
+  var upside_down = Course(brackets("A1t-U16"))
   for edit edge in upside_down.edges { edge.face = -1.0 }
   expect in_meters(run_along(upside_down, 0.05, :solid).last().energy.lost)
     .is_near(0.05 * 0.75, 1e-6)

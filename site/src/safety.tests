@@ -13,19 +13,19 @@ fn ranges_without(track: Str, failing: [Int]) -> List<(Int, Int)> {
 
 // This ramp is 50 cm long, so its last mark is 49.
 test "three marks are left on each side of one that fails, and at the zone's end but not its start" {
-  expect ranges_without("A1 G9", []) == [(0, 46)]
-  expect ranges_without("A1 G9", [20]) == [(0, 16), (24, 46)]
-  expect ranges_without("A1 G9", [3]) == [(7, 46)]
-  expect ranges_without("A1 G9", [4, 12, 19]) == [(0, 0), (8, 8), (23, 46)]
+  expect ranges_without("A1-G9", []) == [(0, 46)]
+  expect ranges_without("A1-G9", [20]) == [(0, 16), (24, 46)]
+  expect ranges_without("A1-G9", [3]) == [(7, 46)]
+  expect ranges_without("A1-G9", [4, 12, 19]) == [(0, 0), (8, 8), (23, 46)]
 }
 
-test "a zone of one mark has none that's safe" { expect ranges_without("K1 A20", []) == [] }
+test "a zone of one mark has none that's safe" { expect ranges_without("K1-A20", []) == [] }
 
 // Each stretch is 25 cm long.
 test "no mark in a tube is safe but mark 0, though those beside it can be" {
-  expect ranges_without("A1 D5= G9 J13", []) == [(0, 24), (50, 71)]
-  expect ranges_without("A1= D5 G9", []) == [(0, 0), (25, 46)]
-  expect ranges_without("A1= D5 G9", [3, 24]) == [(28, 46)]
+  expect ranges_without("A1-D5t-G9-J13", []) == [(0, 24), (50, 71)]
+  expect ranges_without("A1t-D5-G9", []) == [(0, 0), (25, 46)]
+  expect ranges_without("A1t-D5-G9", [3, 24]) == [(28, 46)]
 }
 
 fn safe_ranges(wall: Layout, kind: Kind) -> List<(Int, Int)> {

@@ -11,48 +11,48 @@ fn story_of(text: Str, resistance: F64 = 0.0) -> List<Text> {
 }
 
 // The ball leaves G9 at 2.05 m/s. It's 36 cm further on by row Q, and 56 cm by the floor.
-expect story_of("A1 G9> Q12 Q40") == ["Jumps from G9", "Lands at Q16", "Finishes at Q40"]
-expect story_of("A1 G9> A40 B48") == ["Jumps from G9", "Hits the floor at column 20"]
-expect story_of("A40 G48> A1 B9") == ["Jumps from G48", "Hits the floor 51 cm right of the board"]
-expect story_of("A9 G1> A40 B48") == ["Jumps from G1", "Hits the floor 51 cm left of the board"]
-expect story_of("M1 A30") == ["Won't start from M1"]
+expect story_of("A1-G9g-Q12-Q40") == ["Jumps from G9", "Lands at Q16", "Finishes at Q40"]
+expect story_of("A1-G9g-A40-B48") == ["Jumps from G9", "Hits the floor at column 20"]
+expect story_of("A40-G48g-A1-B9") == ["Jumps from G48", "Hits the floor 51 cm right of the board"]
+expect story_of("A9-G1g-A40-B48") == ["Jumps from G1", "Hits the floor 51 cm left of the board"]
+expect story_of("M1-A30") == ["Won't start from M1"]
 
 test "a ball that rocks in a dip stalls once, at the height of its release" {
-  [only] = story_of("K1 U20 A48") else panic("there should be one event")
+  [only] = story_of("K1-U20-A48") else panic("there should be one event")
   expect only.starts_with("Stalls at K")
 }
 
 test "a ball flies off a crest, and falls off an overhang" {
-  expect story_of("A1 P10 N16 T22 V48")[0].starts_with("Flies off")
-  expect story_of("L1 V16 Q22 L17 Q12 V18 W30")[0].starts_with("Falls off")
+  expect story_of("A1-P10-N16-T22-V48")[0].starts_with("Flies off")
+  expect story_of("L1-V16-Q22-L17-Q12-V18-W30")[0].starts_with("Falls off")
 }
 
 test "a ball that bounces off the back of the track says so once" {
-  expect story_of("A1 G9> C13 S15")[..2] == ["Jumps from G9", "Clips the track at L13"]
-  expect story_of("A1 G9> C13 S15").size == 3
+  expect story_of("A1-G9g-C13-S15")[..2] == ["Jumps from G9", "Clips the track at L13"]
+  expect story_of("A1-G9g-C13-S15").size == 3
 }
 
 test "a ball that skims the track is told as one flight" {
-  expect story_of("A44 B44= G41", 0.015) == ["Flies off at A44", "Lands at B44", "Finishes at G41"]
+  expect story_of("A44-B44t-G41", 0.015) == ["Flies off at A44", "Lands at B44", "Finishes at G41"]
 }
 
 test "a ball that comes to rest on the back of the track is said to lodge there" {
-  expect story_of("A6= T45 P43", 0.015).last() == "Lodges behind the track at W43"
+  expect story_of("A6t-T45-P43", 0.015).last() == "Lodges behind the track at W43"
 }
 
 // The slope beats the loss by 1 in 5000, so the ball gains 1.4 mm/s each second, and goes 63 cm.
 test "a ball is followed for 30 seconds" {
-  expect story_of("M1 N21", 0.0498) == ["Is still going at N14"]
+  expect story_of("M1-N21", 0.0498) == ["Is still going at N14"]
 }
 
 // This is the Switchbacks example, with its finish dragged up out of the ball's reach.
 test "a ball that turns round on a switchback is said to stall on the hill that stops it" {
-  expect story_of("B3 E20 F36= I40= L36 N24 O14> Q3 U6 W20 N46", 0.015)
+  expect story_of("B3-E20-F36t-I40t-L36-N24-O14g-Q3-U6-W20-N46", 0.015)
     == ["Skids at G39", "Jumps from O14", "Lands at T5", "Turns back at T5", "Stalls at T31"]
 }
 
 test "a ball that rolls to a stop the wrong way along a level piece stalls, and doesn't turn back" {
-  [_, _, last] = story_of("A48 B44> E1 E48", 0.05) else panic("there should be three events")
+  [_, _, last] = story_of("A48-B44g-E1-E48", 0.05) else panic("there should be three events")
   expect last.starts_with("Stalls at E")
 }
 
@@ -60,7 +60,7 @@ test "a ball that rolls to a stop the wrong way along a level piece stalls, and 
 fn switchback_trial(seed: u64, kind: Kind, surface: Surface) -> Trial {
   var rng = random.new(seed)
   (dip, finish) = (pegboard.row_letter(20 + rng.below(5)), pegboard.row_letter(5 + rng.below(22)))
-  track = brackets("A{25 + rng.below(15)} F20> K2 {dip}{20 + rng.below(10)} {finish}48")
+  track = brackets("A{25 + rng.below(15)}-F20g-K2-{dip}{20 + rng.below(10)}-{finish}48")
   Trial(track, kind, surface, rng.below(30))
 }
 
@@ -97,7 +97,7 @@ test "on any track, a ball gets no further than where it stalls, and moves after
 
 // The tip of the first piece is 3.4 cm from the rail of the second, and the ball is 4 cm across.
 test "a ball lodges between two pieces that are too close for it" {
-  expect story_of("A47 G42> E41 K41 Q37 T27", 0.015).last() == "Lodges behind the track at G42"
+  expect story_of("A47-G42g-E41-K41-Q37-T27", 0.015).last() == "Lodges behind the track at G42"
 }
 
 test "on any track, a ball that can't set off forward is said to roll back if it moves at all" (
@@ -124,25 +124,25 @@ fn skid_story(text: Str) -> Text {
 }
 
 test "a ball that changes walls on its way back from a stall is said to stall just once" {
-  expect skid_story("A38 W15= C1= F48") == "Stalls at B1. Skids at B1"
+  expect skid_story("A38-W15t-C1t-F48") == "Stalls at B1. Skids at B1"
 }
 
 test "a ball can stall while it's still skidding" {
-  expect skid_story("A34 X2= B10") == "Skids at R3. Stalls at I7"
+  expect skid_story("A34-X2t-B10") == "Skids at R3. Stalls at I7"
 }
 
 test "a ball that stops in a skid, and is carried on by its spin, hasn't stalled" {
-  expect skid_story("A28 R5= E2= R26> Y46 I38= J6")
+  expect skid_story("A28-R5t-E2t-R26g-Y46-I38t-J6")
     == "Skids at C3. Jumps from R26. Hits the floor at column 33"
 }
 
 test "a ball that changes walls as it leaves a tube skids before it jumps" {
-  expect skid_story("A37 X5= F3> O45 G17").starts_with("Skids at F3. Jumps from F3. ")
+  expect skid_story("A37-X5t-F3g-O45-G17").starts_with("Skids at F3. Jumps from F3. ")
 }
 
 test "a ball that falls out of a tube without changing walls doesn't skid" {
-  trial = Trial(brackets("A4= G3 J2 P7"), :hollow, :plastic, 0)
-  expect skid_story("A4= G3 J2 P7") == "Falls off at G3. Lands at J2. Finishes at P7"
+  trial = Trial(brackets("A4t-G3-J2-P7"), :hollow, :plastic, 0)
+  expect skid_story("A4t-G3-J2-P7") == "Falls off at G3. Lands at J2. Finishes at P7"
   expect trial.outcome.last().time.is_near(0.675888562, 1e-9)
 }
 

@@ -51,14 +51,14 @@ test "a random track gives the same time one and two rows lower" (
 }
 
 test "a stretch that's a whole number of samples long gives the same time on every row" {
-  expect_same_time(brackets("A2= I2= H11= K19="), each(1..=14), :hollow, :plastic, 20)
+  expect_same_time(brackets("A2t-I2t-H11t-K19t"), each(1..=14), :hollow, :plastic, 20)
 }
 
 test "a ball that falls straight onto a rail's end does the same on every row" {
-  track = each("B2= K2> N2 N5", "C9 E9> I9 I15", "E29 J29> O26 O29= O30")
+  track = each("B2t-K2g-N2-N5", "C9-E9g-I9-I15", "E29-J29g-O26-O29t-O30")
   expect_same_time(brackets(track), each(1..=10), each(Kind.solid, Kind.hollow), :polished, 0)
 }
 
 test "a ball that hits two rails where they meet does the same on every row" {
-  expect_same_time(brackets("E18 F18> G17 H19= K18"), each(1..=14), :solid, :plastic, 0)
+  expect_same_time(brackets("E18-F18g-G17-H19t-K18"), each(1..=14), :solid, :plastic, 0)
 }
