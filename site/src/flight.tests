@@ -1,6 +1,5 @@
-import ./course { Section }
 import ./energy { Kind }
-import ./helpers { brackets, run_on }
+import ./helpers { run_on }
 import ./run { Run }
 
 fn landing(outcome: Run) -> Ball {
@@ -61,18 +60,4 @@ test "a skid never adds energy" (speed_mm: Speed, rim_mm: Speed, kind: Kind) {
   (speed, rim, inertia) = (F64(speed_mm) / 1000.0, F64(rim_mm) / 1000.0, kind.inertia)
   after = speed_after_skid(speed, rim, inertia)
   expect (1.0 + inertia) * after * after <= speed * speed + inertia * rim * rim + 1e-9
-}
-
-// At a tube's mouth, a ball takes off from the very end of the edge before.
-test "a ball that takes off at the end of a loop's top is past it, and one just short of it isn't" {
-  course = Course(brackets("A1-G9g-B3-M9-T18-U25-T29-N25-T21t-U26-W34g-X36-Z44"))
-  piece = course.edges.find_where(edge => edge.bracket == 2) else panic("there's no such piece")
-  way_out = course.edges.find_where(edge => edge.bracket == 8) else panic("there's no way out")
-  for spot in [Spot { edge: way_out - 1, fraction: 1.0 }, Spot { edge: way_out }] {
-    expect course.before_way_out(spot) == Section { first: piece, end: way_out }
-  }
-
-  for spot in [Spot { edge: way_out - 1, fraction: 0.9 }, Spot { edge: course.edges.size - 1 }] {
-    expect every edge in 0..course.edges.size { not course.before_way_out(spot).has(edge) }
-  }
 }

@@ -1,4 +1,5 @@
 import random
+import ./ball { Ball }
 import ./course { Course, Spot }
 import ./energy { Kind }
 import ./layout { Layout, Surface }
@@ -8,6 +9,7 @@ import ./rails { has_rail, rail_point }
 import ./release
 import ./run { Run, Scene }
 import ./track { Bracket, Span, can_hang, max_brackets }
+import ./vector { Vector }
 
 pub fn hole(name: Str) -> Hole { hole_named(name) else panic("there's no such hole") }
 
@@ -137,4 +139,25 @@ pub fn tape_error(course: Course, mark: Spot, bracket_number: Int, centimeters: 
   }
 
   panic("the tape runs off the track")
+}
+
+// Whether a step through the air is just what gravity would make of it.
+pub fn is_free_fall(before: Ball, after: Ball) -> Bool {
+  (:flying(was), :flying(now)) = (before.motion, after.motion) else return false
+  (time, start) = (after.time - before.time, was.heading * before.speed())
+  end = start - Vector { y: 9.81 * time }
+  after.position().distance_to(before.position() + (start + end) * (time / 2.0)) < 1e-8
+    and (now.heading * after.speed()).distance_to(end) < 2e-4
+    and after.rim_speed() == before.rim_speed()
+}
+
+// This tries every rail, so that it doesn't depend on how the code finds a touch.
+pub fn is_near_rail(course: Course, point: Vector, reach: F64) -> Bool {
+  course.edges.any(edge => {
+    [1.0, -1.0].any(side => {
+      (from, to) = (rail_point(edge.from, side), rail_point(edge.to, side))
+      part = (point - from).dot(to - from) / max((to - from).dot(to - from), 1e-18)
+      has_rail(edge, side) and point.distance_to(from.toward(to, part.clamp(0.0, 1.0))) < reach
+    })
+  })
 }

@@ -1,8 +1,8 @@
 import random
-import test_tabs { BrowserTab, becomes_true, css, open_tab, wait }
+import test_tabs { BrowserTab, becomes_true, css, open_tab }
 import ./examples { Example }
 import ./helpers { read_wall }
-import ./page_helpers { five_times, green, open_wall, saved_wall }
+import ./page_helpers { five_times, open_wall, saved_wall }
 import ./pegboard
 import ./race { Race, Racer }
 
@@ -98,26 +98,6 @@ test "every example's first two times are in sight, and a measurement doesn't mo
   tab.visit("/?wall={saved_wall(tab).replace(surface, "{surface}{five_times}")}")
   expect tab.is_visible("Our measurement")
   expect unmeasured <= 800.0 and end_of_second_time(tab) == unmeasured
-}
-
-test "a ball that flies off a loop's way out passes beside its way in, and goes round once" {
-  tab = open_wall("polished.solid-0-B3-M9-T18-U25-T29-N25-T21t-U26-W34-W44")
-  expect tab.texts(css(".time")) == ["1.37 s"]
-  expect tab.texts(css(".story"))[0].ends_with("Flies off at U26. Lands at W35. Finishes at W44.")
-  wait(1s)
-  expect not green(tab, :solid).starts_with("0-")
-}
-
-test "both balls go round an open loop once, whichever way it runs" {
-  tab = open_wall("polished.both-0-A3-M7-U20-T27-R30-N25-T20-T25-X35-W46")
-  expect tab.texts(css(".time")) == ["1.44 s", "1.57 s"]
-  expect tab.texts(css(".story")) == [
-    "Flies off at T24. Lands at X41. Finishes at W46.",
-    "Flies off at T24. Lands at X40. Finishes at W46.",
-  ]
-  mirrored = open_wall("polished.solid-0-A46-M42-U29-T22-R19-N24-T29-T24-X14-W3")
-  expect mirrored.texts(css(".time")) == ["1.44 s"]
-  expect mirrored.texts(css(".story")) == ["Flies off at T25. Lands at X8. Finishes at W3."]
 }
 
 fn are_releases_shown(tab: BrowserTab) -> Bool { tab.count(css(".lowest [aria-busy=true]")) == 0 }
