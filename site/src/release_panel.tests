@@ -69,19 +69,6 @@ test "sliding the release moves the ball, is saved, and is one step to undo" {
   expect tab.value("Release point") == "0" and tab.is_disabled("Undo")
 }
 
-test "tracks are added and removed, and each has its own ball" {
-  tab = open_wall("felt.solid-0-C1-U16")
-  tab.click("Add a track")
-  tab.click("Both")
-  expect saved_wall(tab) == "felt.solid-0-C1-U16.both-0-C3-S16"
-  tab.click("Add a track")
-  expect not tab.is_visible("Add a track") and tab.count(css(".ball")) == 4
-  tab.click("Undo")
-  tab.click("Red")
-  tab.click("Remove this track")
-  expect saved_wall(tab) == "felt.both-0-C3-S16" and not tab.is_visible("Remove this track")
-}
-
 test "the answers are for the track whose tab is open" {
   tab = open_wall("{long_jump}.solid-0-Z1-M48")
   tab.click("Blue")
@@ -102,13 +89,6 @@ test "the lowest release is found however far along the zone it is" {
   tab.click("Use the lowest release for the solid ball")
   tab.reload()
   expect tab.texts(css("output")) == ["441 cm along, 20.1 cm high"]
-}
-
-// The hole that's two to the right of the start is also the one that's two above the finish.
-test "a track is added beside one that finishes just under its start" {
-  tab = open_wall("felt.solid-0-A1-K30-C3")
-  tab.click("Add a track")
-  expect tab.is_visible("Blue") and tab.count(css(".bracket")) == 5
 }
 
 test "releases are tried past a bow at the start of a track" {

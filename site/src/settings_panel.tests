@@ -14,6 +14,26 @@ fn chosen(tab: BrowserTab) -> List<Text> { tab.texts(css("[role='tab'][aria-sele
 
 fn times(tab: BrowserTab) -> List<Text> { tab.texts(css(".time")) }
 
+test "tracks are added and removed, and each has its own ball" {
+  tab = open_wall("felt.solid-0-C1-U16")
+  tab.click("Add a track")
+  tab.click("Both")
+  expect saved_wall(tab) == "felt.solid-0-C1-U16.both-0-C3-S16"
+  tab.click("Add a track")
+  expect not tab.is_visible("Add a track") and tab.count(css(".ball")) == 4
+  tab.click("Undo")
+  tab.click("Red")
+  tab.click("Remove this track")
+  expect saved_wall(tab) == "felt.both-0-C3-S16" and not tab.is_visible("Remove this track")
+}
+
+// The hole that's two to the right of the start is also the one that's two above the finish.
+test "a track is added beside one that finishes just under its start" {
+  tab = open_wall("felt.solid-0-A1-K30-C3")
+  tab.click("Add a track")
+  expect tab.is_visible("Blue") and tab.count(css(".bracket")) == 5
+}
+
 test "a copy of Loop and leap ties with it, has the same list, and is one step to undo" {
   red = "plastic.both-0-B2-J6-P12-Q16-N19-K16-N13-Q18-P21-N23g-Q31-W39-X47"
   twins = "{red}.both-0-D2-L6-R12-S16-P19-M16-P13-S18-R21-P23g-S31-Y39-Z47"

@@ -208,6 +208,10 @@ fn shown_wall(tab: BrowserTab) -> Text {
   tab.copied()?.cut('=').1 else panic("no link was copied")
 }
 
+// Undo and a reload are left out, since they take a wall down without adding it to Earlier walls.
+// A nudge only changes the wall, and gives the other steps something to keep.
+const steps_that_keep_walls: List<Step> = [:nudge, :link, :example, :go_back]
+
 test "however little room there is, a wall only comes down once it's saved in Earlier walls" {
   set_time_limit(120s)
 
@@ -218,7 +222,7 @@ test "however little room there is, a wall only comes down once it's saved in Ea
   for count in 0..10 {
     has_room = count >= 7
     if has_room { tab.store(:local, "filler", none) }
-    step = Step.all[rng.below(4)]
+    step = steps_that_keep_walls[rng.below(steps_that_keep_walls.size)]
 
     // A link loads the page afresh.
     before = if step == :link { saved_wall(tab) } else { shown_wall(tab) }
