@@ -4,6 +4,7 @@ import icons { Icon }
 import router
 import widgets/menus
 import widgets/toasts
+import ./earlier_walls
 import ./energy { Kind }
 import ./examples { Example }
 import ./layout { Layout }
@@ -82,16 +83,16 @@ pub view Masthead() {
           <menus.MenuItem on.click={open_wall(example.layout())}>{example.title}</menus.MenuItem>
         }
       </menus.Menu>
-      if not workshop.earlier_walls.is_empty() { <EarlierWalls/> }
+      if not earlier_walls.all.is_empty() { <EarlierWallsMenu/> }
       <button on.click={copy_link()}><Icon name={icons.link}/>"Copy link"</button>
     </div>
   </header>
 }
 
-view EarlierWalls() {
+view EarlierWallsMenu() {
   <menus.Menu>
     view label() { "Earlier walls" <Icon name={icons.chevron_down}/> }
-    for index, wall in reverse workshop.earlier_walls key index {
+    for index, wall in reverse earlier_walls.all key index {
       <menus.MenuItem on.click={open_wall(wall)}>
         <span class="earlier">"Wall {index + 1}: {summary(wall)}"</span>
       </menus.MenuItem>

@@ -22,6 +22,8 @@ pub fn saved_wall(tab: BrowserTab) -> Text {
   (tab.stored(:local, "marble-track") else "").replace("\"", "")
 }
 
+pub fn bracket_count(tab: BrowserTab) -> Int { tab.count(css(".bracket")) }
+
 // What the release panel says for the solid ball and for the hollow one.
 pub fn lowest_releases(tab: BrowserTab) -> List<Text> { tab.texts(css(".answer span")) }
 

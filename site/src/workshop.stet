@@ -1,27 +1,19 @@
 // The layout that's being worked on, its saved copy and its history.
-import json { Json }
+import json
 import storage
 import extra/undo
 import widgets/toasts
+import ./earlier_walls
 import ./examples { Example }
 import ./layout { Layout, Refusal }
 import ./notation
 import ./race { Race }
 
 const saved_key = "marble-track"
-const set_aside_key = "marble-track-earlier"
-
-// Walls in their notation, the oldest first.
-data SetAside { walls: List<Text> = [] }
-SetAside is Json
 
 // Another tab's work replaces this one's, and Undo mustn't then erase it.
 live saved = storage.slot(saved_key, "", on.outside_change: start_afresh())
 live kept = notation.read(@saved.value) else Example.leap.layout()
-
-// Undo doesn't outlast the tab, so every wall that another has replaced is saved too.
-live set_aside = storage.slot(set_aside_key, SetAside {})
-pub live earlier_walls = @set_aside.value.walls.filter_map(text => notation.read(text))
 
 var history = undo.History<Layout>.new(max_steps: 200)
 
@@ -47,12 +39,12 @@ pub fn change(make: fn(edit Layout) fails Refusal) -> ignorable Bool {
   true
 }
 
-// Puts up another wall in place of this one, which is set aside first. If there's no room for it,
+// Puts up another wall in place of this one. If there's no room to keep this one in Earlier walls,
 // it stays up, and this says so and returns false.
 pub fn open(other: Layout) -> Bool {
   opened = other.opened_over(@kept)
-  for replaced in [last_saved() else @kept, @kept] {
-    if opened != @kept and is_lost_to(replaced, opened) and not save_as_earlier(replaced) {
+  for wall in earlier_walls.must_keep(@kept, wall_in_storage(), opened) {
+    if not earlier_walls.keep(wall) {
       toasts.show(
         "That wall can't be opened, because there's no room in this browser's storage to keep yours in Earlier walls.",
         kind: :error,
@@ -65,32 +57,9 @@ pub fn open(other: Layout) -> Bool {
   true
 }
 
-// After a save has failed, this isn't the wall that's up, and it may be another tab's work.
-fn last_saved() -> Layout? {
+// The slot can't give this, since it holds on to a wall that it has failed to save.
+fn wall_in_storage() -> Layout? {
   notation.read(try json.try_decode<Text>(try Storage.get(:local, saved_key)))
-}
-
-// An example can be opened again, so it's only lost if it leaves a measurement behind.
-fn is_lost_to(wall: Layout, opened: Layout) -> Bool {
-  is_example = Example.all.any(example => example.layout().opened_over(wall) == wall)
-  loses_measurement = wall.measurement is not none and opened.measurement != wall.measurement
-  opened != wall and (loses_measurement or not is_example)
-}
-
-// Returns whether the wall is now among those that are saved. It isn't saved through the slot,
-// which would list it even if that failed, and would then stop following other tabs.
-fn save_as_earlier(wall: Layout) -> Bool {
-  @set_aside.read_again()
-
-  // A list that can't be read is copied before it's replaced, as the slot would do.
-  if @set_aside.is_unreadable {
-    unread = Storage.get(:local, set_aside_key)
-    if not Storage.set(:local, "{set_aside_key}.unread", unread) { return false }
-  }
-
-  (walls, text) = (@set_aside.value.walls, notation.write(wall))
-  walls.has(text)
-    or Storage.set(:local, set_aside_key, json.encode(SetAside { walls: walls + [text] }))
 }
 
 fn replace_with(changed: Layout) {
