@@ -5,7 +5,7 @@ import ./brackets { Brackets }
 import ./callouts { Callouts }
 import ./dragging
 import ./drawing { margin }
-import ./release_panel { WorkingStripes }
+import ./release_panel { ReleaseStripes }
 import ./scenery { Pegboard }
 import ./selection
 import ./track { Bracket }
@@ -27,7 +27,7 @@ pub view Board() {
       for lane in 0..workshop.layout.tracks.size {
         <TrackPicture lane={lane}/>
       }
-      <WorkingStripes/>
+      <ReleaseStripes/>
       <Flights/>
       for lane in 0..workshop.layout.tracks.size {
         <Brackets lane={lane}/>

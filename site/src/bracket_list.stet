@@ -4,7 +4,7 @@ import extra/data_table
 import ./names
 import ./parts
 import ./race { Lane, Racer }
-import ./release { working_ranges }
+import ./release { mark_ranges }
 import ./survey
 import ./workshop
 
@@ -33,7 +33,7 @@ fn outcome_of(racer: Racer) -> Text {
 
 fn safe_ranges(racer: Racer) -> Text {
   safe = survey.safe_marks(racer.lane, racer.kind) else return "Still working out the safe ranges…"
-  ranges = working_ranges(safe)
+  ranges = mark_ranges(safe)
   if ranges.is_empty() { "None is safe." } else { "Safe from {names.ranges(ranges)} cm along." }
 }
 
@@ -41,7 +41,7 @@ fn place_of(lane: Lane, mark: Int) -> parts.Place { parts.place(lane.course, lan
 
 // The safe ranges again, from their brackets. This is none until there's one to give.
 fn where_to_tape(lane: Lane, racer: Racer) -> Text? {
-  ranges = working_ranges(try survey.safe_marks(racer.lane, racer.kind))
+  ranges = mark_ranges(try survey.safe_marks(racer.lane, racer.kind))
   if ranges.is_empty() { return none }
   names.listed(
     ranges.map(((first, last)) => place_of(lane, first).words_up_to(place_of(lane, last)))

@@ -123,13 +123,13 @@ spec fn height_at(course: Course, spot: Spot) -> F64 {
   edge.from.position.y + (edge.to.position.y - edge.from.position.y) * spot.fraction
 }
 
-// The lowest mark that works, given whether each one does. Every mark has to be tried, since a
-// higher release isn't always a safer one: it can clear a loop and then overshoot a jump.
-pub fn lowest_working(course: Course, spots: [Spot], verdicts: [Bool]) -> Int? {
+// The lowest mark whose verdict is true, whether that means that it works or that it's safe. Every
+// mark needs one, since a higher release can clear a loop and then overshoot a jump.
+pub fn lowest_mark(course: Course, spots: [Spot], verdicts: [Bool]) -> Int? {
   require verdicts.size == spots.size
   claim (result is none) == (every verdict in verdicts { not verdict })
 
-  // No mark that works is lower on the wall than the one that's reported.
+  // No mark with a true verdict is lower on the wall than the one that's reported.
   claim if result is some(lowest) {
     0 <= lowest < verdicts.size and verdicts[lowest] and every mark in 0..spots.size {
       not (verdicts[mark] and height_at(course, spots[mark]) < height_at(course, spots[lowest]))
@@ -142,8 +142,8 @@ pub fn lowest_working(course: Course, spots: [Spot], verdicts: [Bool]) -> Int? {
     .min_by(mark => course.at(spots[mark]).position.y)
 }
 
-// The first and last mark of each unbroken run of marks that work.
-pub fn working_ranges(verdicts: [Bool]) -> List<(Int, Int)> {
+// The first and last mark of each unbroken run of true verdicts, such as the green or the safe.
+pub fn mark_ranges(verdicts: [Bool]) -> List<(Int, Int)> {
   claim every (first, last) in result { 0 <= first <= last < verdicts.size }
   claim every mark, verdict in verdicts {
     verdict == any (first, last) in result { first <= mark <= last }

@@ -8,12 +8,12 @@ import ./vector { Vector }
 
 fn lowest_height(scene: Scene, kind: Kind) -> F64? {
   spots = marks(scene.course)
-  mark = try lowest_working(scene.course, spots, spots.map(spot => works_from(scene, kind, spot)))
+  mark = try lowest_mark(scene.course, spots, spots.map(spot => works_from(scene, kind, spot)))
   scene.course.at(spots[mark]).position.y
 }
 
-expect working_ranges([true, true, false, true, false]) == [(0, 1), (3, 3)]
-expect working_ranges([false]) == []
+expect mark_ranges([true, true, false, true, false]) == [(0, 1), (3, 3)]
+expect mark_ranges([false]) == []
 
 test "marks are a centimeter apart, and stop short of the first piece's end" {
   course = scene_of("A1-G9g-M12-P30").course
@@ -135,7 +135,7 @@ test "of the marks that work, the one reported is the lowest and not just the la
   course = scene_of("K1-U20-K39-Z48").course
   spots = marks(course)
   verdicts = List.filled_by(spots.size, mark => mark == 0 or mark >= spots.size - 2)
-  expect lowest_working(course, spots, verdicts) == spots.size - 2
+  expect lowest_mark(course, spots, verdicts) == spots.size - 2
 }
 
 test "with no losses, the lowest release is just above the finish of a dip" {

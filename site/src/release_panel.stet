@@ -6,7 +6,7 @@ import ./drawing
 import ./energy { Kind }
 import ./names
 import ./race { kinds }
-import ./release { lowest_working, working_ranges }
+import ./release { lowest_mark, mark_ranges }
 import ./selection
 import ./survey
 import ./track { Mark }
@@ -50,7 +50,7 @@ pub view Release() {
   <div class="lowest lane-{selection.lane}">
     <h3>"Lowest release that works, and lowest that's safe"</h3>
     for kind in Kind.all {
-      <Lowest kind={kind}/>
+      <Answers kind={kind}/>
     }
     <small class="muted">
       "In the green, the ball stays on the track, lands every jump and finishes. "
@@ -59,78 +59,87 @@ pub view Release() {
   </div>
 }
 
-view Lowest(kind: Kind) {
-  live verdicts = survey.verdicts(kind)
-  live lowest = lowest_working(@lane.course, @lane.marks, try @verdicts)
+view Answers(kind: Kind) {
+  live green = survey.green_marks(kind)
   live safe = survey.safe_marks(selection.lane, kind)
-  live lowest_safe = lowest_working(@lane.course, @lane.marks, try @safe)
 
-  <div class="answer {kind.name}" aria-busy={@verdicts is none}>
+  <Lowest
+    class="answer {kind.name}"
+    verdicts={@green}
+    while_trying="Trying every point…"
+    if_none="None works"
+    button_label="Use the lowest release for the {kind.name} ball"
+  >
     <svg viewBox="-2.3 -2.3 4.6 4.6" aria-hidden="true">
       <BallPicture kind={kind}/>
     </svg>
     <small class="muted">{kind.label}</small>
-    <span>
-      if @lowest is some(mark) {
-        {place_of(mark)}
-      } else if @verdicts is none {
-        "Trying every point…"
-      } else {
-        "None works"
-      }
-    </span>
-    <button
-      class="small"
-      aria-label="Use the lowest release for the {kind.name} ball"
-      disabled={@lowest is none}
-      on.click={release_at(@lowest else return)}
-    >
-      "Use"
-    </button>
-  </div>
-  <div class="safe {kind.name}" aria-busy={@safe is none}>
+  </Lowest>
+  <Lowest
+    class="safe {kind.name}"
+    verdicts={@safe}
+    while_trying="Trying the margins…"
+    if_none="None is safe"
+    button_label="Use the lowest safe release for the {kind.name} ball"
+  >
     <small class="muted">"Safe"</small>
-    <span>
-      if @lowest_safe is some(mark) {
-        {place_of(mark)}
-      } else if @safe is none {
-        "Trying the margins…"
-      } else {
-        "None is safe"
-      }
-    </span>
-    <button
-      class="small"
-      aria-label="Use the lowest safe release for the {kind.name} ball"
-      disabled={@lowest_safe is none}
-      on.click={release_at(@lowest_safe else return)}
-    >
-      "Use"
-    </button>
-  </div>
+  </Lowest>
   <svg
     class="ranges {kind.name}"
     viewBox="0 0 {@lane.marks.size} 1"
     preserveAspectRatio="none"
     aria-hidden="true"
   >
-    for (first, last) in working_ranges(@verdicts else []) key first {
+    for (first, last) in mark_ranges(@green else []) key first {
       <rect x={first} y="0.33" width={last - first + 1} height="0.34"/>
     }
-    for (first, last) in working_ranges(@safe else []) key first {
+    for (first, last) in mark_ranges(@safe else []) key first {
       <line x1={first} x2={last + 1} y1="0.5" y2="0.5"/>
     }
   </svg>
 }
 
+// A row with the lowest of the green or the safe marks. `verdicts` is none while they're tried.
+view Lowest(
+  verdicts: List<Bool>?,
+  while_trying: Str,
+  if_none: Str,
+  button_label: Str,
+  children: view(),
+  ...div,
+) {
+  live lowest = lowest_mark(@lane.course, @lane.marks, try verdicts)
+
+  <div aria-busy={verdicts is none} ...>
+    children()
+    <span>
+      if @lowest is some(mark) {
+        {place_of(mark)}
+      } else if verdicts is none {
+        {while_trying}
+      } else {
+        {if_none}
+      }
+    </span>
+    <button
+      class="small"
+      aria-label={button_label}
+      disabled={@lowest is none}
+      on.click={release_at(@lowest else return)}
+    >
+      "Use"
+    </button>
+  </div>
+}
+
 // The working releases, painted beside the release zone for each ball that's on it. The safe ones
 // are painted over them, and thicker.
-pub view WorkingStripes() {
+pub view ReleaseStripes() {
   for order, kind in kinds(selection.track.balls) key order {
-    for (first, last) in working_ranges(survey.verdicts(kind) else []) key first {
+    for (first, last) in mark_ranges(survey.green_marks(kind) else []) key first {
       <path class="stripe {kind.name}" d={stripe(first, last, order)}/>
     }
-    for (first, last) in working_ranges(survey.safe_marks(selection.lane, kind) else []) key first {
+    for (first, last) in mark_ranges(survey.safe_marks(selection.lane, kind) else []) key first {
       <path class="safe-stripe {kind.name}" d={stripe(first, last, order)}/>
     }
   }

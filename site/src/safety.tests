@@ -1,14 +1,14 @@
 import ./examples { Example }
 import ./helpers { brackets, read_wall }
 import ./layout { Layout }
-import ./release { marks, working_ranges }
+import ./release { marks, mark_ranges }
 
 // The safe ranges of a track on which every mark works, but for these.
 fn ranges_without(track: Str, failing: [Int]) -> List<(Int, Int)> {
   course = Course(brackets(track))
   spots = marks(course)
   verdicts = List.filled_by(spots.size, mark => not failing.has(mark))
-  working_ranges(safe_marks(course, spots, verdicts))
+  mark_ranges(safe_marks(course, spots, verdicts))
 }
 
 // This ramp is 50 cm long, so its last mark is 49.
@@ -32,7 +32,7 @@ fn safe_ranges(wall: Layout, kind: Kind) -> List<(Int, Int)> {
   lane = Lane(wall.tracks[0])
   scenes = scenes_to_try(lane, wall.resistances(kind))
   verdicts = lane.marks.map(spot => works_in_all(scenes, kind, spot))
-  working_ranges(safe_marks(lane.course, lane.marks, verdicts))
+  mark_ranges(safe_marks(lane.course, lane.marks, verdicts))
 }
 
 test "the examples are safe where the owner found them to be" {

@@ -12,52 +12,89 @@ import ./workshop
 
 const marks_at_a_time = 8
 
-// All that the green depends on. `likely` has the resistance of each kind of ball.
-data Subject { brackets: List<Bracket>, likely: List<F64> }
+// What's asked of a mark. The green ones work at the ball's likely resistance.
+type Demand = works(likely: F64) | is_safe(Resistances)
 
-// `verdicts` has a list for each kind of ball, which says whether each mark works.
-data Survey { subject: Subject, verdicts: List<List<Bool>> }
+// A question has all that its answer depends on, so an answer can never be out of date.
+data Question { kind: Kind, demand: Demand, brackets: List<Bracket> }
 
-// All that one ball's safe marks depend on.
-data Question { brackets: List<Bracket>, kind: Kind, resistances: Resistances }
+// `verdicts` says whether each mark meets the demand.
+data Answer { question: Question, verdicts: List<Bool> }
 
-data Answer { question: Question, safe: List<Bool> }
-
-var latest: Survey? = none
 var answers: List<Answer> = []
 
-live subject = Subject {
-  brackets: selection.track.brackets,
-  likely: Kind.all.map(kind => workshop.layout.resistances(kind).likely),
-}
+// Whether each mark of the chosen track works. This is none until it has been tried as it stands.
+pub fn green_marks(kind: Kind) -> List<Bool>? { answer_to(green_question(kind)) }
 
-live questions = all_questions()
-
-// This is none until the track that's on the wall now has been tried.
-pub fn verdicts(kind: Kind) -> List<Bool>? {
-  survey = try @latest
-  if survey.subject == @subject { survey.verdicts[Int(kind)] } else { none }
-}
-
-// Whether each mark of a track is safe. This too is only ever for the wall as it stands.
+// Whether each mark of a track is safe, or likewise none.
 pub fn safe_marks(lane: Int, kind: Kind) -> List<Bool>? {
-  question = question_about(try workshop.layout.tracks.get(lane), kind)
-  @answers.first_where(answer => answer.question == question)?.safe
+  answer_to(safe_question(try workshop.layout.tracks.get(lane), kind))
 }
 
-fn question_about(track: Track, kind: Kind) -> Question {
-  Question { brackets: track.brackets, kind, resistances: workshop.layout.resistances(kind) }
+fn answer_to(question: Question) -> List<Bool>? {
+  @answers.first_where(answer => answer.question == question)?.verdicts
+}
+
+fn green_question(kind: Kind) -> Question {
+  likely = workshop.layout.resistances(kind).likely
+  Question { kind, demand: :works(likely), brackets: selection.track.brackets }
+}
+
+fn safe_question(track: Track, kind: Kind) -> Question {
+  Question { kind, demand: :is_safe(workshop.layout.resistances(kind)), brackets: track.brackets }
 }
 
 // Both balls on the chosen track, and the ones that race on the others.
-fn all_questions() -> List<Question> {
-  var all = Kind.all.map(kind => question_about(selection.track, kind))
+fn all_safe_questions() -> List<Question> {
+  var all = Kind.all.map(kind => safe_question(selection.track, kind))
   for lane, track in workshop.layout.tracks {
     if lane == selection.lane { continue }
-    for kind in kinds(track.balls) { all.push(question_about(track, kind)) }
+    for kind in kinds(track.balls) { all.push(safe_question(track, kind)) }
   }
 
   all
+}
+
+live green_questions = Kind.all.map(kind => green_question(kind))
+live safe_questions = all_safe_questions()
+live has_green = @green_questions.all(question => answer_to(question) is not none)
+
+task find_green {
+  restart on @green_questions
+
+  await sleep(120ms)
+  await answer_all(copy @green_questions)
+}
+
+// This stands aside whenever the green is wanted.
+task find_safe_marks {
+  run while @has_green
+  restart on @safe_questions
+
+  // The green is drawn first.
+  await sleep(1ms)
+  asked = @green_questions + @safe_questions
+  @answers.retain(answer => asked.has(answer.question))
+  await answer_all(copy @safe_questions)
+}
+
+fn answer_all(questions: [Question]) {
+  for question in questions {
+    if answer_to(question) is not none { continue }
+    verdicts = await work_out(question)
+    @answers.push(Answer { question, verdicts })
+  }
+}
+
+fn work_out(question: Question) -> List<Bool> {
+  lane = Lane(Track { brackets: question.brackets })
+  match question.demand {
+    :works(likely) => await try_marks(lane, [lane.scene(likely)], question.kind)
+    :is_safe(resistances) => {
+      working = await try_marks(lane, safety.scenes_to_try(lane, resistances), question.kind)
+      safety.safe_marks(lane.course, lane.marks, working)
+    }
+  }
 }
 
 fn try_marks(lane: Lane, scenes: [Scene], kind: Kind) -> List<Bool> {
@@ -68,35 +105,4 @@ fn try_marks(lane: Lane, scenes: [Scene], kind: Kind) -> List<Bool> {
   }
 
   found
-}
-
-task find_green {
-  restart on @subject
-
-  await sleep(120ms)
-  subject_now = copy @subject
-  lane = Lane(Track { brackets: subject_now.brackets })
-  var all = List<List<Bool>>()
-  for kind in Kind.all {
-    all.push(await try_marks(lane, [lane.scene(subject_now.likely[Int(kind)])], kind))
-  }
-
-  @latest = Survey { subject: subject_now, verdicts: all }
-}
-
-// This stands aside whenever the green is wanted, and keeps the answers that it already has.
-task find_safe_marks {
-  run while @latest?.subject == @subject
-  restart on @questions
-
-  // The green is drawn first.
-  await sleep(1ms)
-  asked = copy @questions
-  @answers.retain(answer => asked.has(answer.question))
-  for question in asked {
-    if @answers.any(answer => answer.question == question) { continue }
-    lane = Lane(Track { brackets: question.brackets })
-    found = await try_marks(lane, safety.scenes_to_try(lane, question.resistances), question.kind)
-    @answers.push(Answer { question, safe: safety.safe_marks(lane.course, lane.marks, found) })
-  }
 }
