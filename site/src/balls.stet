@@ -7,7 +7,7 @@ import ./workshop
 pub view Flights() {
   for index, racer in workshop.race.racers key index {
     <g class="lane-{racer.lane}">
-      for flight, points in racer.flights() key flight {
+      for flight, points in racer.story.flights(racer.outcome) key flight {
         <path class="flight {racer.kind.name}" d={line_through(points)}/>
         if points.last() is some(end) {
           <circle class="landing" r="0.9" transform="translate({coordinates(end)})"/>

@@ -28,7 +28,7 @@ fn all_fittings() -> List<parts.Fitting> {
 }
 
 fn outcome_of(racer: Racer) -> Text {
-  racer.hundredths().map(names.seconds) else racer.last_event().words()
+  racer.hundredths().map(names.seconds) else racer.story.end().words()
 }
 
 fn safe_ranges(racer: Racer) -> Text {

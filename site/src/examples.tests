@@ -8,7 +8,7 @@ fn verdicts(example: Example) -> List<Bool> {
 }
 
 fn troubles(example: Example) -> List<Happening> {
-  Race(example.layout()).racers.filter_map(racer => racer.first_trouble()?.happening)
+  Race(example.layout()).racers.filter_map(racer => racer.story.first_trouble()?.happening)
 }
 
 test "each example can be made to work by moving its release" (example: Example, kind: Kind) {
@@ -34,7 +34,8 @@ test "the fastest way down is the dip, though it starts the lowest" {
 
 test "a ball that turns round on a switchback isn't in trouble" {
   racer = Race(Example.switchbacks.layout()).racers[0]
-  expect racer.events.any(event => event.happening == :turns_back) and racer.first_trouble() is none
+  expect racer.story.events().any(event => event.happening == :turns_back)
+    and racer.story.first_trouble() is none
 }
 
 test "whichever stretches round the loop are tubes, both balls finish as they do with none" {
@@ -54,6 +55,7 @@ test "a ball that falls off inside the loop lands in it" {
   racers = Race(Example.slow_loop.layout()).racers
   expect racers.map(racer => racer.hundredths()) == [240, 256]
   for racer in racers {
-    expect racer.events[..2].map(event => event.words()) == ["Falls off at P28", "Lands at U24"]
+    expect racer.story.events()[..2].map(event => event.words())
+      == ["Falls off at P28", "Lands at U24"]
   }
 }

@@ -27,7 +27,7 @@ pub fn for_race(race: Race) -> List<Label> {
   track = race.lanes.flat_map(lane => lane.course.edges.map(edge => plotted(edge.to.position)))
   var labels = List<Label>()
   for racer in race.racers {
-    trouble = racer.first_trouble() else continue
+    trouble = racer.story.first_trouble() else continue
     words = "{racer.kind.label}: {trouble.words()}"
     free = choices(words, racer.lane, plotted(trouble.ball.position()))
       .filter(choice => { not labels.any(other => other.overlaps(choice)) })

@@ -6,14 +6,13 @@ import ./layout { Layout }
 import ./rails { Rails }
 import ./release
 import ./run { Run, Scene }
-import ./story { Event }
+import ./story { Story }
 import ./track { Balls, Track }
-import ./vector { Vector }
 
 // A track, worked out. `mark` is its release, moved back if the zone no longer reaches it.
 pub data Lane { course: Course, rails: Rails, marks: List<Spot>, mark: Int }
 
-pub data Racer { lane: Int, kind: Kind, outcome: Run, events: List<Event> }
+pub data Racer { lane: Int, kind: Kind, outcome: Run, story: Story }
 
 pub data Race { lanes: List<Lane>, racers: List<Racer> }
 
@@ -45,8 +44,7 @@ pub fn Race.new(layout: Layout) -> Race {
     for kind in kinds(layout.tracks[index].balls) {
       scene = lane.scene(layout.resistances(kind).likely)
       outcome = run.release(scene, kind, lane.marks[lane.mark])
-      events = story.events(lane.course, outcome)
-      racers.push(Racer { lane: index, kind, outcome, events })
+      racers.push(Racer { lane: index, kind, outcome, story: Story(lane.course, outcome) })
     }
   }
 
@@ -66,29 +64,6 @@ pub fn Racer.hundredths(self) -> Int? {
 
   if @outcome.ending() != :finished { return none }
   (@outcome.last().time * 100.0).round().to_int()
-}
-
-pub fn Racer.first_trouble(self) -> Event? { @events.first_where(event => event.is_trouble()) }
-
-// The event that a run ends with. A first skid can be told after the stall that it follows.
-pub fn Racer.last_event(self) -> Event {
-  @events.last_where(event => event.happening != :skids) else panic("every story has an end")
-}
-
-// The least that's told of a run: its first mishap, or else how it begins, and how it ends.
-pub fn Racer.highlights(self) -> List<Event> { [@first_trouble() else @events[0], @last_event()] }
-
-// The path of each flight, from its take-off to its landing.
-pub fn Racer.flights(self) -> List<List<Vector>> {
-  var paths = List<List<Vector>>()
-  for index, event in @events {
-    if event.happening is not :jumps | :flies_off | :drops_off { continue }
-    end = @events[index + 1..].first_where(later => later.happening is not :clips | :skids)
-      else continue
-    paths.push(@outcome.moments[event.moment..=end.moment].map(ball => ball.position()))
-  }
-
-  paths
 }
 
 // The ball at the last moment that's no later than this time. Moments are a few millimeters apart.

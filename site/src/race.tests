@@ -1,4 +1,4 @@
-import ./helpers { random_tracks, read_wall }
+import ./helpers { read_wall }
 
 fn race_of(text: Str) -> Race { Race(read_wall(text)) }
 
@@ -26,14 +26,6 @@ test "a release mark past the end of the zone moves back to it" {
   expect race_of("felt.solid-300-A1-G9").lanes[0].mark == 49
 }
 
-// A ball can skid while it skims a tube's wall, which the story tells as part of one flight.
-test "a flight is drawn to its landing, though a skid is told on the way" {
-  racer = race_of("plastic.solid-0-A1-G9g-Q12-Q40").racers[0]
-  var told = copy racer.events
-  told.insert(1, Event { ..told[0], happening: :skids, moment: told[0].moment + 5 })
-  expect Racer { ..racer, events: told }.flights() == racer.flights()
-}
-
 fn ramp_times(head: Str) -> List<Int?> {
   race_of("{head}.both-0-U2-X47").racers.map(racer => racer.hundredths())
 }
@@ -49,14 +41,4 @@ test "a ball that borrows a resistance still has its own spin" {
 
 test "a measurement changes nothing while another surface is chosen" {
   expect ramp_times("plastic_U2_X47_450_360") == ramp_times("plastic")
-}
-
-test "on any track, the last event tells how the run ends" (seed: u64) {
-  for brackets in random_tracks(seed) {
-    lane = Lane(Track { brackets })
-    outcome = run.release(lane.scene(0.015), :hollow, Spot {})
-    racer = Racer { lane: 0, kind: :hollow, outcome, events: story.events(lane.course, outcome) }
-    last = racer.last_event().happening
-    expect last == :ends(outcome.ending()) or (last == :stalls and outcome.ending() == :stalled)
-  }
 }

@@ -2,7 +2,7 @@ import random
 import ./helpers { Trial, brackets, random_tracks, resistance_on, run_on, scene_of }
 import ./layout { Surface }
 import ./pegboard { Hole }
-import ./story
+import ./story { Story }
 import ./track { Bracket, Span }
 import ./vector { Vector }
 
@@ -168,7 +168,7 @@ test "a slow ball that tips over an open end and drops onto the next piece works
 fn expect_works_as_told(track: [Bracket], trial: Trial) {
   (course, moments) = (trial.scene.course, trial.outcome.moments)
   expect works(trial.outcome)
-    == story.events(course, trial.outcome).all(event => not event.is_trouble())
+    == Story(course, trial.outcome).events().all(event => not event.is_trouble())
   if not works(trial.outcome) { return }
   expect trial.outcome.last().position().distance_to(track[track.size - 1].hole.position()) < 1e-8
   for i in 1..moments.size {

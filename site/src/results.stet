@@ -4,7 +4,7 @@ import ./energy { Energy }
 import ./names
 import ./playback
 import ./race { finishing_order, place }
-import ./story { Event }
+import ./story { Story }
 import ./workshop
 
 table Store | label: Str {
@@ -66,7 +66,7 @@ view Result(index: Int, rank: Int?) {
       }
       <strong class="time number">{racer.hundredths().map(names.seconds) else "No finish"}</strong>
     </div>
-    <Story events={racer.events} highlights={racer.highlights()}/>
+    <StoryText story={racer.story}/>
     <Gauge index={index}/>
   </li>
 }
@@ -75,10 +75,12 @@ view Result(index: Int, rank: Int?) {
 // so it's folded down to its highlights.
 const longest_story = 80
 
-view Story(events: [Event], highlights: [Event]) {
+view StoryText(story: Story) {
   var is_unfolded = false
-  live is_long = events.sum(event => "{event.words()}. ".size) > longest_story
-  live shown = events.map(event => not @is_long or @is_unfolded or highlights.has(event))
+  live events = story.events()
+  live highlights = story.highlights()
+  live is_long = @events.sum(event => "{event.words()}. ".size) > longest_story
+  live shown = @events.map(event => not @is_long or @is_unfolded or @highlights.has(event))
 
   task fold_again {
     restart on workshop.layout
@@ -87,7 +89,7 @@ view Story(events: [Event], highlights: [Event]) {
   }
 
   <p class="story">
-    for step, event in events key step {
+    for step, event in @events key step {
       if @shown[step] {
         <span class.trouble={event.is_trouble()}>"{event.words()}. "</span>
       } else if step == 0 or @shown[step - 1] {

@@ -151,7 +151,9 @@ fn winner(wall: Str) -> Racer {
   racers[finishing_order(racers.map(racer => racer.hundredths()))[0]]
 }
 
-fn whole_story(racer: Racer) -> Text { racer.events.map(event => "{event.words()}.").join(" ") }
+fn whole_story(racer: Racer) -> Text {
+  racer.story.events().map(event => "{event.words()}.").join(" ")
+}
 
 // Up to six ramps that go to and fro, each dropping the balls onto the next. They're roughly hung,
 // so their stories run from one line to many, with mishaps or none.
@@ -177,7 +179,7 @@ test "on any wall, two times and the first mishap are in sight, and the story ca
   tab = open_on_laptop(wall)
   expect_two_times_in_sight(tab)
   (racer, story) = (winner(wall), ".results li:first-child .story")
-  if racer.first_trouble() is some(mishap) {
+  if racer.story.first_trouble() is some(mishap) {
     expect tab.texts(css("{story} .trouble"))[0] == "{mishap.words()}."
   }
 

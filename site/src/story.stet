@@ -3,6 +3,7 @@ import ./ball { Ball, Ending }
 import ./course { Course }
 import ./pegboard { nearest_hole }
 import ./run { Run }
+import ./vector { Vector }
 
 pub type Happening =
   | jumps
@@ -19,10 +20,43 @@ pub type Happening =
 // `moment` is the ball's index among its run's moments.
 pub data Event { happening: Happening, ball: Ball, moment: Int }
 
-// A ball that skims the track for less than this many seconds is still in the same flight.
-const skim_time = 0.02
+// In `plot`, each event follows from the one before, and the last is how the run ends. A skid can
+// come between any two, or after the stall that ends a run, so it's kept apart until it's told.
+pub type Story { plot: List<Event>, first_skid: Event? }
 
-pub fn events(course: Course, outcome: Run) -> List<Event> {
+pub fn Story.new(course: Course, outcome: Run) -> Story {
+  plot = events_on_the_way(course, outcome).map(event => in_hindsight(event, outcome))
+  Story { plot: with_ending(plot, outcome), first_skid: first_skid(outcome) }
+}
+
+// All that's told, in order.
+pub fn Story.events(self) -> List<Event> {
+  skid = @first_skid else return @plot
+  before = @plot.partition_point(event => event.moment <= skid.moment)
+  @plot[..before] + [skid] + @plot[before..]
+}
+
+pub fn Story.first_trouble(self) -> Event? { @plot.first_where(event => event.is_trouble()) }
+
+pub fn Story.end(self) -> Event { @plot.last() else panic("every story has an end") }
+
+// The least that's told of a run: its first mishap, or else how it begins, and how it ends.
+pub fn Story.highlights(self) -> List<Event> { [@first_trouble() else @events()[0], @end()] }
+
+// The path of each flight in the story's run, from its take-off to its landing.
+pub fn Story.flights(self, outcome: Run) -> List<List<Vector>> {
+  var paths = List<List<Vector>>()
+  for index, event in @plot {
+    if event.happening is not :jumps | :flies_off | :drops_off { continue }
+    end = @plot[index + 1..].first_where(later => later.happening != :clips) else continue
+    paths.push(outcome.moments[event.moment..=end.moment].map(ball => ball.position()))
+  }
+
+  paths
+}
+
+// Each change in how the ball moves, but for those that nobody watching would count.
+fn events_on_the_way(course: Course, outcome: Run) -> List<Event> {
   var found = List<Event>()
   for moment in 1..outcome.moments.size {
     ball = outcome.moments[moment]
@@ -35,30 +69,6 @@ pub fn events(course: Course, outcome: Run) -> List<Event> {
     if is_rocking(found, happening, outcome.moments[moment..]) { continue }
     if is_dead_stop(found, happening, ball) { _ = found.pop() }
     found.push(Event { happening, ball, moment })
-  }
-
-  for edit event in found {
-    if event.happening != :stalls { continue }
-
-    // A ball that's let go on an uphill mark does start, but the wrong way. One that goes on to
-    // finish was only changing direction, to leave its piece backward.
-    if event.ball.time == 0.0 and outcome.last().time > 0.0 {
-      event.happening = :rolls_back
-    } else if outcome.ending() == :finished {
-      event.happening = :turns_back
-    }
-  }
-
-  // The first stall is the one to show. After it the ball only rocks in a dip.
-  if outcome.ending() != :stalled or found.last()?.happening != :stalls {
-    moment = outcome.moments.size - 1
-    found.push(Event { happening: :ends(outcome.ending()), ball: outcome.last(), moment })
-  }
-
-  // The first skid is put in afterward, since the rules above go by the event before.
-  if outcome.moments.find_where(ball => ball.has_skidded()) is some(after) {
-    skid = Event { happening: :skids, ball: outcome.moments[after - 1], moment: after - 1 }
-    found.insert(found.partition_point(event => event.moment < after), skid)
   }
 
   found
@@ -82,6 +92,9 @@ fn between(course: Course, before: Ball, after: Ball) -> Happening? {
     else => none
   }
 }
+
+// A ball that skims the track for less than this many seconds is still in the same flight.
+const skim_time = 0.02
 
 fn is_skim(found: [Event], happening: Happening, ball: Ball) -> Bool {
   [.., left, landed] = found else return false
@@ -117,6 +130,30 @@ fn gets_further(onward: [Ball]) -> Bool {
 fn is_dead_stop(found: [Event], happening: Happening, ball: Ball) -> Bool {
   turn = found.last() else return false
   happening == :stalls and turn.happening == :turns_back and turn.ball.time == ball.time
+}
+
+// Not every stop is a stall. A ball that's let go on an uphill mark does start, but the wrong way.
+// One that goes on to finish was only changing direction, to leave its piece backward.
+fn in_hindsight(event: Event, outcome: Run) -> Event {
+  if event.happening != :stalls { return event }
+  if event.ball.time == 0.0 and outcome.last().time > 0.0 {
+    return Event { ..event, happening: :rolls_back }
+  }
+
+  if outcome.ending() == :finished { Event { ..event, happening: :turns_back } } else { event }
+}
+
+// A stalled run is told as far as its first stall. After that the ball only rocks in a dip.
+fn with_ending(plot: [Event], outcome: Run) -> List<Event> {
+  if outcome.ending() == :stalled and plot.last()?.happening == :stalls { return plot }
+  moment = outcome.moments.size - 1
+  plot + [Event { happening: :ends(outcome.ending()), ball: outcome.last(), moment }]
+}
+
+// A skid is told at the moment before the first that has it on record.
+fn first_skid(outcome: Run) -> Event? {
+  moment = (try outcome.moments.find_where(ball => ball.has_skidded())) - 1
+  Event { happening: :skids, ball: outcome.moments[moment], moment }
 }
 
 pub fn Event.is_trouble(self) -> Bool {

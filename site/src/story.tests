@@ -2,12 +2,14 @@ import random
 import ./ball { Roll }
 import ./course { Spot }
 import ./energy { Kind }
-import ./helpers { Trial, brackets, random_trials, scene_of }
+import ./helpers { Trial, brackets, random_tracks, random_trials, scene_of }
 import ./layout { Surface }
+
+fn events_of(trial: Trial) -> List<Event> { Story(trial.scene.course, trial.outcome).events() }
 
 fn story_of(text: Str, resistance: F64 = 0.0) -> List<Text> {
   scene = scene_of(text, resistance)
-  events(scene.course, run.release(scene, :solid, Spot {})).map(event => event.words())
+  Story(scene.course, run.release(scene, :solid, Spot {})).events().map(event => event.words())
 }
 
 // The ball leaves G9 at 2.05 m/s. It's 36 cm further on by row Q, and 56 cm by the floor.
@@ -81,7 +83,7 @@ test "on any track, a ball gets no further than where it stalls, and moves after
   surface: Surface,
 ) {
   for trial in random_trials(seed, kind, surface) + [switchback_trial(seed, kind, surface)] {
-    told = events(trial.scene.course, trial.outcome)
+    told = events_of(trial)
     for event in told {
       along = progress(trial.outcome.moments[event.moment..])
       if event.happening == :stalls { expect along.all(later => later < along[0] + 0.01) }
@@ -106,7 +108,7 @@ test "on any track, a ball that can't set off forward is said to roll back if it
   surface: Surface,
 ) {
   for trial in random_trials(seed, kind, surface) {
-    words = events(trial.scene.course, trial.outcome)[0].words()
+    words = events_of(trial)[0].words()
     second = trial.outcome.moments[1]
     sets_off_backward =
       second.time == 0.0 and second.motion is :rolling(Roll { is_forward: false, .. })
@@ -120,7 +122,7 @@ test "on any track, a ball that can't set off forward is said to roll back if it
 // These are all with the hollow ball, on plastic.
 fn skid_story(text: Str) -> Text {
   trial = Trial(brackets(text), :hollow, :plastic, 0)
-  events(trial.scene.course, trial.outcome).map(event => event.words()).join(". ")
+  events_of(trial).map(event => event.words()).join(". ")
 }
 
 test "a ball that changes walls on its way back from a stall is said to stall just once" {
@@ -153,7 +155,7 @@ test "on any track, one skid is told, in its turn, by the time that a ball's spi
   surface: Surface,
 ) {
   for trial in random_trials(seed, kind, surface) {
-    told = events(trial.scene.course, trial.outcome)
+    told = events_of(trial)
     skids = told.filter(event => event.happening == :skids)
     expect skids.size <= 1 and every i in 1..told.size { told[i - 1].moment <= told[i].moment }
     slip = trial.outcome.moments.find_where(ball => {
@@ -161,5 +163,23 @@ test "on any track, one skid is told, in its turn, by the time that a ball's spi
     }) else continue
 
     expect skids.size == 1 and skids[0].moment < slip and not skids[0].is_trouble()
+  }
+}
+
+// A ball can skid while it skims a tube's wall, which the story tells as part of one flight.
+test "a flight is drawn to its landing, though a skid is told on the way" {
+  Trial { scene, outcome } = Trial(brackets("A1-G9g-Q12-Q40"), :solid, :plastic, 0)
+  plain = Story(scene.course, outcome)
+  skid = Event { ..plain.plot[0], happening: :skids, moment: plain.plot[0].moment + 5 }
+  skidding = Story { ..plain, first_skid: skid }
+  expect skidding.events()[..3].map(event => event.happening) == [:jumps, :skids, :lands]
+  expect skidding.flights(outcome) == plain.flights(outcome)
+}
+
+test "on any track, a story's end tells how the run ends" (seed: u64) {
+  for track in random_tracks(seed) {
+    Trial { scene, outcome } = Trial(track, :hollow, :plastic, 0)
+    end = Story(scene.course, outcome).end().happening
+    expect end == :ends(outcome.ending()) or (end == :stalls and outcome.ending() == :stalled)
   }
 }
