@@ -29,7 +29,7 @@ pub data Flight {
   is_from_end: Bool,
   has_clipped: Bool = false,
   has_skidded: Bool = false,
-  // The part of the track that it passes beside, and can't touch.
+  // Flying out of a loop, this is the track that it passes beside and can't touch.
   beside: Section = Section {},
 }
 

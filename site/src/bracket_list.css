@@ -1,6 +1,6 @@
 p { margin: 0 }
 .cutting strong { color: var(--lane) }
-.taping { padding-inline-start: 1rem }
+.outcome { padding-inline-start: 1rem }
 .tape { padding-inline-start: 2rem; font-weight: 600 }
 .two-ways { font-size: 0.85rem }
 

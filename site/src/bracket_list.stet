@@ -37,14 +37,16 @@ fn safe_ranges(racer: Racer) -> Text {
   if ranges.is_empty() { "None is safe." } else { "Safe from {names.ranges(ranges)} cm along." }
 }
 
-fn place_of(lane: Lane, mark: Int) -> parts.Place { parts.place(lane.course, lane.marks[mark]) }
+fn tape_place_of(lane: Lane, mark: Int) -> parts.TapePlace {
+  parts.tape_place(lane.course, lane.marks[mark])
+}
 
 // The safe ranges again, from their brackets. This is none until there's one to give.
 fn where_to_tape(lane: Lane, racer: Racer) -> Text? {
   ranges = mark_ranges(try survey.safe_marks(racer.lane, racer.kind))
   if ranges.is_empty() { return none }
   names.listed(
-    ranges.map(((first, last)) => place_of(lane, first).words_up_to(place_of(lane, last)))
+    ranges.map(((first, last)) => tape_place_of(lane, first).words_up_to(tape_place_of(lane, last)))
   )
 }
 
@@ -71,10 +73,12 @@ pub view BracketList() {
           "{count} brackets, and {lengths.size.with_noun("piece", "pieces")} of track ({lengths.join(", ")}). "
           "Release {lane.mark} cm along from bracket 1."
         </p>
-        <p class="tape">"Tape the release {place_of(lane, lane.mark).words()}."</p>
+        <p class="tape">"Tape the release {tape_place_of(lane, lane.mark).words()}."</p>
         for order, racer in workshop.race.racers key order {
           if racer.lane != index { continue }
-          <p class="taping">"{racer.kind.label} ball: {outcome_of(racer)}. {safe_ranges(racer)}"</p>
+          <p class="outcome">
+            "{racer.kind.label} ball: {outcome_of(racer)}. {safe_ranges(racer)}"
+          </p>
           if where_to_tape(lane, racer) is some(places) { <p class="tape">"Tape {places}."</p> }
         }
       </div>

@@ -179,21 +179,21 @@ test "on a phone no entry is cut off, and the track, the number and the hole nee
   }
 }
 
-fn taping(tab: BrowserTab) -> List<Text> { tab.texts(css(".taping")) }
+fn outcomes(tab: BrowserTab) -> List<Text> { tab.texts(css(".outcome")) }
 
 test "the printout has the surface, and every track's time and safe ranges, and Print waits" {
   tab = open_wall("felt.solid-0-A1-G9")
   choose_example(tab, "The fastest way down")
-  expect taping(tab)[2] == "Solid ball: 1.00 s. Still working out the safe ranges…"
+  expect outcomes(tab)[2] == "Solid ball: 1.00 s. Still working out the safe ranges…"
   for _ in 0..20 {
-    expect tab.is_disabled("Print") == taping(tab).any(line => line.contains("Still working"))
+    expect tab.is_disabled("Print") == outcomes(tab).any(line => line.contains("Still working"))
     wait(25ms)
   }
 
   expect tab.is_enabled("Print")
   tab.set_printing(true)
   expect tab.texts(css(".made-of")) == ["Surface: Polished"]
-  expect taping(tab) == [
+  expect outcomes(tab) == [
     "Solid ball: 1.82 s. Safe from 0 to 226 cm along.",
     "Solid ball: 1.32 s. Safe from 0 to 223 cm along.",
     "Solid ball: 1.00 s. Safe from 0 to 108 cm along.",
@@ -203,23 +203,23 @@ test "the printout has the surface, and every track's time and safe ranges, and 
 test "a track's old range is never shown for its new shape, and the others keep theirs" {
   tab = open_wall(Example.fastest_way.text)
   wait(1s)
-  before = taping(tab)
+  before = outcomes(tab)
   tab.press_in("Purple bracket 4 at U45", "up")
   expect tab.is_disabled("Print")
   for _ in 0..20 {
-    expect taping(tab)[..2] == before[..2] and not taping(tab)[2].contains("0 to 108")
+    expect outcomes(tab)[..2] == before[..2] and not outcomes(tab)[2].contains("0 to 108")
     wait(25ms)
   }
 
-  expect taping(tab)[2].contains("Safe from 0 to ") and tab.is_enabled("Print")
+  expect outcomes(tab)[2].contains("Safe from 0 to ") and tab.is_enabled("Print")
 
   // Undo changes it back while another track is chosen.
   tab.click("Red")
   wait(1s)
   tab.click("Undo")
-  expect taping(tab)[2] == "Solid ball: 1.00 s. Still working out the safe ranges…"
+  expect outcomes(tab)[2] == "Solid ball: 1.00 s. Still working out the safe ranges…"
   wait(1s)
-  expect taping(tab) == before
+  expect outcomes(tab) == before
 }
 
 // These times have the same mean, so the green and the race stay just as they were. The most
@@ -228,21 +228,21 @@ test "the safe ranges follow a measurement whose spread alone changes" {
   tab = open_wall(Example.leap.text.replace("plastic", "measured{five_times}"))
   wait(1s)
   expect tab.texts(css(".made-of")) == ["Surface: Measured"]
-  expect taping(tab)[0] == "Solid ball: 1.75 s. Safe from 0 to 31 cm along."
+  expect outcomes(tab)[0] == "Solid ball: 1.75 s. Safe from 0 to 31 cm along."
   tab.click("Measure our track")
   tab.type("Solid time 1", "3.20")
   tab.type("Solid time 2", "3.90")
   tab.click("Accept")
-  expect taping(tab)[0] == "Solid ball: 1.75 s. Still working out the safe ranges…"
+  expect outcomes(tab)[0] == "Solid ball: 1.75 s. Still working out the safe ranges…"
   wait(1s)
-  expect taping(tab)[0] == "Solid ball: 1.75 s. Safe from 0 to 27 cm along."
+  expect outcomes(tab)[0] == "Solid ball: 1.75 s. Safe from 0 to 27 cm along."
 }
 
 // The blue ball rolls back before it stalls. At double the resistance, its green is 21 to 161.
 test "a ball that doesn't finish is listed with how its run ends" {
   tab = open_wall("plastic.both-0-B2-R10t-L18t-R26-R34-H46.solid-5-A1-B10-T20-V40")
   wait(2s)
-  expect taping(tab) == [
+  expect outcomes(tab) == [
     "Solid ball: Stalls at I45. None is safe.",
     "Hollow ball: 1.67 s. None is safe.",
     "Solid ball: Stalls at A1. Safe from 24 to 158 cm along.",
@@ -257,7 +257,7 @@ test "a ball that's still going after 30 seconds has no time and no place" {
   expect tab.texts(css(".time")) == ["27.68 s", "No finish"]
   expect tab.texts(css(".rank")) == ["1st"] and tab.count(css("li:first-child .rank")) == 1
   expect becomes_true(10s, () => tab.is_enabled("Print"))
-  expect taping(tab)[1] == "Hollow ball: Is still going at G15. None is safe."
+  expect outcomes(tab)[1] == "Hollow ball: Is still going at G15. None is safe."
 }
 
 fn tape(tab: BrowserTab) -> List<Text> { tab.texts(css(".tape")) }
@@ -272,7 +272,7 @@ test "the printout gives the release and each safe range from the last bracket b
   expect becomes_true(10s, () => tab.is_enabled("Print"))
   tab.resize(718, 1000)
   tab.set_printing(true)
-  expect taping(tab)[0]
+  expect outcomes(tab)[0]
     .ends_with("Safe from 73 to 185, 241 to 290, 338 to 400, 457 to 505 and 554 to 616 cm along.")
   expect tape(tab) == [
     "Tape the release 80 cm past bracket 1.",
@@ -286,7 +286,7 @@ test "the printout gives the release and each safe range from the last bracket b
 test "the safe ranges of the switchbacks are each given from their own bracket" {
   tab = open_wall(Example.switchbacks.text)
   expect becomes_true(10s, () => tab.is_enabled("Print"))
-  expect taping(tab)[0]
+  expect outcomes(tab)[0]
     == "Solid ball: 4.37 s. Safe from 0 to 40, 135 to 167 and 220 to 233 cm along."
   expect tape(tab)[1]
     == "Tape 0 to 40 cm past bracket 1, 48 to 80 cm past bracket 2 and 0 to 14 cm past bracket 5."

@@ -11,10 +11,10 @@ with test_tabs
 const board = ".board"
 
 // Where a hole is in the picture, which is in centimeters.
-fn place(name: Str) -> (F64, F64) { (F64(hole(name).column) * 5.0, F64(hole(name).row) * 5.0) }
+fn in_picture(name: Str) -> (F64, F64) { (F64(hole(name).column) * 5.0, F64(hole(name).row) * 5.0) }
 
 fn point(tab: BrowserTab, name: Str) {
-  (x, y) = place(name)
+  (x, y) = in_picture(name)
   tab.point_at(css(board), x + 0.7, y - 0.7)
 }
 
@@ -89,7 +89,7 @@ test "Escape, Undo and another tab's change each end a drag for good" {
 
 test "a finger drags a bracket, a second finger is ignored, and a canceled touch changes nothing" {
   tab = open_wall("felt.solid-0-A1-K30")
-  (start, first, second) = (place("A1"), place("K30"), place("P20"))
+  (start, first, second) = (in_picture("A1"), in_picture("K30"), in_picture("P20"))
   tab.finger_down(css(board), first.0, first.1)
   tab.finger_move(css(board), second.0, second.1)
   tab.finger_down(css(board), start.0, start.1, finger: 2)

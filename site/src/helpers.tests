@@ -15,7 +15,7 @@ pub fn hole(name: Str) -> Hole { hole_named(name) else panic("there's no such ho
 
 pub fn read_wall(text: Str) -> Layout { notation.read(text) else panic("the wall can't be read") }
 
-// Reads brackets as a wall has them, such as "A1-C5t-D9g-F12-F20". They may be only part of a track.
+// Reads brackets as a wall has them, such as "A1-C5t-D9g-F12-F20", or any part of such a track.
 pub fn brackets(text: Str) -> List<Bracket> {
   notation.read_brackets(text.split('-').list()) else panic("the brackets can't be read")
 }

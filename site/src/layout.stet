@@ -216,7 +216,7 @@ spec fn fits_lower(layout: Layout, track: Track, down: Int) -> Bool {
   }
 }
 
-spec fn place_for_copy(layout: Layout, track: Track) -> Int? {
+spec fn rows_down_for_copy(layout: Layout, track: Track) -> Int? {
   if fits_lower(layout, track, 2) { return 2 }
   if fits_lower(layout, track, -2) { return -2 }
   if fits_lower(layout, track, 1) { return 1 }
@@ -226,11 +226,11 @@ spec fn place_for_copy(layout: Layout, track: Track) -> Int? {
 pub fn Layout.copy_track(edit self, lane: Int) {
   require 0 <= lane < @tracks.size
   spec original = old @tracks[lane]
-  spec place = place_for_copy(old self, original)
-  claim succeeds == (old @tracks.size < 3 and place is not none)
+  spec rows_down = rows_down_for_copy(old self, original)
+  claim succeeds == (old @tracks.size < 3 and rows_down is not none)
   claim if fails { identical(self, old self) }
   claim if succeeds {
-    place is some(down) and is_moved_down(original, @tracks[@tracks.size - 1], down)
+    rows_down is some(down) and is_moved_down(original, @tracks[@tracks.size - 1], down)
   }
 
   // The copy is the last track, and all else is as it was.

@@ -13,7 +13,8 @@ import ./notation
 import ./selection
 import ./workshop
 
-// A link's wall is taken out of the address once it's open, so that a reload keeps later work.
+// A link's wall is taken out of the address at once, so that a reload keeps later work. That goes
+// for one that's damaged or refused too.
 task open_link {
   text = router.query("wall") else return
   router.replace("?")

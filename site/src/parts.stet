@@ -47,24 +47,24 @@ fn wall_length(edges: [Edge], side: F64) -> F64 {
 }
 
 // Where to put tape: this many centimeters past the bracket with this number.
-pub data Place { bracket: Int, centimeters: Int }
+pub data TapePlace { bracket: Int, centimeters: Int }
 
 // A spot's place, from the last bracket at or before it, along the wall that the list measures.
-pub fn place(course: Course, spot: Spot) -> Place {
+pub fn tape_place(course: Course, spot: Spot) -> TapePlace {
   edge = course.edges[spot.edge]
   side = measured_side(course.edges.filter(each => each.bracket == edge.bracket))
   behind = course.edges[..spot.edge].filter(each => each.bracket == edge.bracket)
   part = wall_length([edge], side) * spot.fraction
-  Place {
+  TapePlace {
     bracket: edge.bracket + 1,
     centimeters: whole_centimeters(wall_length(behind, side) + part),
   }
 }
 
-pub fn Place.words(self) -> Text { "{@centimeters} cm past bracket {@bracket}" }
+pub fn TapePlace.words(self) -> Text { "{@centimeters} cm past bracket {@bracket}" }
 
 // A range that's within one stretch names its bracket once.
-pub fn Place.words_up_to(self, end: Place) -> Text {
+pub fn TapePlace.words_up_to(self, end: TapePlace) -> Text {
   if self == end { return @words() }
   if @bracket == end.bracket {
     "{@centimeters} to {end.words()}"

@@ -74,7 +74,7 @@ fn expect_true_places(track: [Bracket], every_so_many: Int) {
   course = Course(track)
   marks = release.marks(course)
   for mark in 0..marks.size by every_so_many {
-    found = place(course, marks[mark])
+    found = tape_place(course, marks[mark])
     expect tape_error(course, marks[mark], found.bracket, found.centimeters) <= 1.0
     expect course.edges[marks[mark].edge].bracket == found.bracket - 1
   }
@@ -94,7 +94,7 @@ test "every place in a tube that bends both ways is within 1 cm of its mark" {
 // The ramp is straight, and each of its stretches is 50 cm long.
 test "a mark that's at a bracket is measured from that one" {
   course = Course(brackets("A1-G9t-M17-S25"))
-  places = release.marks(course).map(spot => place(course, spot))
+  places = release.marks(course).map(spot => tape_place(course, spot))
   expect places[49].words_up_to(places[50]) == "49 cm past bracket 1 to 0 cm past bracket 2"
   expect places[50].words_up_to(places[51]) == "0 to 1 cm past bracket 2"
   expect places[100].words_up_to(places[100]) == "0 cm past bracket 3"

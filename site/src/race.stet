@@ -55,7 +55,7 @@ pub fn Race.duration(self) -> F64 {
   @racers.map(racer => racer.outcome.last().time).max() else 0.0
 }
 
-// Races are timed to a hundredth of a second, so two balls that show the same time share a place.
+// Races are timed to a hundredth of a second, so two balls that show the same time share a rank.
 pub fn Racer.hundredths(self) -> Int? {
   claim if result is not none { @outcome.last().motion == :ended(:finished) }
   claim if @outcome.last().motion == :ended(:finished) and 0.0 <= @outcome.last().time <= 1e6 {
@@ -71,15 +71,15 @@ pub fn Racer.at(self, time: F64) -> Ball {
   @outcome.moments[max(@outcome.moments.partition_point(ball => ball.time <= time) - 1, 0)]
 }
 
-// A racer's place, given everyone's times. One that doesn't finish has no time and no place.
-pub fn place(times: [Int?], racer: Int) -> Int? {
+// A racer's rank, given everyone's times. One that doesn't finish has no time and no rank.
+pub fn rank(times: [Int?], racer: Int) -> Int? {
   require 0 <= racer < times.size
   claim (result is none) == (times[racer] is none)
   claim if times[racer] is some(own) {
     (result == 1) == (every time in times { time is not some(other) or own <= other })
   }
 
-  // A place counts every racer but those that tie, are slower or don't finish.
+  // A rank counts every racer but those that tie, are slower or don't finish.
   claim if times[racer] is some(own) {
     result == 1 + times.size - times.count(time => time is not some(other) or own <= other)
   }
@@ -88,12 +88,12 @@ pub fn place(times: [Int?], racer: Int) -> Int? {
   1 + times.count(time => time is some(other) and other < own)
 }
 
-// A faster ball is always placed ahead of a slower one, and a tie is never split.
-pub proof fn places_are_fair(times: [Int?], one: Int, another: Int) {
+// A faster ball is always ranked ahead of a slower one, and a tie is never split.
+pub proof fn ranks_are_fair(times: [Int?], one: Int, another: Int) {
   require 0 <= one < times.size, 0 <= another < times.size
-  claim if times[one] == times[another] { place(times, one) == place(times, another) }
+  claim if times[one] == times[another] { rank(times, one) == rank(times, another) }
   claim if (times[one], times[another]) is (some(faster), some(slower)) and faster < slower {
-    (place(times, one), place(times, another)) is (some(ahead), some(behind)) and ahead < behind
+    (rank(times, one), rank(times, another)) is (some(ahead), some(behind)) and ahead < behind
   }
 }
 

@@ -2,9 +2,9 @@ import ./helpers { read_wall }
 
 fn race_of(text: Str) -> Race { Race(read_wall(text)) }
 
-test "a tie shares a place, and a ball that doesn't finish has none" {
+test "a tie shares a rank, and a ball that doesn't finish has none" {
   times: List<Int?> = [90, none, 70, 70, 120]
-  expect List.filled_by(5, racer => place(times, racer)) == [3, none, 1, 1, 4]
+  expect List.filled_by(5, racer => rank(times, racer)) == [3, none, 1, 1, 4]
 }
 
 // The ramp is 125 cm long and drops 100, so on felt a ball that didn't spin would gain 7.55 m/s

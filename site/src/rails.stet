@@ -7,11 +7,11 @@ import ./vector { Vector, is_heading }
 // A ball that has just taken off still grazes its rail, so a touch has to be deeper than this.
 const graze = 0.0002
 
-// Where a track crosses itself, as in a loop, one part stands further out from the wall. A ball
-// that overlaps a rail by this much is passing beside it, and beside its neighbors for this many
+// Where a track crosses itself, as in a loop, one part stands further out from the wall. So a ball
+// that already overlaps a rail by this much isn't touching it, or its neighbors for this many
 // edges.
-const passing_depth = 0.002
-const passing_edges = 15
+const overlap_depth = 0.002
+const overlap_edges = 15
 
 const cell_size = 0.05
 
@@ -75,8 +75,9 @@ fn cell(meters: F64) -> Int { (meters / cell_size).floor().to_int_clamped(-1000,
 
 fn cell_key(column: Int, row: Int) -> Int { column * 4096 + row }
 
-// The deepest touch of a ball that moves from one point to another close by, and passes beside
-// one section of the track.
+// The deepest touch of a ball that moves from one point to another close by. Two kinds of rail are
+// left out: those that it passes `beside` as it flies out of a loop, and those at a crossing that
+// it already overlaps.
 pub fn Rails.touch(self, from: Vector, to: Vector, beside: Section) -> Touch? {
   claim if result is some(touch) {
     is_heading(touch.outward)
@@ -89,9 +90,9 @@ pub fn Rails.touch(self, from: Vector, to: Vector, beside: Section) -> Touch? {
   nearby = @near.get(cell_key(cell(to.x), cell(to.y))) else return none
   touched =
     nearby.filter(index => @all[index].depth_at(to) > graze and not beside.has(@all[index].edge))
-  passing = touched.filter(index => @all[index].depth_at(from) > passing_depth)
+  overlapped = touched.filter(index => @all[index].depth_at(from) > overlap_depth)
   solid = touched.filter(index => {
-    passing.all(other => (@all[other].edge - @all[index].edge).abs() > passing_edges)
+    overlapped.all(other => (@all[other].edge - @all[index].edge).abs() > overlap_edges)
   })
 
   // Two rails are equally deep where they meet. Depths are compared in whole nanometers, or
@@ -99,8 +100,8 @@ pub fn Rails.touch(self, from: Vector, to: Vector, beside: Section) -> Touch? {
   @all[try solid.max_by(index => (@all[index].depth_at(to) * 1e9).round())].touch_at(to)
 }
 
-// A ball that was left this deep in a rail would be taken to be passing beside it.
-pub fn Touch.is_deep(self) -> Bool { @depth > passing_depth }
+// A ball that was left this deep in a rail would be taken to overlap it, and could go through.
+pub fn Touch.is_deep(self) -> Bool { @depth > overlap_depth }
 
 // A ball that falls straight onto a rail's end is at that end, whichever way the sums round.
 fn Rail.nearest_fraction(self, point: Vector) -> F64 {

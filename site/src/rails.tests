@@ -12,7 +12,7 @@ fn crosses(a: Vector, b: Vector, c: Vector, d: Vector) -> Bool {
 }
 
 fn expect_no_passing_through(from: Hole, to: Hole, is_tube: Bool) {
-  // The piece is kept clear of the ramp, so that it doesn't count as standing beside it.
+  // The piece is kept clear of the ramp, so that the ball doesn't take off overlapping it.
   (start, end) = (Hole { ..from, row: max(from.row, 9) }, Hole { ..to, row: max(to.row, 9) })
   if start == end { return }
   piece = [
@@ -43,7 +43,7 @@ test "a ball that slides to a stop on top of a tube doesn't sink into it" {
   expect_no_passing_through(Hole { column: 1, row: 12 }, Hole { column: 44, row: 9 }, true)
 }
 
-// A ball that takes off clear of every rail isn't passing beside any, so they're all solid to it.
+// A ball that takes off clear of every rail overlaps none, so they're all solid to it.
 fn expect_solid_rails(trial: Trial) {
   (course, moments) = (trial.scene.course, trial.outcome.moments)
   var is_clear = false

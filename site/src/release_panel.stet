@@ -14,7 +14,7 @@ import ./workshop
 
 live lane = workshop.race.lanes[selection.lane]
 
-fn place_of(mark: Int) -> Text {
+fn mark_in_words(mark: Int) -> Text {
   "{mark} cm along, {names.centimeters(@lane.height_of(mark))} high"
 }
 
@@ -32,11 +32,11 @@ fn release_at(mark: Int) {
 
 pub view Release() {
   <label>
-    <span class="heading">"Release" <output>{place_of(@lane.mark)}</output></span>
+    <span class="heading">"Release" <output>{mark_in_words(@lane.mark)}</output></span>
     <input
       type="range"
       aria-label="Release point"
-      aria-valuetext={place_of(@lane.mark)}
+      aria-valuetext={mark_in_words(@lane.mark)}
       min="0"
       max={@lane.marks.size - 1}
       disabled={@lane.marks.size == 1}
@@ -114,7 +114,7 @@ view Lowest(
     children()
     <span>
       if @lowest is some(mark) {
-        {place_of(mark)}
+        {mark_in_words(mark)}
       } else if verdicts is none {
         {while_trying}
       } else {

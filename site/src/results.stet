@@ -3,7 +3,7 @@ import ./balls { BallPicture }
 import ./energy { Energy }
 import ./names
 import ./playback
-import ./race { finishing_order, place }
+import ./race { finishing_order }
 import ./story { Story }
 import ./workshop
 
@@ -33,7 +33,7 @@ pub view Results() {
     <h2>"The race"</h2>
     <ol class="results">
       for index in @order {
-        <Result index={index} rank={if @times.size > 1 { place(@times, index) } else { none }}/>
+        <Result index={index} rank={if @times.size > 1 { race.rank(@times, index) } else { none }}/>
       }
     </ol>
     <p class="legend">

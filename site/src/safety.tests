@@ -35,7 +35,7 @@ fn safe_ranges(wall: Layout, kind: Kind) -> List<(Int, Int)> {
   mark_ranges(safe_marks(lane.course, lane.marks, verdicts))
 }
 
-test "the examples are safe where the owner found them to be" {
+test "three of the examples are safe in these ranges, and nowhere else" {
   expect safe_ranges(Example.leap.layout(), :solid) == [(0, 25)]
   expect safe_ranges(Example.leap.layout(), :hollow) == [(0, 21)]
   expect safe_ranges(Example.hump.layout(), :solid) == [(60, 70)]
@@ -43,7 +43,7 @@ test "the examples are safe where the owner found them to be" {
   expect safe_ranges(Example.switchbacks.layout(), :solid) == [(0, 40), (135, 167), (220, 233)]
 }
 
-// The owner has 30 for the solid ball, and allows 2 cm. Mark 34 just works at its most resistance,
+// The solid ball's 31 is a close thing. It needs mark 34, which just works at its most resistance,
 // 0.0195, and fails at 0.0200.
 test "a measurement gives each ball its own safe marks" {
   text = Example.leap.text.replace("plastic", "measured_U2_X47_350-360-355_440-460")

@@ -48,7 +48,7 @@ test "a copy of Loop and leap ties with it, has the same list, and is one step t
   expect tab.texts(css(".cutting")) == ["Red: {pieces}", "Blue: {pieces}"]
   solid = "Solid ball: 1.75 s. Safe from 0 to 25 cm along."
   hollow = "Hollow ball: 1.85 s. Safe from 0 to 21 cm along."
-  expect tab.texts(css(".taping")) == [solid, hollow, solid, hollow]
+  expect tab.texts(css(".outcome")) == [solid, hollow, solid, hollow]
 
   tab.click("Undo")
   expect saved_wall(tab) == red and chosen(tab) == ["Red track"] and tab.is_disabled("Undo")
