@@ -23,8 +23,13 @@ data Answer { question: Question, verdicts: List<Bool> }
 
 var answers: List<Answer> = []
 
+// The green questions that were last answered in full. Both balls' green appears at once.
+var answered_green: List<Question> = []
+
 // Whether each mark of the chosen track works. This is none until it has been tried as it stands.
-pub fn green_marks(kind: Kind) -> List<Bool>? { answer_to(green_question(kind)) }
+pub fn green_marks(kind: Kind) -> List<Bool>? {
+  if @has_green { answer_to(green_question(kind)) } else { none }
+}
 
 // Whether each mark of a track is safe, or likewise none.
 pub fn safe_marks(lane: Int, kind: Kind) -> List<Bool>? {
@@ -57,13 +62,15 @@ fn all_safe_questions() -> List<Question> {
 
 live green_questions = Kind.all.map(kind => green_question(kind))
 live safe_questions = all_safe_questions()
-live has_green = @green_questions.all(question => answer_to(question) is not none)
+live has_green = @answered_green == @green_questions
 
 task find_green {
   restart on @green_questions
 
   await sleep(120ms)
-  await answer_all(copy @green_questions)
+  asked = copy @green_questions
+  await answer_all(asked)
+  @answered_green = asked
 }
 
 // This stands aside whenever the green is wanted.
@@ -73,9 +80,13 @@ task find_safe_marks {
 
   // The green is drawn first.
   await sleep(1ms)
+  forget_old_answers()
+  await answer_all(copy @safe_questions)
+}
+
+fn forget_old_answers() {
   asked = @green_questions + @safe_questions
   @answers.retain(answer => asked.has(answer.question))
-  await answer_all(copy @safe_questions)
 }
 
 fn answer_all(questions: [Question]) {
