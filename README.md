@@ -328,6 +328,17 @@ The brief leaves these open.
 - A ball that falls straight onto the very end of a rail hits its tip, on whichever row it hangs.
 - The risk to the last minute of saves, if the browser crashes, is accepted.
 
+## Limits
+
+- A time is rough if the ball nearly stalls, since it then depends on the size of the steps. A ball can
+  be said to lodge while it's still moving, since a flight ends after 3 seconds. A track's mirror
+  image can run differently, since the rail's side is a guess.
+- A copy's green can lie along its original, where it looks like the original's.
+- A double click on the bin can remove two tracks, and Backspace removes the picked bracket even
+  while a menu is open. Undo takes back either.
+- A swipe on the wall doesn't scroll the page. If a touch on the release slider is canceled, its
+  release is shown but isn't saved.
+
 ## The code
 
 It's all in site/src.
