@@ -142,7 +142,7 @@ test "with no room to keep my wall, an example or a link is refused, until there
     if is_link { tab.visit("/?wall={other}") } else { choose_example(tab, "A plain ramp") }
     expect saved_wall(tab) == own and bracket_count(tab) == 3 and tab.is_disabled("Undo")
     expect tab.has_text(css(".toast"), no_room) and not tab.has_text(css("body"), "from a link")
-    expect listed_walls(tab) == []
+    expect listed_walls(tab) == [] and tab.address() == "/"
   }
 
   tab.reload()

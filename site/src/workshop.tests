@@ -48,7 +48,7 @@ test "a damaged link leaves the saved wall alone" {
   tab = open_wall("felt.solid-0-A1-G9")
   tab.visit("/?wall=felt.solid-0-A1")
   expect tab.is_visible("That link is damaged, so here's your own wall.")
-  expect saved_wall(tab) == "felt.solid-0-A1-G9"
+  expect saved_wall(tab) == "felt.solid-0-A1-G9" and tab.address() == "/"
 }
 
 test "a link whose measurement is refused is damaged, and leaves ours alone" {
